@@ -1,0 +1,74 @@
+fn convert(name: Str, style: Style) -> Text { Converter(style).convert(name) }
+
+test "each built-in style can be reached from any other" {
+  name = each("unitPrice", "UnitPrice", "unit_price", "UNIT_PRICE", "unit-price", "Unit Price")
+  expect convert(name, camel) == "unitPrice"
+  expect convert(name, pascal) == "UnitPrice"
+  expect convert(name, snake) == "unit_price"
+  expect convert(name, upper_snake) == "UNIT_PRICE"
+  expect convert(name, kebab) == "unit-price"
+  expect convert(name, title) == "Unit Price"
+}
+
+test "a style can be described as data" {
+  name = "netUnitPrice"
+  expect convert(name, Style { separator: " ", first: :capitalized, later: :lower })
+    == "Net unit price"
+  expect convert(name, Style { separator: "::", first: :upper, later: :lower })
+    == "NET::unit::price"
+  expect convert(name, Style { separator: "→", first: :lower, later: :upper }) == "net→UNIT→PRICE"
+  expect convert(name, Style { separator: "", first: :lower, later: :lower }) == "netunitprice"
+}
+
+test "words keep their case" {
+  expect Converter(snake).words("parseHTTPReply_2") == ["parse", "HTTP", "Reply", "2"]
+}
+
+test "a name with no letters or digits becomes empty" {
+  expect convert(each("", "__", "'", "🙂"), each(camel, snake)) == ""
+}
+
+test "letters beyond basic Latin change case" {
+  expect convert("straßeÉté", upper_snake) == "STRAẞE_ÉTÉ"
+  expect convert("STRAẞE_ÉTÉ", camel) == "straßeÉté"
+  expect convert("οδός_πόλης", title) == "Οδός Πόλης"
+}
+
+test "single letters stay apart where they read back, and otherwise become one word" {
+  expect convert("get_a_thing", camel) == "getAThing"
+  expect convert("x_y", camel) == "xY"
+  expect convert("x_y", pascal) == "Xy"
+  expect convert("point_x_y", camel) == "pointXy"
+  expect convert("u_s_a_map", pascal) == "UsaMap"
+  expect convert("u_s_a_map", title) == "U S A Map"
+}
+
+test "the digit rule decides where separators go" {
+  expect Converter(snake).convert("utf8String") == "utf8_string"
+  expect Converter(snake, digits: :own_word).convert("utf8String") == "utf_8_string"
+  expect Converter(snake, digits: :with_next).convert("render3d") == "render_3d"
+  expect Converter(title, digits: :inside_word).convert("1st_q1") == "1st Q1"
+}
+
+test "a separator that wouldn't read as a word break is refused" {
+  char = each('x', 'X', '7', '名', '\'', '\u{301}', '\u{200b}')
+  expect Converter(Style { ..snake, separator: "_{char}" }) fails StyleError.bad_separator(char)
+}
+
+test "capitals straight before lower case are refused" {
+  style = Style { separator: "", first: :upper, later: :lower }
+  expect Converter(style) fails StyleError.capitals_run_into_lower
+}
+
+test "converting twice is converting once" (
+  name: Text,
+  first: Capitalization,
+  later: Capitalization,
+  digits: DigitRule,
+) {
+  style = Style { separator: each("", "_"), first, later }
+  if style.refusal() is not none { return }
+  converter = Converter(style, digits: digits)
+  once = converter.convert(name)
+  expect converter.convert(once) == once
+}

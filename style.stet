@@ -1,0 +1,68 @@
+// Describes a style, and writes words in it.
+
+import ./characters { kind_of, to_lower, to_upper }
+import ./words { Letter }
+
+pub type Capitalization = lower | upper | capitalized
+
+// `first` applies to a name's first word, and `later` to all the others.
+pub data Style { separator: Text, first: Capitalization, later: Capitalization }
+
+// Says why a style has no stable spelling.
+pub type StyleError = bad_separator(Char) | capitals_run_into_lower
+
+StyleError is Shown {
+  fn text(self) -> Text {
+    match self {
+      :bad_separator(char) => "the separator has \"{char}\", which wouldn't be read as a word break"
+      :capitals_run_into_lower => "an upper-case word needs a separator before a lower-case one"
+    }
+  }
+}
+
+internal fn Style.refusal(self) -> StyleError? {
+  // With x as the separator, a_b would be read back from axb as one word. With _x_, it would grow.
+  for char in @separator.char_list() {
+    if kind_of(char) is not :punctuation { return :bad_separator(char) }
+  }
+
+  // FOObar would be read back as FO and Obar.
+  if @separator.is_empty() and @first is :upper and @later is :lower {
+    return :capitals_run_into_lower
+  }
+
+  none
+}
+
+// Gives each letter the case that it has in this style.
+internal fn Style.recase(self, letters: [Letter]) -> List<Letter> {
+  second_word = first_word_size(letters)
+  List.filled_by(letters.size, at => {
+    capitalization = if at < second_word { @first } else { @later }
+    capitalization.apply(letters[at])
+  })
+}
+
+internal fn Style.join(self, letters: [Letter]) -> List<Char> {
+  separator = @separator.char_list()
+  var name = List<Char>()
+  for at, letter in letters {
+    if at > 0 and letter.starts_word { name.extend(separator) }
+    name.push(letter.char)
+  }
+
+  name
+}
+
+fn Capitalization.apply(self, letter: Letter) -> Letter {
+  is_capital = self is :upper or (self is :capitalized and letter.starts_word)
+  Letter { ..letter, char: if is_capital { to_upper(letter.char) } else { to_lower(letter.char) } }
+}
+
+fn first_word_size(letters: [Letter]) -> Size {
+  for at in 1..letters.size {
+    if letters[at].starts_word { return at }
+  }
+
+  letters.size
+}
