@@ -14,7 +14,11 @@ pub table DigitRule | breaks_before: Bool | breaks_after: Bool {
 }
 
 pub fn split(name: [Char], digits: DigitRule) -> List<Letter> {
-  letters = split_at_punctuation(name)
+  split_chunks(split_at_punctuation(name), digits)
+}
+
+// Adds the word breaks that case and digits make, to those that punctuation made.
+pub fn split_chunks(letters: [Letter], digits: DigitRule) -> List<Letter> {
   List.filled_by(letters.size, at => Letter {
     char: letters[at].char,
     starts_word: is_word_start(letters, at, digits),

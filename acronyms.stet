@@ -1,0 +1,119 @@
+// Keeps the user's acronyms, and finds them in names.
+
+import ./characters { kind_of, to_lower, to_upper, without_case }
+import ./words { DigitRule, Letter }
+
+pub type AcronymError = not_a_word(Text) | two_spellings(Text, Text)
+
+AcronymError is Shown {
+  fn text(self) -> Text {
+    match self {
+      :not_a_word(acronym) => "the acronym \"{acronym}\" isn't one word of letters and digits"
+      :two_spellings(one, other) => "one acronym is spelled both \"{one}\" and \"{other}\""
+    }
+  }
+}
+
+pub type Acronyms {
+  // The user's spelling of each acronym, by its letters without their case.
+  spellings: Map<List<Char>, List<Char>> = Map(),
+  // Every way of writing an acronym that's recognized in a name.
+  forms: Set<List<Char>> = Set(),
+  longest_form: Size = 0,
+}
+
+pub fn Acronyms.new(spellings: [Str]) -> Acronyms fails AcronymError {
+  var acronyms = Acronyms {}
+  for spelling in spellings { acronyms.add(spelling) }
+  acronyms
+}
+
+fn Acronyms.add(edit self, text: Str) fails AcronymError {
+  spelling = text.char_list()
+
+  // Punctuation never survives a conversion, so an acronym such as R&D could never be written.
+  if spelling.is_empty() or not spelling.all(char => kind_of(char).is_kept()) {
+    fail :not_a_word(text)
+  }
+
+  key = spelling.map(without_case)
+  if @spellings.get(key) is some(known) and known != spelling {
+    fail :two_spellings(Text.from_chars(known), text)
+  }
+
+  @spellings[key] = spelling
+  for form in forms_of(spelling) {
+    @longest_form = max(@longest_form, form.size)
+    @forms.add(form)
+  }
+}
+
+// For iOS, these are iOS, IOS, ios, Ios and the plural iOSs. Any other mix of cases is taken to be
+// several words, so that aId isn't mistaken for AID.
+fn forms_of(spelling: [Char]) -> List<List<Char>> {
+  lower = spelling.map(to_lower)
+  [
+    copy spelling,
+    with_first_capital(spelling),
+    lower,
+    with_first_capital(lower),
+    spelling.map(to_upper),
+    spelling + ['s'],
+  ]
+}
+
+fn with_first_capital(word: [Char]) -> List<Char> {
+  List.filled_by(word.size, at => if at == 0 { to_upper(word[at]) } else { word[at] })
+}
+
+// Splits a name as `words.split` does, except that an acronym is always a word of its own. That
+// both joins words, as in OAuth, and parts them, as in XMLHTTP.
+pub fn Acronyms.split(self, name: [Char], digits: DigitRule) -> List<Letter> {
+  chunks = words.split_at_punctuation(name)
+  var letters = words.split_chunks(chunks, digits)
+  ends = @find_ends(chunks, letters)
+
+  var acronym_end: Size? = none
+  for at, edit letter in letters {
+    if acronym_end is some(end) { letter.starts_word = at == end }
+    if letter.starts_word { acronym_end = ends[at] }
+  }
+
+  letters
+}
+
+// Returns, for each position, the end of the longest acronym that can start there. One counts only
+// if it's followed by a word break or by another that counts, so that ID isn't found in IDEA.
+fn Acronyms.find_ends(self, chunks: [Letter], letters: [Letter]) -> List<Size?> {
+  var ends = List<Size?>.filled(letters.size, none), form = List<Char>()
+  for start in reverse 0..letters.size {
+    if not (letters[start].starts_word or kind_of(letters[start].char) is :capital) { continue }
+
+    form.clear()
+    for at in start..min(start + @longest_form, letters.size) {
+      if at > start and chunks[at].starts_word { break }
+      form.push(letters[at].char)
+      if not @forms.has(form) { continue }
+
+      end = after_version(letters, at + 1)
+      if end == letters.size or letters[end].starts_word or ends[end] is not none {
+        ends[start] = end
+      }
+    }
+  }
+
+  ends
+}
+
+// Skips the digits that the digit rule attaches to an acronym, such as the 2 of OAuth2. One that
+// ends in a digit takes no more, since S300 isn't a version of S3.
+fn after_version(letters: [Letter], acronym_end: Size) -> Size {
+  if is_digit(letters[acronym_end - 1]) { return acronym_end }
+  for at in acronym_end..letters.size {
+    if letters[at].starts_word or not is_digit(letters[at]) { return at }
+  }
+
+  letters.size
+}
+
+fn is_digit(letter: Letter) -> Bool { kind_of(letter.char) is :digit }
