@@ -1,6 +1,7 @@
-// Keeps the user's acronyms, and finds them in names.
+// Keeps the user's acronyms, finds them in names, and spells them.
 
 import ./characters { kind_of, to_lower, to_upper, without_case }
+import ./style { Style }
 import ./words { DigitRule, Letter }
 
 pub type AcronymError = not_a_word(Text) | two_spellings(Text, Text)
@@ -22,7 +23,7 @@ pub type Acronyms {
   longest_form: Size = 0,
 }
 
-pub fn Acronyms.new(spellings: [Str]) -> Acronyms fails AcronymError {
+pub fn Acronyms.new(spellings: [Text]) -> Acronyms fails AcronymError {
   var acronyms = Acronyms {}
   for spelling in spellings { acronyms.add(spelling) }
   acronyms
@@ -117,3 +118,34 @@ fn after_version(letters: [Letter], acronym_end: Size) -> Size {
 }
 
 fn is_digit(letter: Letter) -> Bool { kind_of(letter.char) is :digit }
+
+// Gives each letter its case in a style, with a capitalized acronym spelled as the user spelled it.
+pub fn Acronyms.recase(self, letters: [Letter], style: Style) -> List<Letter> {
+  var recased = style.recase(letters)
+  for start, letter in letters {
+    if not letter.starts_word { continue }
+    if (if start == 0 { style.first } else { style.later }) is not :capitalized { continue }
+
+    word = letters[start..][..words.first_word_size(letters[start..])]
+    spelling = @spelling_of(word) else continue
+
+    // With no separator, only its first capital shows where the word starts, as in myIOSApp.
+    from = if style.separator.is_empty() { 1 } else { 0 }
+    for at in from..spelling.size {
+      char = word[at].char
+      is_capital = kind_of(spelling[at]) is :capital
+      recased[start + at].char = if is_capital { to_upper(char) } else { to_lower(char) }
+    }
+  }
+
+  recased
+}
+
+// Returns the spelling of the acronym that a word is, or is a version of.
+fn Acronyms.spelling_of(self, word: [Letter]) -> List<Char>? {
+  if @spellings.is_empty() { return none }
+  key = word.map(letter => without_case(letter.char))
+  if @spellings.get(key) is some(spelling) { return spelling }
+  last_letter = try word.find_last_where(letter => not is_digit(letter))
+  try @spellings.get(key[..=last_letter])
+}

@@ -1,4 +1,4 @@
-fn read(name: Str, known: [Str], digits: DigitRule = :with_previous) -> Text {
+fn read(name: Str, known: [Text], digits: DigitRule = :with_previous) -> Text {
   words.texts(Acronyms(known).split(name.char_list(), digits)).join(" ")
 }
 

@@ -5,13 +5,15 @@
 
 pub module
 
-import ./settling { settle }
+import ./acronyms as known_acronyms { Acronyms }
+import ./speller { Speller }
 import ./style as styles
 import ./words
 
 pub type Style = styles.Style
 pub type Capitalization = styles.Capitalization
 pub type StyleError = styles.StyleError
+pub type AcronymError = known_acronyms.AcronymError
 pub type DigitRule = words.DigitRule
 
 pub const camel: Style = Style { separator: "", first: :lower, later: :capitalized }
@@ -22,21 +24,24 @@ pub const kebab: Style = Style { separator: "-", first: :lower, later: :lower }
 pub const title: Style = Style { separator: " ", first: :capitalized, later: :capitalized }
 
 // Converts names to one style.
-pub type Converter { style: Style, digits: DigitRule }
+pub type Converter { speller: Speller }
 
-// Fails if the style has no stable spelling.
-pub fn Converter.new(style: Style, digits: DigitRule = :with_previous) -> Converter
-    fails StyleError {
-  if style.refusal() is some(error) { fail error }
-  Converter { style, digits }
+// Write each acronym as it should appear, such as HTTP or OAuth. This fails if the style has no
+// stable spelling, or if an acronym isn't one word with one spelling.
+pub fn Converter.new(
+  style: Style,
+  acronyms: [Text] = [],
+  digits: DigitRule = :with_previous,
+) -> Converter fails StyleError | AcronymError {
+  Converter { speller: Speller(style, Acronyms(acronyms), digits) }
 }
 
 // Returns the words of a name, with their case as it was.
 pub fn Converter.words(self, name: Str) -> List<Text> {
-  words.texts(words.split(name.char_list(), @digits))
+  words.texts(@speller.split(name.char_list()))
 }
 
 // Converting the result again changes nothing. It's empty if the name has no letters or digits.
 pub fn Converter.convert(self, name: Str) -> Text {
-  Text.from_chars(settle(name.char_list(), @style, @digits))
+  Text.from_chars(@speller.spell(name.char_list()))
 }

@@ -60,6 +60,46 @@ test "capitals straight before lower case are refused" {
   expect Converter(style) fails StyleError.capitals_run_into_lower
 }
 
+const known: [Text] = ["API", "HTTP", "ID", "URL", "XML", "iOS", "OAuth", "UTF8"]
+
+fn convert_known(name: Str, style: Style) -> Text { Converter(style, known).convert(name) }
+
+test "an acronym has its own spelling wherever a word is capitalized" {
+  name = each("xml_http_request", "XMLHTTPRequest", "XmlHttpRequest", "XMLHttpRequest")
+  expect convert_known(name, pascal) == "XMLHTTPRequest"
+  expect convert_known(name, camel) == "xmlHTTPRequest"
+  expect convert_known(name, title) == "XML HTTP Request"
+  expect convert_known(name, snake) == "xml_http_request"
+}
+
+test "an acronym may mix cases and have digits" {
+  expect convert_known("my_ios_oauth2_key", title) == "My iOS OAuth2 Key"
+  expect convert_known("my_ios_oauth2_key", camel) == "myIOSOAuth2Key"
+  expect convert_known("myIOSOAuth2Key", upper_snake) == "MY_IOS_OAUTH2_KEY"
+  expect Converter(snake, known, :own_word).convert("UTF8ToUTF16") == "utf8_to_utf_16"
+}
+
+test "acronyms are written as ordinary words if their capitals would blur a word break" {
+  expect convert_known("x_url", pascal) == "XUrl"
+  expect convert_known("url_x", pascal) == "UrlX"
+  expect Converter(pascal, ["AB", "CD", "ABCD"]).convert("ab_cd") == "AbCd"
+}
+
+test "acronyms keep their spelling when other words run together" {
+  expect convert_known("user_id_point_x_y", camel) == "userIDPointXy"
+  expect convert_known("xml_http_2", pascal) == "XMLHTTP2"
+  expect convert_known("u_r_l", pascal) == "URL"
+}
+
+test "a word in capitals that's made of acronyms settles as those acronyms" {
+  expect convert_known("xmlhttp", snake) == "xmlhttp"
+  expect convert_known("xmlhttp", upper_snake) == "XML_HTTP"
+}
+
+test "a bad acronym is refused" {
+  expect Converter(camel, ["R&D"]) fails AcronymError.not_a_word("R&D")
+}
+
 test "converting twice is converting once" (
   name: Text,
   first: Capitalization,
@@ -68,7 +108,7 @@ test "converting twice is converting once" (
 ) {
   style = Style { separator: each("", "_"), first, later }
   if style.refusal() is not none { return }
-  converter = Converter(style, digits: digits)
+  converter = Converter(style, known, digits)
   once = converter.convert(name)
   expect converter.convert(once) == once
 }

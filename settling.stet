@@ -1,4 +1,4 @@
-// Finds a spelling that reads back as itself.
+// Finds a spelling that reads back as itself, with every acronym treated as an ordinary word.
 
 import ./style { Style }
 import ./words { DigitRule, split }
@@ -13,4 +13,8 @@ pub fn settle(name: [Char], style: Style, digits: DigitRule) -> List<Char> {
     if read_back == letters { return written }
     letters = read_back
   }
+}
+
+pub fn is_settled(name: [Char], style: Style, digits: DigitRule) -> Bool {
+  style.join(style.recase(split(name, digits))) == name
 }

@@ -1,7 +1,7 @@
 // Describes a style, and writes words in it.
 
 import ./characters { kind_of, to_lower, to_upper }
-import ./words { Letter }
+import ./words { Letter, first_word_size }
 
 pub type Capitalization = lower | upper | capitalized
 
@@ -57,12 +57,4 @@ internal fn Style.join(self, letters: [Letter]) -> List<Char> {
 fn Capitalization.apply(self, letter: Letter) -> Letter {
   is_capital = self is :upper or (self is :capitalized and letter.starts_word)
   Letter { ..letter, char: if is_capital { to_upper(letter.char) } else { to_lower(letter.char) } }
-}
-
-fn first_word_size(letters: [Letter]) -> Size {
-  for at in 1..letters.size {
-    if letters[at].starts_word { return at }
-  }
-
-  letters.size
 }

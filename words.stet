@@ -64,6 +64,14 @@ fn continues_small(letters: [Letter], at: Size) -> Bool {
   at < letters.size and not letters[at].starts_word and kind_of(letters[at].char) is :small
 }
 
+pub fn first_word_size(letters: [Letter]) -> Size {
+  for at in 1..letters.size {
+    if letters[at].starts_word { return at }
+  }
+
+  letters.size
+}
+
 pub fn texts(letters: [Letter]) -> List<Text> {
   var words = List<Text>()
   for letter in letters {

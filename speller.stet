@@ -1,0 +1,38 @@
+// Chooses a name's spelling: the one with its acronyms if that reads back, or else a plain one.
+
+import ./acronyms { Acronyms }
+import ./settling { is_settled, settle }
+import ./style { Style, StyleError }
+import ./words { DigitRule, Letter }
+
+pub type Speller { style: Style, acronyms: Acronyms, digits: DigitRule }
+
+pub fn Speller.new(style: Style, take acronyms: Acronyms, digits: DigitRule) -> Speller
+    fails StyleError {
+  if style.refusal() is some(error) { fail error }
+  Speller { style, acronyms, digits }
+}
+
+pub fn Speller.split(self, name: [Char]) -> List<Letter> { @acronyms.split(name, @digits) }
+
+pub fn Speller.spell(self, name: [Char]) -> List<Char> {
+  if @faithful_spelling(name) is some(spelling) { return spelling }
+
+  // The name may be a plain spelling from an earlier conversion, which has to stay as it is.
+  if is_settled(name, @style, @digits) { return copy name }
+
+  plain = settle(@style.join(@style.recase(@split(name))), @style, @digits)
+
+  // Settling may have merged the words that were in the acronyms' way.
+  @faithful_spelling(plain) else plain
+}
+
+// Returns the spelling with acronyms, if it reads back as the same words, spelled in the same way.
+// Acronyms can overlap in too many ways to foresee, so this tries it.
+fn Speller.faithful_spelling(self, name: [Char]) -> List<Char>? {
+  letters = @read(name)
+  spelling = @style.join(letters)
+  if @read(spelling) == letters { spelling } else { none }
+}
+
+fn Speller.read(self, name: [Char]) -> List<Letter> { @acronyms.recase(@split(name), @style) }
