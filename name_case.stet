@@ -45,3 +45,48 @@ pub fn Converter.words(self, name: Str) -> List<Text> {
 pub fn Converter.convert(self, name: Str) -> Text {
   Text.from_chars(@speller.spell(name.char_list()))
 }
+
+// Two or more different names, in sorted order, that all convert to `converted`.
+pub data Collision { converted: Text, names: List<Text> }
+
+pub data Collisions { groups: List<Collision> }
+
+Collision is Shown {
+  fn text(self) -> Text {
+    quoted = @names.map(name => "\"{name}\"")
+    "{quoted.join(" and ")} would become \"{@converted}\""
+  }
+}
+
+Collisions is Shown {
+  fn text(self) -> Text { @groups.map(group => "{group}").join("; ") }
+}
+
+// Converts each name, keeping their order. If different names would come out the same, it fails
+// with every such group.
+pub fn Converter.convert_all(self, names: [Text]) -> List<Text> fails Collisions {
+  groups = @collisions(names)
+  if not groups.is_empty() { fail Collisions { groups } }
+  names.map(name => @convert(name))
+}
+
+// Returns every group of different names that would come out the same, sorted by their first
+// names. A name that's merely repeated doesn't collide with itself.
+pub fn Converter.collisions(self, names: [Text]) -> List<Collision> {
+  @collisions_among(sorted_without_repeats(names))
+}
+
+fn Converter.collisions_among(self, distinct: [Text]) -> List<Collision> {
+  var collisions = List<Collision>()
+  for converted, names in distinct.group_by(name => @convert(name)) {
+    if names.size > 1 { collisions.push(Collision { converted, names }) }
+  }
+
+  collisions
+}
+
+fn sorted_without_repeats(names: [Text]) -> List<Text> {
+  var sorted = names.sorted()
+  sorted.dedup()
+  sorted
+}
