@@ -30,6 +30,9 @@ table Acronym | spelling: Str {
   one_b       | "1b"
 }
 
+// Checking a name's style takes cubic time.
+type FewPieces = List<Piece> where it.size <= 64
+
 fn name_of(pieces: [Piece]) -> Text { pieces.map(piece => piece.spelling).join("") }
 
 fn all_styles() -> List<Style> {
@@ -129,7 +132,7 @@ test "longer names split and convert as the model says" (pieces: List<Piece>, di
 }
 
 test "tangled acronyms leave a name stable, whole and in its style" (
-  pieces: List<Piece>,
+  pieces: FewPieces,
   acronyms: List<Acronym>,
   digits: DigitRule,
 ) {
