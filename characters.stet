@@ -25,10 +25,14 @@ pub fn kind_of(char: Char) -> Kind {
 }
 
 pub fn to_upper(char: Char) -> Char {
+  claim if kind_of(char) is :small { kind_of(result) is :capital } else { result == char }
+
   if kind_of(char) is :small { capital_of(char) } else { char }
 }
 
 pub fn to_lower(char: Char) -> Char {
+  claim if kind_of(char) is :capital { kind_of(result) is :small } else { result == char }
+
   if kind_of(char) is :capital { unicode.lower_char(char) } else { char }
 }
 

@@ -1,16 +1,28 @@
 // Finds a spelling that reads back as itself, with every acronym treated as an ordinary word.
 
+part proofs/settling
+
 import ./style { Style }
-import ./words { DigitRule, split }
+import ./words { DigitRule, is_well_formed, split }
 
 // Rewrites a name in a style until that changes nothing. Words can run together when there's no
 // separator, and they're then taken as they read: a_b_c is written ABC, which settles as Abc.
 pub fn settle(name: [Char], style: Style, digits: DigitRule) -> List<Char> {
+  proved require style.is_stable()
+  claim terminates
+  claim is_settled(result, style, digits)
+
   var letters = style.recase(split(name, digits))
+  proof recasing_keeps_form(split(name, digits), letters, style, digits)
   loop {
+    invariant is_well_formed(letters, digits) and style.is_recased(letters, letters)
+    decreases word_count(letters)
+
     written = style.join(letters)
     read_back = style.recase(split(written, digits))
     if read_back == letters { return written }
+    proof words_only_merge(letters, split(written, digits), read_back, style, digits)
+    proof recasing_keeps_form(split(written, digits), read_back, style, digits)
     letters = read_back
   }
 }

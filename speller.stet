@@ -6,6 +6,7 @@ import ./style { Style, StyleError }
 import ./words { DigitRule, Letter }
 
 pub type Speller { style: Style, acronyms: Acronyms, digits: DigitRule }
+  claim @style.is_stable()
 
 pub fn Speller.new(style: Style, take acronyms: Acronyms, digits: DigitRule) -> Speller
     fails StyleError {

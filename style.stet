@@ -1,7 +1,7 @@
 // Describes a style, and writes words in it.
 
 import ./characters { kind_of, to_lower, to_upper }
-import ./words { Letter, first_word_size }
+import ./words { Letter, first_word_size, is_in_first_word }
 
 pub type Capitalization = lower | upper | capitalized
 
@@ -21,6 +21,8 @@ StyleError is Shown {
 }
 
 internal fn Style.refusal(self) -> StyleError? {
+  claim (result is none) == @is_stable()
+
   // With x as the separator, a_b would be read back from axb as one word. With _x_, it would grow.
   for char in @separator.char_list() {
     if kind_of(char) is not :punctuation { return :bad_separator(char) }
@@ -36,6 +38,8 @@ internal fn Style.refusal(self) -> StyleError? {
 
 // Gives each letter the case that it has in this style.
 internal fn Style.recase(self, letters: [Letter]) -> List<Letter> {
+  claim @is_recased(result, letters)
+
   second_word = first_word_size(letters)
   List.filled_by(letters.size, at => {
     capitalization = if at < second_word { @first } else { @later }
@@ -44,9 +48,13 @@ internal fn Style.recase(self, letters: [Letter]) -> List<Letter> {
 }
 
 internal fn Style.join(self, letters: [Letter]) -> List<Char> {
+  claim result == joined(letters, @separator.chars.remaining())
+
   separator = @separator.char_list()
   var name = List<Char>()
   for at, letter in letters {
+    invariant name == joined(letters[..at], separator)
+
     if at > 0 and letter.starts_word { name.extend(separator) }
     name.push(letter.char)
   }
@@ -57,4 +65,27 @@ internal fn Style.join(self, letters: [Letter]) -> List<Char> {
 fn Capitalization.apply(self, letter: Letter) -> Letter {
   is_capital = self is :upper or (self is :capitalized and letter.starts_word)
   Letter { ..letter, char: if is_capital { to_upper(letter.char) } else { to_lower(letter.char) } }
+}
+
+// The claims are written in terms of these definitions, which are never compiled.
+
+internal spec fn Style.is_stable(self) -> Bool {
+  (every char in @separator.chars.remaining() { kind_of(char) is :punctuation })
+    and not (@separator.is_empty() and @first is :upper and @later is :lower)
+}
+
+internal spec fn Style.is_recased(self, recased: [Letter], letters: [Letter]) -> Bool {
+  recased.size == letters.size and every at, letter in letters {
+    recased[at] == (if is_in_first_word(letters, at) { @first } else { @later }).apply(letter)
+  }
+}
+
+pub spec fn joined(letters: [Letter], separator: [Char]) -> [Char] {
+  letter = letters.last() else return []
+  before = joined(letters[..letters.size - 1], separator)
+  if letters.size > 1 and letter.starts_word {
+    before + separator + [letter.char]
+  } else {
+    before + [letter.char]
+  }
 }

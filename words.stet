@@ -14,11 +14,16 @@ pub table DigitRule | breaks_before: Bool | breaks_after: Bool {
 }
 
 pub fn split(name: [Char], digits: DigitRule) -> List<Letter> {
+  claim is_split(result, chunks_of(name), digits)
+  claim is_well_formed(result, digits)
+
   split_chunks(split_at_punctuation(name), digits)
 }
 
 // Adds the word breaks that case and digits make, to those that punctuation made.
 pub fn split_chunks(letters: [Letter], digits: DigitRule) -> List<Letter> {
+  claim is_split(result, letters, digits)
+
   List.filled_by(letters.size, at => Letter {
     char: letters[at].char,
     starts_word: is_word_start(letters, at, digits),
@@ -27,8 +32,12 @@ pub fn split_chunks(letters: [Letter], digits: DigitRule) -> List<Letter> {
 
 // Returns the letters of a name, with a word starting only where there was punctuation.
 pub fn split_at_punctuation(name: [Char]) -> List<Letter> {
+  claim result == chunks_of(name)
+
   var letters = List<Letter>(), starts_word = true
-  for char in name {
+  for at, char in name {
+    invariant letters == chunks_of(name[..at]) and starts_word == ends_in_gap(name[..at])
+
     match kind_of(char) {
       :punctuation => starts_word = true
       :silent => {}
@@ -42,7 +51,10 @@ pub fn split_at_punctuation(name: [Char]) -> List<Letter> {
   letters
 }
 
-fn is_word_start(letters: [Letter], at: Size, digits: DigitRule) -> Bool {
+pub fn is_word_start(letters: [Letter], at: Size, digits: DigitRule) -> Bool {
+  require at < letters.size
+  claim never panics
+
   if at == 0 or letters[at].starts_word { return true }
   before = kind_of(letters[at - 1].char)
   kind = kind_of(letters[at].char)
@@ -65,6 +77,9 @@ fn continues_small(letters: [Letter], at: Size) -> Bool {
 }
 
 pub fn first_word_size(letters: [Letter]) -> Size {
+  claim result <= letters.size
+  claim every at in 0..letters.size { (at < result) == is_in_first_word(letters, at) }
+
   for at in 1..letters.size {
     if letters[at].starts_word { return at }
   }
@@ -80,4 +95,42 @@ pub fn texts(letters: [Letter]) -> List<Text> {
   }
 
   words
+}
+
+// The claims are written in terms of these definitions, which are never compiled.
+
+pub spec fn chunks_of(name: [Char]) -> [Letter] {
+  claim result.size <= name.size
+  claim every letter in result { kind_of(letter.char).is_kept() }
+
+  char = name.last() else return []
+  before = name[..name.size - 1]
+  if not kind_of(char).is_kept() { return chunks_of(before) }
+  chunks_of(before) + [Letter { char, starts_word: ends_in_gap(before) }]
+}
+
+// Whether a letter that came next would start a word.
+pub spec fn ends_in_gap(name: [Char]) -> Bool {
+  char = name.last() else return true
+  kind_of(char) is :punctuation or (kind_of(char) is :silent and ends_in_gap(name[..name.size - 1]))
+}
+
+pub spec fn is_split(letters: [Letter], chunks: [Letter], digits: DigitRule) -> Bool {
+  letters.size == chunks.size and every at, letter in letters {
+    letter.char == chunks[at].char and letter.starts_word == is_word_start(chunks, at, digits)
+  }
+}
+
+// There's no punctuation, and no word goes on where the digit rule would end it.
+pub spec fn is_well_formed(letters: [Letter], digits: DigitRule) -> Bool {
+  every at, letter in letters {
+    kind_of(letter.char).is_kept()
+      and (letter.starts_word
+        or (at > 0
+          and not digits.breaks_between(kind_of(letters[at - 1].char), kind_of(letter.char))))
+  }
+}
+
+pub spec fn is_in_first_word(letters: [Letter], at: Int) -> Bool {
+  every other, letter in letters { not (1 <= other <= at and letter.starts_word) }
 }
