@@ -22,6 +22,7 @@ pub type Acronyms {
   forms: Set<List<Char>> = Set(),
   longest_form: Size = 0,
 }
+  claim every key, spelling in @spellings { key.size == spelling.size }
 
 pub fn Acronyms.new(spellings: [Text]) -> Acronyms fails AcronymError {
   var acronyms = Acronyms {}
@@ -143,6 +144,8 @@ pub fn Acronyms.recase(self, letters: [Letter], style: Style) -> List<Letter> {
 
 // Returns the spelling of the acronym that a word is, or is a version of.
 fn Acronyms.spelling_of(self, word: [Letter]) -> List<Char>? {
+  claim if result is some(spelling) { spelling.size <= word.size }
+
   if @spellings.is_empty() { return none }
   key = word.map(letter => without_case(letter.char))
   if @spellings.get(key) is some(spelling) { return spelling }

@@ -33,6 +33,9 @@ pub fn Converter.new(
   acronyms: [Text] = [],
   digits: DigitRule = :with_previous,
 ) -> Converter fails StyleError | AcronymError {
+  claim if succeeds { style.is_stable() }
+  claim if style.is_stable() and acronyms.is_empty() { succeeds }
+
   Converter { speller: Speller(style, Acronyms(acronyms), digits) }
 }
 
@@ -43,6 +46,9 @@ pub fn Converter.words(self, name: Str) -> List<Text> {
 
 // Converting the result again changes nothing. It's empty if the name has no letters or digits.
 pub fn Converter.convert(self, name: Str) -> Text {
+  claim never panics
+  claim terminates
+
   Text.from_chars(@speller.spell(name.char_list()))
 }
 

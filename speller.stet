@@ -17,6 +17,10 @@ pub fn Speller.new(style: Style, take acronyms: Acronyms, digits: DigitRule) -> 
 pub fn Speller.split(self, name: [Char]) -> List<Letter> { @acronyms.split(name, @digits) }
 
 pub fn Speller.spell(self, name: [Char]) -> List<Char> {
+  claim terminates
+  claim @is_final(result)
+  claim if @is_final(name) { result == name }
+
   if @faithful_spelling(name) is some(spelling) { return spelling }
 
   // The name may be a plain spelling from an earlier conversion, which has to stay as it is.
@@ -37,3 +41,9 @@ fn Speller.faithful_spelling(self, name: [Char]) -> List<Char>? {
 }
 
 fn Speller.read(self, name: [Char]) -> List<Letter> { @acronyms.recase(@split(name), @style) }
+
+// Whether a name is already spelled as this speller would leave it. Only claims call this.
+pub fn Speller.is_final(self, name: [Char]) -> Bool {
+  spelling = @faithful_spelling(name) else return is_settled(name, @style, @digits)
+  spelling == name
+}
