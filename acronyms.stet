@@ -2,7 +2,7 @@
 
 import ./characters { kind_of, to_lower, to_upper, without_case }
 import ./style { Style }
-import ./words { DigitRule, Letter }
+import ./words { DigitRule, Letter, are_same_letters, chunks_of }
 
 pub type AcronymError = not_a_word(Text) | two_spellings(Text, Text)
 
@@ -71,6 +71,8 @@ fn with_first_capital(word: [Char]) -> List<Char> {
 // Splits a name as `words.split` does, except that an acronym is always a word of its own. That
 // both joins words, as in OAuth, and parts them, as in XMLHTTP.
 pub fn Acronyms.split(self, name: [Char], digits: DigitRule) -> List<Letter> {
+  claim are_same_letters(result, chunks_of(name))
+
   chunks = words.split_at_punctuation(name)
   var letters = words.split_chunks(chunks, digits)
   ends = @find_ends(chunks, letters)
@@ -122,8 +124,13 @@ fn is_digit(letter: Letter) -> Bool { kind_of(letter.char) is :digit }
 
 // Gives each letter its case in a style, with a capitalized acronym spelled as the user spelled it.
 pub fn Acronyms.recase(self, letters: [Letter], style: Style) -> List<Letter> {
+  claim if are_same_letters(letters, letters) { are_same_letters(result, letters) }
+
   var recased = style.recase(letters)
   for start, letter in letters {
+    invariant recased.size == letters.size
+    invariant if are_same_letters(letters, letters) { are_same_letters(recased, letters) }
+
     if not letter.starts_word { continue }
     if (if start == 0 { style.first } else { style.later }) is not :capitalized { continue }
 
@@ -133,6 +140,9 @@ pub fn Acronyms.recase(self, letters: [Letter], style: Style) -> List<Letter> {
     // With no separator, only its first capital shows where the word starts, as in myIOSApp.
     from = if style.separator.is_empty() { 1 } else { 0 }
     for at in from..spelling.size {
+      invariant recased.size == letters.size
+      invariant if are_same_letters(letters, letters) { are_same_letters(recased, letters) }
+
       char = word[at].char
       is_capital = kind_of(spelling[at]) is :capital
       recased[start + at].char = if is_capital { to_upper(char) } else { to_lower(char) }

@@ -26,12 +26,14 @@ pub fn kind_of(char: Char) -> Kind {
 
 pub fn to_upper(char: Char) -> Char {
   claim if kind_of(char) is :small { kind_of(result) is :capital } else { result == char }
+  claim without_case(result) == without_case(char)
 
   if kind_of(char) is :small { capital_of(char) } else { char }
 }
 
 pub fn to_lower(char: Char) -> Char {
   claim if kind_of(char) is :capital { kind_of(result) is :small } else { result == char }
+  claim without_case(result) == without_case(char)
 
   if kind_of(char) is :capital { unicode.lower_char(char) } else { char }
 }
@@ -57,3 +59,8 @@ fn capital_of(char: Char) -> Char {
 
 // These are apostrophes, and invisible characters such as a soft hyphen or a byte order mark.
 fn is_silent(char: Char) -> Bool { char is '\'' | '’' or unicode.is_default_ignorable(char) }
+
+// What a conversion has to preserve: a name's letters and digits, in order, apart from their case.
+pub spec fn essence(name: [Char]) -> [Char] {
+  name.filter(char => kind_of(char).is_kept()).map(char => without_case(char))
+}

@@ -1,6 +1,8 @@
 // Chooses a name's spelling: the one with its acronyms if that reads back, or else a plain one.
 
 import ./acronyms { Acronyms }
+import ./characters { essence }
+import ./proofs/joining { joining_keeps_essence }
 import ./settling { is_settled, settle }
 import ./style { Style, StyleError }
 import ./words { DigitRule, Letter }
@@ -20,13 +22,16 @@ pub fn Speller.spell(self, name: [Char]) -> List<Char> {
   claim terminates
   claim @is_final(result)
   claim if @is_final(name) { result == name }
+  claim essence(result) == essence(name)
 
   if @faithful_spelling(name) is some(spelling) { return spelling }
 
   // The name may be a plain spelling from an earlier conversion, which has to stay as it is.
   if is_settled(name, @style, @digits) { return copy name }
 
-  plain = settle(@style.join(@style.recase(@split(name))), @style, @digits)
+  letters = @style.recase(@split(name))
+  proof joining_keeps_essence(letters, name, @style)
+  plain = settle(@style.join(letters), @style, @digits)
 
   // Settling may have merged the words that were in the acronyms' way.
   @faithful_spelling(plain) else plain
@@ -35,7 +40,10 @@ pub fn Speller.spell(self, name: [Char]) -> List<Char> {
 // Returns the spelling with acronyms, if it reads back as the same words, spelled in the same way.
 // Acronyms can overlap in too many ways to foresee, so this tries it.
 fn Speller.faithful_spelling(self, name: [Char]) -> List<Char>? {
+  claim if result is some(spelling) { essence(spelling) == essence(name) }
+
   letters = @read(name)
+  proof joining_keeps_essence(letters, name, @style)
   spelling = @style.join(letters)
   if @read(spelling) == letters { spelling } else { none }
 }

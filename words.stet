@@ -1,6 +1,6 @@
 // Splits a name into words by its punctuation, its capitals and its digits.
 
-import ./characters { Kind, kind_of }
+import ./characters { Kind, kind_of, without_case }
 
 // A name is held as one flat list of these. Digits and marks count as letters here.
 pub data Letter { char: Char, starts_word: Bool }
@@ -133,4 +133,11 @@ pub spec fn is_well_formed(letters: [Letter], digits: DigitRule) -> Bool {
 
 pub spec fn is_in_first_word(letters: [Letter], at: Int) -> Bool {
   every other, letter in letters { not (1 <= other <= at and letter.starts_word) }
+}
+
+// Whether two lists differ at most in their case and their word breaks, and have no punctuation.
+pub spec fn are_same_letters(letters: [Letter], others: [Letter]) -> Bool {
+  letters.size == others.size and every at, letter in letters {
+    kind_of(letter.char).is_kept() and without_case(letter.char) == without_case(others[at].char)
+  }
 }

@@ -5,7 +5,7 @@ part of settling
 
 import ../characters { kind_of }
 import ../style { joined }
-import ../words { Letter, chunks_of, ends_in_gap, is_in_first_word, is_split, is_word_start }
+import ../words { Letter, ends_in_gap, is_in_first_word, is_split, is_word_start }
 
 spec fn word_count(letters: [Letter]) -> Int {
   claim result >= 0
