@@ -71,6 +71,21 @@ Collisions is Shown {
 // Converts each name, keeping their order. If different names would come out the same, it fails
 // with every such group.
 pub fn Converter.convert_all(self, names: [Text]) -> List<Text> fails Collisions {
+  claim succeeds == @collisions(names).is_empty()
+  claim if fails Collisions(report) { report.groups == @collisions(names) }
+  claim if succeeds {
+    result.size == names.size and every at, name in names { result[at] == @convert(name) }
+  }
+
+  // No two different names are given the same spelling unnoticed.
+  claim if succeeds {
+    every i in 0..names.size {
+      every j in 0..i {
+        if result[i] == result[j] { names[i] == names[j] }
+      }
+    }
+  }
+
   groups = @collisions(names)
   if not groups.is_empty() { fail Collisions { groups } }
   names.map(name => @convert(name))
@@ -79,20 +94,78 @@ pub fn Converter.convert_all(self, names: [Text]) -> List<Text> fails Collisions
 // Returns every group of different names that would come out the same, sorted by their first
 // names. A name that's merely repeated doesn't collide with itself.
 pub fn Converter.collisions(self, names: [Text]) -> List<Collision> {
+  claim every group in result { @is_collision(group, names) }
+  claim @reports_every_collision(result, names)
+  claim result.all_distinct(group => group.converted)
+
   @collisions_among(sorted_without_repeats(names))
 }
 
 fn Converter.collisions_among(self, distinct: [Text]) -> List<Collision> {
+  proved require distinct.strictly_sorted((a, b) => a < b)
+  claim every group in result { @is_collision(group, distinct) }
+  claim @reports_every_collision(result, distinct)
+  claim result.all_distinct(group => group.converted)
+
+  groups = distinct.group_by(name => @convert(name))
+  prove every _, names in groups { names.strictly_sorted((a, b) => a < b) }
+  prove every converted, names in groups {
+    every name in names { distinct.has(name) and @convert(name) == converted }
+  }
+
+  prove every converted, names in groups {
+    every name in distinct {
+      if @convert(name) == converted { names.has(name) }
+    }
+  }
+
   var collisions = List<Collision>()
-  for converted, names in distinct.group_by(name => @convert(name)) {
+  for converted, names in groups {
+    invariant every group in collisions {
+      @is_collision(group, distinct) and not _rest.has(group.converted)
+    }
+
+    invariant collisions.all_distinct(group => group.converted)
+    invariant every key, members in groups {
+      if members.size > 1 and not _rest.has(key) {
+        any group in collisions { group.converted == key }
+      }
+    }
+
     if names.size > 1 { collisions.push(Collision { converted, names }) }
   }
 
   collisions
 }
 
-fn sorted_without_repeats(names: [Text]) -> List<Text> {
+internal fn sorted_without_repeats(names: [Text]) -> List<Text> {
+  claim result.strictly_sorted((a, b) => a < b)
+  claim every name in result { names.has(name) }
+  claim every name in names { result.has(name) }
+
   var sorted = names.sorted()
   sorted.dedup()
   sorted
+}
+
+// The claims above are written in terms of these definitions, which are never compiled.
+
+// The group has exactly the names that convert to its spelling, once each, and at least two.
+pub spec fn Converter.is_collision(self, group: Collision, names: [Text]) -> Bool {
+  group.names.size >= 2
+    and group.names.strictly_sorted((a, b) => a < b)
+    and (every name in group.names { names.has(name) and @convert(name) == group.converted })
+    and every name in names {
+      if @convert(name) == group.converted { group.names.has(name) }
+    }
+}
+
+pub spec fn Converter.reports_every_collision(self, groups: [Collision], names: [Text]) -> Bool {
+  every one in names {
+    every other in names {
+      if one != other and @convert(one) == @convert(other) {
+        any group in groups { group.converted == @convert(one) }
+      }
+    }
+  }
 }

@@ -1,7 +1,7 @@
 // The rules that compare several calls. This file is only here for its proofs.
 
 import ./characters { essence }
-import ./name_case { Converter }
+import ./name_case { Converter, sorted_without_repeats }
 
 pub proof fn converting_twice_is_converting_once(converter: Converter, name: Str) {
   claim converter.convert(converter.convert(name)) == converter.convert(name)
@@ -9,4 +9,17 @@ pub proof fn converting_twice_is_converting_once(converter: Converter, name: Str
 
 pub proof fn only_case_and_punctuation_change(converter: Converter, name: Str) {
   claim essence(converter.convert(name).char_list()) == essence(name.char_list())
+}
+
+// This covers any order of the names, and any number of repeats.
+pub proof fn order_of_a_batch_is_ignored(converter: Converter, names: [Text], others: [Text]) {
+  require every name in names { others.has(name) }
+  require every name in others { names.has(name) }
+  claim converter.collisions(names) == converter.collisions(others)
+
+  same_members_sorted(
+    sorted_without_repeats(names),
+    sorted_without_repeats(others),
+    (a, b) => a < b,
+  )
 }
