@@ -1,0 +1,16 @@
+import system { FakeLog, FakeStdout }
+
+test "the demo converts fields, and refuses headings that collide" {
+  var stdout = FakeStdout.new()
+  code = with Console = edit stdout, Log = FakeLog.new() { main() }
+  expect code == 0
+  expect stdout.out.utf8_lossy().lines() == [
+    "user_id -> UserID",
+    "xml_http_request -> XMLHTTPRequest",
+    "oauth2_url -> OAuth2URL",
+    "x_url -> XUrl",
+    "point_x_y -> PointXy",
+    "Imported customers.name, 1st.quarter, größe.cm",
+    `Can't import: "Price ($)" and "Price (€)" would become "price"`,
+  ]
+}
