@@ -128,9 +128,6 @@ pub fn Acronyms.recase(self, letters: [Letter], style: Style) -> List<Letter> {
 
   var recased = style.recase(letters)
   for start, letter in letters {
-    invariant recased.size == letters.size
-    invariant if are_same_letters(letters, letters) { are_same_letters(recased, letters) }
-
     if not letter.starts_word { continue }
     if (if start == 0 { style.first } else { style.later }) is not :capitalized { continue }
 
@@ -140,7 +137,6 @@ pub fn Acronyms.recase(self, letters: [Letter], style: Style) -> List<Letter> {
     // With no separator, only its first capital shows where the word starts, as in myIOSApp.
     from = if style.separator.is_empty() { 1 } else { 0 }
     for at in from..spelling.size {
-      invariant recased.size == letters.size
       invariant if are_same_letters(letters, letters) { are_same_letters(recased, letters) }
 
       char = word[at].char

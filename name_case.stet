@@ -109,9 +109,6 @@ fn Converter.collisions_among(self, distinct: [Text]) -> List<Collision> {
 
   groups = distinct.group_by(name => @convert(name))
   prove every _, names in groups { names.strictly_sorted((a, b) => a < b) }
-  prove every converted, names in groups {
-    every name in names { distinct.has(name) and @convert(name) == converted }
-  }
 
   prove every converted, names in groups {
     every name in distinct {
@@ -125,7 +122,6 @@ fn Converter.collisions_among(self, distinct: [Text]) -> List<Collision> {
       @is_collision(group, distinct) and not _rest.has(group.converted)
     }
 
-    invariant collisions.all_distinct(group => group.converted)
     invariant every key, members in groups {
       if members.size > 1 and not _rest.has(key) {
         any group in collisions { group.converted == key }

@@ -18,6 +18,7 @@ pub fn settle(name: [Char], style: Style, digits: DigitRule) -> List<Char> {
   var letters = style.recase(split(name, digits))
   proof recasing_keeps_form(split(name, digits), letters, style, digits)
   loop {
+    // The letters are always well-formed words in the style, so reading back can only merge them.
     invariant is_well_formed(letters, digits) and style.is_recased(letters, letters)
     invariant are_same_letters(letters, chunks_of(name))
     decreases word_count(letters)

@@ -53,8 +53,6 @@ internal fn Style.join(self, letters: [Letter]) -> List<Char> {
   separator = @separator.char_list()
   var name = List<Char>()
   for at, letter in letters {
-    invariant name == joined(letters[..at], separator)
-
     if at > 0 and letter.starts_word { name.extend(separator) }
     name.push(letter.char)
   }

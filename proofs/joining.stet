@@ -10,7 +10,6 @@ pub proof fn joining_keeps_essence(letters: [Letter], name: [Char], style: Style
 
   essence_of_joined(letters, style.separator.chars.remaining())
   essence_of_chunks(name)
-  prove uncased(letters) == uncased(chunks_of(name))
 }
 
 spec fn uncased(letters: [Letter]) -> [Char] { letters.map(letter => without_case(letter.char)) }

@@ -36,11 +36,9 @@ proof fn words_only_merge(
     no_new_break(letters, chunks, at, style, digits)
   }
 
-  prove has_no_more_breaks(recased, letters)
   fewer_breaks(recased, letters)
   if every at in 0..letters.size { recased[at].starts_word == letters[at].starts_word } {
     prove read == letters
-    prove recased == letters
   }
 }
 
@@ -79,9 +77,6 @@ proof fn joining_reads_back(letters: [Letter], separator: [Char]) {
     before = letters[..letters.size - 1]
     joining_reads_back(before, separator)
     separator_is_a_gap(joined(before, separator), separator)
-    starts_word = letters.size == 1 or (separator.size > 0 and letter.starts_word)
-    prove chunks_of(joined(letters, separator))
-      == chunks_of(joined(before, separator)) + [Letter { char: letter.char, starts_word }]
   }
 }
 
@@ -125,7 +120,6 @@ proof fn recasing_keeps_form(
   require is_well_formed(letters, digits), style.is_recased(recased, letters)
   claim is_well_formed(recased, digits) and style.is_recased(recased, recased)
 
-  prove every at in 0..letters.size { recased[at].starts_word == letters[at].starts_word }
   prove every at in 0..letters.size {
     is_in_first_word(recased, at) == is_in_first_word(letters, at)
   }
