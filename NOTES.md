@@ -1,8 +1,9 @@
 # Notes
 
 ## Open questions
-- Which styles "can't have" a stable spelling? We refuse only those whose output wouldn't read back. Styles that merely lose the word breaks, such as `flatcase`, are stable and so are accepted.
+- Which styles "can't have" a stable spelling? We refuse the two kinds that README.md lists. Styles that merely lose the word breaks, such as `flatcase`, are stable and so are accepted.
 - Does the digit rule reach across a separator? We say no: `line_2` stays two words under every rule, since its author put the break there.
+- Should a batch with collisions still return its conversions? We make it fail, so that the report can't be overlooked. A caller who wants both uses `collisions` and `convert`.
 
 ## What must always hold
 1. Converting a name a second time changes nothing.
@@ -11,3 +12,18 @@
 4. A style that has no stable spelling is refused up front, and any other converts every name.
 5. If two different names in my batch come out the same, I'm told, and I get no false alarms.
 6. The report of collisions doesn't depend on the order of my names.
+
+## Other rules
+- The report is sorted by bytes: the names in each group, and the groups by their first names.
+- Results collide only if they're exactly equal. Text isn't normalized, so a precomposed `é` differs from `e` with an accent mark.
+- An accent mark is kept, and counts as a letter with no case. So do numerals such as `²`.
+- Case doesn't depend on the language or on a letter's neighbours: `I` becomes `i`, and a final `Σ` becomes `σ`.
+- A capitalized word that begins with a digit has no capital, as in `1st`.
+- Under every digit rule, a capital before a small letter starts a word, so `10Items` is two.
+- An acronym is letters and digits only, and two spellings of the same one are refused.
+- An acronym holds together whatever the digit rule says, but never across punctuation.
+- An acronym is recognized as it was listed, in lower case, in capitals or capitalized. One is parted from its neighbour only at a capital, and only if the whole run is acronyms, so `ID` isn't found in `IDEA`.
+- A word that's wholly made of acronyms is parted once it's in capitals: with `XML` and `HTTP`, `xmlhttp` in upper snake case is `XML_HTTP`.
+- A plural such as `IDs` is read as one word. It's written `Ids` unless `IDs` is listed too.
+- An acronym keeps its spelling before digits in the same word, as in `OAuth2`.
+- With no separator, a capitalized acronym always begins with a capital, as in `myIOSApp`.
