@@ -89,6 +89,8 @@ pub fn Acronyms.split(self, name: [Char], digits: DigitRule) -> List<Letter> {
 // Returns, for each position, the end of the longest acronym that can start there. One counts only
 // if it's followed by a word break or by another that counts, so that ID isn't found in IDEA.
 fn Acronyms.find_ends(self, chunks: [Letter], letters: [Letter]) -> List<Size?> {
+  require chunks.size == letters.size
+
   var ends = List<Size?>.filled(letters.size, none), form = List<Char>()
   for start in reverse 0..letters.size {
     if not (letters[start].starts_word or kind_of(letters[start].char) is :capital) { continue }
@@ -112,6 +114,8 @@ fn Acronyms.find_ends(self, chunks: [Letter], letters: [Letter]) -> List<Size?> 
 // Skips the digits that the digit rule attaches to an acronym, such as the 2 of OAuth2. One that
 // ends in a digit takes no more, since S300 isn't a version of S3.
 fn after_version(letters: [Letter], acronym_end: Size) -> Size {
+  require 0 < acronym_end <= letters.size
+
   if is_digit(letters[acronym_end - 1]) { return acronym_end }
   for at in acronym_end..letters.size {
     if letters[at].starts_word or not is_digit(letters[at]) { return at }

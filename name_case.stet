@@ -5,6 +5,8 @@
 
 pub module
 
+must only panic explicitly
+
 import ./acronyms as known_acronyms { Acronyms }
 import ./speller { Speller }
 import ./style as styles
