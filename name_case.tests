@@ -136,3 +136,8 @@ test "a report of collisions can be shown to a person" {
   report = Collisions { groups: Converter(snake).collisions(["b", "a", "B", "A"]) }
   expect "{report}" == `"A" and "a" would become "a"; "B" and "b" would become "b"`
 }
+
+test "a very long name settles" {
+  expect convert("a_".repeat(20_000), pascal) == "A" + "a".repeat(19_999)
+  expect convert_known("XMLHTTP".repeat(5_000), kebab) + "-" == "xml-http-".repeat(5_000)
+}
