@@ -9,6 +9,9 @@ pub type Kind = capital | small | caseless | digit | silent | punctuation
 pub fn Kind.is_kept(self) -> Bool { self is not :silent | :punctuation }
 
 pub fn kind_of(char: Char) -> Kind {
+  claim result.is_kept() == is_letter_or_digit(char)
+  claim (result is :digit) == (unicode.category(char) is :decimal_number)
+
   match unicode.category(char) {
     :lowercase_letter => if is_small(char) { :small } else { :caseless }
     :uppercase_letter | :titlecase_letter => if is_small(unicode.lower_char(char)) {
@@ -39,7 +42,11 @@ pub fn to_lower(char: Char) -> Char {
 }
 
 // Returns the same character for every case of a letter, such as Σ for σ, ς and Σ.
-pub fn without_case(char: Char) -> Char { to_upper(to_lower(char)) }
+pub fn without_case(char: Char) -> Char {
+  claim is_case_of(result, char) or is_case_of(result, unicode.lower_char(char))
+
+  to_upper(to_lower(char))
+}
 
 // A letter has case only if its capital survives a trip to lower case and back. Any other would
 // drift from one conversion to the next, or stay small in the middle of a word in capitals.
@@ -60,7 +67,25 @@ fn capital_of(char: Char) -> Char {
 // These are apostrophes, and invisible characters such as a soft hyphen or a byte order mark.
 fn is_silent(char: Char) -> Bool { char is '\'' | '’' or unicode.is_default_ignorable(char) }
 
+// The claims are written in terms of these definitions, which are never compiled.
+
+// This asks Unicode and not `kind_of`, so that a category can't be dropped from both at once.
+// It's every letter, mark and number, apart from the invisible ones and the marks that enclose.
+pub spec fn is_letter_or_digit(char: Char) -> Bool {
+  match unicode.category(char) {
+    :uppercase_letter | :lowercase_letter | :titlecase_letter | :decimal_number => true
+    :modifier_letter | :other_letter => not unicode.is_default_ignorable(char)
+    :nonspacing_mark | :spacing_mark => not unicode.is_default_ignorable(char)
+    :letter_number | :other_number => not unicode.is_default_ignorable(char)
+    else => false
+  }
+}
+
+spec fn is_case_of(other: Char, char: Char) -> Bool {
+  other == char or other == unicode.upper_char(char) or (char == 'ß' and other == 'ẞ')
+}
+
 // What a conversion has to preserve: a name's letters and digits, in order, apart from their case.
 pub spec fn essence(name: [Char]) -> [Char] {
-  name.filter(char => kind_of(char).is_kept()).map(char => without_case(char))
+  name.filter(char => is_letter_or_digit(char)).map(char => without_case(char))
 }

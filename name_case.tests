@@ -34,6 +34,12 @@ test "letters beyond basic Latin change case" {
   expect convert("οδός_πόλης", title) == "Οδός Πόλης"
 }
 
+test "vowel signs, length marks and accents stay in their words" {
+  expect convert("किताब घर", snake) == "किताब_घर"
+  expect convert("ユーザー ID", kebab) == "ユーザー-id"
+  expect convert("cafe\u{301} m²", upper_snake) == "CAFE\u{301}_M²"
+}
+
 test "single letters stay apart where they read back, and otherwise become one word" {
   expect convert("get_a_thing", camel) == "getAThing"
   expect convert("x_y", camel) == "xY"
