@@ -18,6 +18,7 @@
 - Results collide only if they're exactly equal. Text isn't normalized, so a precomposed `é` differs from `e` with an accent mark.
 - An accent mark is kept, and counts as a letter with no case. So do numerals such as `²`.
 - Case doesn't depend on the language or on a letter's neighbours: `I` becomes `i`, and a final `Σ` becomes `σ`.
+- A character that's two letters, such as `ǅ`, becomes `Ǆ` in a word in capitals. At the start of a capitalized word it stays as it is, and `ǆ` becomes `Ǆ`.
 - A capitalized word that begins with a digit has no capital, as in `1st`.
 - Under every digit rule, a capital before a small letter starts a word, so `10Items` is two.
 - An acronym is letters and digits only, and two spellings of the same one are refused.

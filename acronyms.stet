@@ -1,6 +1,6 @@
 // Keeps the user's acronyms, finds them in names, and spells them.
 
-import ./characters { kind_of, to_lower, to_upper, without_case }
+import ./characters { kind_of, to_capital, to_lower, to_upper, without_case }
 import ./style { Style }
 import ./words { DigitRule, Letter, are_same_letters, chunks_of }
 
@@ -65,7 +65,7 @@ fn forms_of(spelling: [Char]) -> List<List<Char>> {
 }
 
 fn with_first_capital(word: [Char]) -> List<Char> {
-  List.filled_by(word.size, at => if at == 0 { to_upper(word[at]) } else { word[at] })
+  List.filled_by(word.size, at => if at == 0 { to_capital(word[at]) } else { word[at] })
 }
 
 // Splits a name as `words.split` does, except that an acronym is always a word of its own. That
@@ -145,7 +145,7 @@ pub fn Acronyms.recase(self, letters: [Letter], style: Style) -> List<Letter> {
 
       char = word[at].char
       is_capital = kind_of(spelling[at]) is :capital
-      recased[start + at].char = if is_capital { to_upper(char) } else { to_lower(char) }
+      recased[start + at].char = if is_capital { to_capital(char) } else { to_lower(char) }
     }
   }
 

@@ -27,7 +27,16 @@ pub fn kind_of(char: Char) -> Kind {
   }
 }
 
+// Returns a letter as it's written in a word that's all in capitals.
 pub fn to_upper(char: Char) -> Char {
+  claim kind_of(result) == kind_of(to_capital(char)) and not is_half_capital(result)
+  claim without_case(result) == without_case(char)
+
+  to_capital(if is_half_capital(char) { to_lower(char) } else { char })
+}
+
+// Returns a letter as it's written at the start of a capitalized word.
+pub fn to_capital(char: Char) -> Char {
   claim if kind_of(char) is :small { kind_of(result) is :capital } else { result == char }
   claim without_case(result) == without_case(char)
 
@@ -45,7 +54,12 @@ pub fn to_lower(char: Char) -> Char {
 pub fn without_case(char: Char) -> Char {
   claim is_case_of(result, char) or is_case_of(result, unicode.lower_char(char))
 
-  to_upper(to_lower(char))
+  to_capital(to_lower(char))
+}
+
+// These are two letters in one character, such as ǅ, whose capital is Ǆ.
+pub fn is_half_capital(char: Char) -> Bool {
+  unicode.category(char) is :titlecase_letter and kind_of(char) is :capital
 }
 
 // A letter has case only if its capital survives a trip to lower case and back. Any other would

@@ -59,7 +59,7 @@ test "a change of case never makes a different letter" {
       continue
     }
 
-    for recased in [to_upper(char), to_lower(char), without_case(char)] {
+    for recased in [to_upper(char), to_capital(char), to_lower(char), without_case(char)] {
       expect unicode.fold_char(recased) == unicode.fold_char(char)
     }
   }

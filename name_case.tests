@@ -34,6 +34,12 @@ test "letters beyond basic Latin change case" {
   expect convert("οδός_πόλης", title) == "Οδός Πόλης"
 }
 
+test "a letter that's half capital is a whole one in capitals" {
+  expect convert("ǅep_ǈubav", upper_snake) == "ǄEP_ǇUBAV"
+  expect convert("ǅep_ǈubav", title) == "ǅep ǈubav"
+  expect convert("ǅepǈubav", snake) == "ǆep_ǉubav"
+}
+
 test "vowel signs, length marks and accents stay in their words" {
   expect convert("किताब घर", snake) == "किताब_घर"
   expect convert("ユーザー ID", kebab) == "ユーザー-id"

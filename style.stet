@@ -1,6 +1,6 @@
 // Describes a style, and writes words in it.
 
-import ./characters { kind_of, to_lower, to_upper }
+import ./characters { kind_of, to_capital, to_lower, to_upper }
 import ./words { Letter, first_word_size, is_in_first_word }
 
 pub type Capitalization = lower | upper | capitalized
@@ -61,8 +61,13 @@ internal fn Style.join(self, letters: [Letter]) -> List<Char> {
 }
 
 fn Capitalization.apply(self, letter: Letter) -> Letter {
-  is_capital = self is :upper or (self is :capitalized and letter.starts_word)
-  Letter { ..letter, char: if is_capital { to_upper(letter.char) } else { to_lower(letter.char) } }
+  char = match self {
+    :upper => to_upper(letter.char)
+    :capitalized if letter.starts_word => to_capital(letter.char)
+    :capitalized | :lower => to_lower(letter.char)
+  }
+
+  Letter { ..letter, char }
 }
 
 // The claims are written in terms of these definitions, which are never compiled.
