@@ -2,6 +2,7 @@
 
 import name_case { Capitalization, Converter, DigitRule, Style }
 import random
+import ./model { is_word_char, letters_of }
 
 // Names are built from a few pieces, so that single letters and acronyms often touch.
 table Piece | spelling: Str {
@@ -16,6 +17,26 @@ table Piece | spelling: Str {
   gap       | "_"
   dot       | "."
   caseless  | "名"
+}
+
+// These are kept apart from the pieces above, which would otherwise seldom make an acronym.
+table ForeignPiece | spelling: Str {
+  a                | "a"
+  big_b            | "B"
+  e_acute          | "é"
+  big_e_acute      | "É"
+  zhe              | "ж"
+  big_zhe          | "Ж"
+  final_sigma      | "ς"
+  big_sigma        | "Σ"
+  sharp_s          | "ß"
+  accent           | "\u{301}"
+  long_vowel       | "ー"
+  three            | "٣"
+  apostrophe       | "'"
+  curly            | "’"
+  soft_hyphen      | "\u{ad}"
+  dash             | "—"
 }
 
 // These overlap with each other and with the pieces, far more than real acronyms do.
@@ -49,61 +70,11 @@ fn all_styles() -> List<Style> {
   styles
 }
 
-// The model, which is written from README.md and knows nothing of acronyms.
-
-fn is_capital(char: Char) -> Bool { char is 'A'..='Z' }
-fn is_small(char: Char) -> Bool { char is 'a'..='z' }
-
-fn is_word_char(char: Char) -> Bool {
-  is_capital(char) or is_small(char) or char.is_digit() or char == '名'
-}
-
-fn model_words(name: Str, digits: DigitRule) -> List<Text> {
-  chars = " {name} ".char_list()
-  var spaced = ""
-  for at in 1..chars.size - 1 {
-    (before, char, after) = (chars[at - 1], chars[at], chars[at + 1])
-    if is_capital(char) and (is_small(before) or is_small(after)) { spaced.add(" ") }
-    if char.is_digit() and not before.is_digit() and digits is :with_next | :own_word {
-      spaced.add(" ")
-    }
-
-    if before.is_digit() and not char.is_digit() and digits is :with_previous | :own_word {
-      spaced.add(" ")
-    }
-
-    spaced.push_char(if is_word_char(char) { char } else { ' ' })
-  }
-
-  spaced.words().map(word => "{word}")
-}
-
-fn model_word(word: Str, capitalization: Capitalization) -> Text {
-  match capitalization {
-    :lower => word.lower_ascii()
-    :upper => word.upper_ascii()
-    :capitalized =>
-      word.first_chars(1).upper_ascii() + word[word.first_chars(1).size..].lower_ascii()
-  }
-}
-
-fn model_convert(name: Str, style: Style, digits: DigitRule) -> Text {
-  var words = model_words(name, digits)
-  for at, edit word in words {
-    word = model_word(word, if at == 0 { style.first } else { style.later })
-  }
-
-  written = words.join(style.separator)
-  if written == name { written } else { model_convert(written, style, digits) }
-}
-
-fn letters_of(name: Str) -> List<Char> { name.lower_ascii().char_list().filter(is_word_char) }
-
-fn names_up_to(size: Int) -> List<Text> {
+fn names_up_to(size: Int, alphabet: Str) -> List<Text> {
   if size == 0 { return [""] }
   var names: List<Text> = [""]
-  for shorter in names_up_to(size - 1) {
-    for char in "aB1_名".chars { names.push("{shorter}{char}") }
+  for shorter in names_up_to(size - 1, alphabet) {
+    for char in alphabet.chars { names.push("{shorter}{char}") }
   }
 
   names
@@ -111,24 +82,36 @@ fn names_up_to(size: Int) -> List<Text> {
 
 test "every short name converts as the model says, in every style" {
   set_time_limit(120s)
-  names = names_up_to(4)
+  names = names_up_to(4, each("aB1_名", "жΣ'\u{301}_"))
   for style in all_styles() {
     for digits in DigitRule.all {
       converter = Converter(style, digits: digits)
       for name in names {
-        expect converter.convert(name) == model_convert(name, style, digits)
+        expect converter.convert(name) == model.convert(name, style, digits)
       }
     }
   }
 }
 
-test "longer names split and convert as the model says" (pieces: List<Piece>, digits: DigitRule) {
-  name = name_of(pieces)
+fn expect_plain_model(name: Str, digits: DigitRule) {
   for style in all_styles() {
     converter = Converter(style, digits: digits)
-    expect converter.words(name) == model_words(name, digits)
-    expect converter.convert(name) == model_convert(name, style, digits)
+    expect converter.words(name) == model.words(name, digits)
+    expect converter.convert(name) == model.convert(name, style, digits)
   }
+}
+
+test "longer names split and convert as the model says" (pieces: List<Piece>, digits: DigitRule) {
+  set_time_limit(120s)
+  expect_plain_model(name_of(pieces), digits)
+}
+
+test "so do other alphabets, accents and apostrophes" (
+  pieces: List<ForeignPiece>,
+  digits: DigitRule,
+) {
+  set_time_limit(120s)
+  expect_plain_model(pieces.map(piece => piece.spelling).join(""), digits)
 }
 
 test "tangled acronyms leave a name stable, whole and in its style" (
@@ -167,9 +150,9 @@ fn starts_in_style(name: Str, capitalization: Capitalization, style: Style, know
 
 fn is_word_in_style(word: Str, capitalization: Capitalization, known: [Text]) -> Bool {
   if not word.char_list().all(is_word_char) { return false }
-  if word == model_word(word, capitalization) { return true }
+  if word == model.recase(word, capitalization) { return true }
   capitalization is :capitalized and known.any(acronym => {
-    word.strip_prefix(acronym) is some(version) and version.char_list().all(char => char.is_digit())
+    word.strip_prefix(acronym) is some(version) and model.is_number(version)
   })
 }
 
