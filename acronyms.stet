@@ -1,6 +1,6 @@
 // Keeps the user's acronyms, finds them in names, and spells them.
 
-import ./characters { kind_of, to_capital, to_lower, to_upper, without_case }
+import ./characters { is_letter_or_digit, kind_of, to_capital, to_lower, to_upper, without_case }
 import ./style { Style }
 import ./words { DigitRule, Letter, are_same_letters, chunks_of }
 
@@ -22,7 +22,9 @@ pub type Acronyms {
   forms: Set<List<Char>> = Set(),
   longest_form: Size = 0,
 }
-  claim every key, spelling in @spellings { key.size == spelling.size }
+  claim every key, spelling in @spellings {
+    is_word(spelling) and key == spelling.map(without_case)
+  }
 
 pub fn Acronyms.new(spellings: [Text]) -> Acronyms fails AcronymError {
   var acronyms = Acronyms {}
@@ -138,14 +140,12 @@ pub fn Acronyms.recase(self, letters: [Letter], style: Style) -> List<Letter> {
     word = letters[start..][..words.first_word_size(letters[start..])]
     spelling = @spelling_of(word) else continue
 
-    // With no separator, only its first capital shows where the word starts, as in myIOSApp.
-    from = if style.separator.is_empty() { 1 } else { 0 }
-    for at in from..spelling.size {
+    for at, char in spelling {
       invariant if are_same_letters(letters, letters) { are_same_letters(recased, letters) }
 
-      char = word[at].char
-      is_capital = kind_of(spelling[at]) is :capital
-      recased[start + at].char = if is_capital { to_capital(char) } else { to_lower(char) }
+      // With no separator, only its first capital shows where the word starts, as in myIOSApp.
+      needs_capital = at == 0 and style.separator.is_empty()
+      recased[start + at].char = if needs_capital { to_capital(char) } else { char }
     }
   }
 
@@ -154,11 +154,21 @@ pub fn Acronyms.recase(self, letters: [Letter], style: Style) -> List<Letter> {
 
 // Returns the spelling of the acronym that a word is, or is a version of.
 fn Acronyms.spelling_of(self, word: [Letter]) -> List<Char>? {
-  claim if result is some(spelling) { spelling.size <= word.size }
+  claim if result is some(spelling) {
+    spelling.size <= word.size and every at, char in spelling {
+      kind_of(char).is_kept() and without_case(char) == without_case(word[at].char)
+    }
+  }
 
   if @spellings.is_empty() { return none }
   key = word.map(letter => without_case(letter.char))
   if @spellings.get(key) is some(spelling) { return spelling }
   last_letter = try word.find_last_where(letter => not is_digit(letter))
   try @spellings.get(key[..=last_letter])
+}
+
+// The claims are written in terms of these definitions, which are never compiled.
+
+spec fn is_word(spelling: [Char]) -> Bool {
+  spelling.size > 0 and every char in spelling { is_letter_or_digit(char) }
 }

@@ -91,6 +91,12 @@ test "an acronym may mix cases and have digits" {
   expect Converter(snake, known, :own_word).convert("UTF8ToUTF16") == "utf8_to_utf_16"
 }
 
+test "an acronym gets the very letters that were listed, and not just their cases" {
+  expect Converter(title, ["İBB"]).convert("ibb_no") == "İBB No"
+  expect Converter(pascal, ["İBB", "XML"]).convert("ibb_xml") == "İBBXML"
+  expect Converter(title, ["ΟΔός"]).convert("ΟΔΌΣ") == "ΟΔός"
+}
+
 test "acronyms are written as ordinary words if their capitals would blur a word break" {
   expect convert_known("x_url", pascal) == "XUrl"
   expect convert_known("url_x", pascal) == "UrlX"
