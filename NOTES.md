@@ -22,9 +22,9 @@
 - A capitalized word that begins with a digit has no capital, as in `1st`.
 - Under every digit rule, a capital before a small letter starts a word, so `10Items` is two.
 - An acronym is letters and digits only, and two spellings of the same one are refused.
-- An acronym holds together whatever the digit rule says, but never across punctuation.
-- An acronym is recognized as it was listed, in lower case, in capitals or capitalized. One is parted from its neighbour only at a capital, and only if the whole run is acronyms, so `ID` isn't found in `IDEA`.
+- An acronym holds together whatever the digit rule says, but never across punctuation. The exception is a name whose acronyms have to be written as ordinary words: with `:own_word`, `xmlhttp_utf8` in upper snake case is `XML_HTTP_UTF_8`.
+- An acronym is recognized as it was listed, in lower case, in capitals or capitalized, and as listed but with a first capital, as in `EBay`. One is parted from its neighbour only at a capital, and only if the whole run is acronyms, so `ID` isn't found in `IDEA`.
 - A word that's wholly made of acronyms is parted once it's in capitals: with `XML` and `HTTP`, `xmlhttp` in upper snake case is `XML_HTTP`.
-- A plural such as `IDs` is read as one word. It's written `Ids` unless `IDs` is listed too.
+- A plural such as `IDs` is read as one word. It's written `Ids` unless `IDs` is listed too, and the digit rule may then part it, so `EC2s` in snake case is `ec2_s`.
 - An acronym keeps its spelling before digits in the same word, as in `OAuth2`.
 - With no separator, a capitalized acronym always begins with a capital, as in `myIOSApp`.

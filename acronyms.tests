@@ -26,6 +26,11 @@ test "an acronym holds together across its own capitals and digits" {
   expect read("my_{form}Host", ["IPv6"], digits) == "my {form} Host"
 }
 
+test "an acronym is recognized with a first capital, but not in any other mix of cases" {
+  expect read("myEBay", ["eBay"]) == "my EBay"
+  expect read("myEBAy", ["eBay"]) == "my EB Ay"
+}
+
 test "an acronym doesn't join words that were meant to be apart" {
   expect read("i_d", ["ID"]) == "i d"
   expect read("aId", ["AID"]) == "a Id"
@@ -33,6 +38,7 @@ test "an acronym doesn't join words that were meant to be apart" {
 
 test "an acronym keeps its plural and its version" {
   expect read("userIDsByURLs", ["ID", "URL"]) == "user IDs By URLs"
+  expect read("userIDe", ["ID"]) == "user I De"
   expect read("OAuth2Token", ["OAuth"]) == "OAuth2 Token"
   expect read("OAuth2Token", ["OAuth"], :own_word) == "OAuth 2 Token"
   expect read("S300", ["S3"], :own_word) == "S 300"

@@ -103,6 +103,11 @@ test "acronyms are written as ordinary words if their capitals would blur a word
   expect Converter(pascal, ["AB", "CD", "ABCD"]).convert("ab_cd") == "AbCd"
 }
 
+test "acronyms that are written as ordinary words are still read as acronyms" {
+  expect convert_known("x_XMLHTTP", pascal) == "XXmlHttp"
+  expect convert_known("x_OAuth", pascal) == "XOauth"
+}
+
 test "acronyms keep their spelling when other words run together" {
   expect convert_known("user_id_point_x_y", camel) == "userIDPointXy"
   expect convert_known("xml_http_2", pascal) == "XMLHTTP2"
@@ -112,6 +117,11 @@ test "acronyms keep their spelling when other words run together" {
 test "a word in capitals that's made of acronyms settles as those acronyms" {
   expect convert_known("xmlhttp", snake) == "xmlhttp"
   expect convert_known("xmlhttp", upper_snake) == "XML_HTTP"
+}
+
+test "an acronym that's written as an ordinary word follows the digit rule" {
+  expect Converter(upper_snake, known, :own_word).convert("xmlhttp_utf8") == "XML_HTTP_UTF_8"
+  expect Converter(snake, ["EC2"]).convert("listEC2s") == "list_ec2_s"
 }
 
 test "a bad acronym is refused" {

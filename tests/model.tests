@@ -32,15 +32,32 @@ pub fn letters_of(name: Str) -> List<Char> { upper(name).chars.filter(is_word_ch
 
 pub fn is_number(text: Str) -> Bool { text.chars.all(is_digit) }
 
+pub fn leading_digits(text: Str) -> Text {
+  text.first_chars(text.char_list().find_where(char => not is_digit(char)) else text.size)
+}
+
+pub fn without_version(word: Str) -> Str {
+  word.first_chars((word.char_list().find_last_where(char => not is_digit(char)) else -1) + 1)
+}
+
+pub fn starts_with_capital(text: Str) -> Bool { text.first_chars(1).chars.any(is_capital) }
+
+pub fn with_first_capital(word: Str) -> Text {
+  first = word.first_chars(1)
+  upper(first) + word[first.size..]
+}
+
 pub fn recase(word: Str, capitalization: Capitalization) -> Text {
   match capitalization {
     :lower => lower(word)
     :upper => upper(word)
-    :capitalized => {
-      first = word.first_chars(1)
-      upper(first) + lower(word[first.size..])
-    }
+    :capitalized => with_first_capital(lower(word))
   }
+}
+
+pub fn parts_between_punctuation(name: Str) -> List<Text> {
+  visible = name.chars.filter(char => not is_silent(char))
+  visible.split_where(char => not is_word_char(char)).map(part => Text.from_chars(part))
 }
 
 pub fn words(name: Str, digits: DigitRule) -> List<Text> {
@@ -63,12 +80,15 @@ pub fn words(name: Str, digits: DigitRule) -> List<Text> {
   spaced.words().map(word => "{word}")
 }
 
-pub fn convert(name: Str, style: Style, digits: DigitRule) -> Text {
-  var recased = words(name, digits)
-  for at, edit word in recased {
+pub fn write(take words: List<Text>, style: Style) -> Text {
+  for at, edit word in words {
     word = recase(word, if at == 0 { style.first } else { style.later })
   }
 
-  written = recased.join(style.separator)
+  words.join(style.separator)
+}
+
+pub fn convert(name: Str, style: Style, digits: DigitRule) -> Text {
+  written = write(words(name, digits), style)
   if written == name { written } else { convert(written, style, digits) }
 }

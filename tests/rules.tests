@@ -2,6 +2,7 @@
 
 import name_case { Capitalization, Converter, DigitRule, Style }
 import random
+import ./acronym_model
 import ./model { is_word_char, letters_of }
 
 // Names are built from a few pieces, so that single letters and acronyms often touch.
@@ -131,6 +132,54 @@ test "tangled acronyms leave a name stable, whole and in its style" (
   }
 }
 
+fn expect_acronym_model(name: Str, styles: [Style], known: [Text], digits: DigitRule) {
+  expect Converter(name_case.snake, known, digits).words(name)
+    == acronym_model.words(name, known, digits)
+  for style in styles {
+    expect Converter(style, known, digits).convert(name)
+      == acronym_model.convert(name, style, known, digits)
+  }
+}
+
+test "tangled acronyms split and convert as the model says" (
+  pieces: FewPieces,
+  acronyms: Set<Acronym>,
+  digits: DigitRule,
+) {
+  set_time_limit(120s)
+  known = acronyms.map(acronym => "{acronym.spelling}")
+  expect_acronym_model(name_of(pieces), all_styles(), known, digits)
+}
+
+const main_styles: List<Style> = [
+  name_case.camel,
+  name_case.pascal,
+  name_case.snake,
+  name_case.upper_snake,
+  name_case.title,
+]
+
+test "every short name with acronyms converts as the model says" {
+  set_time_limit(120s)
+  known: List<Text> = each(["AB", "bA"], ["A", "ABa", "A1", "1b"])
+  digits = each(DigitRule.all)
+  for name in names_up_to(4, "aAbB1_") { expect_acronym_model(name, main_styles, known, digits) }
+}
+
+test "an acronym is recognized in its forms, and in no other case or ending" {
+  set_time_limit(120s)
+  known: List<Text> = ["iOS", "XML"]
+  for first in "iI".chars {
+    for rest in ["os", "oS", "Os", "OS"] {
+      for last in "abcdefghijklmnopqrstuvwxyzS2 ".chars {
+        for name in ["{first}{rest}{last}", "XML{first}{rest}{last}XML"] {
+          expect_acronym_model(name, main_styles, known, :with_previous)
+        }
+      }
+    }
+  }
+}
+
 fn is_in_style(name: Str, style: Style, known: [Text]) -> Bool {
   name.is_empty() or starts_in_style(name, style.first, style, known)
 }
@@ -156,16 +205,16 @@ fn is_word_in_style(word: Str, capitalization: Capitalization, known: [Text]) ->
   })
 }
 
-table Word | spelling: Str {
-  user     | "user"
-  idea     | "idea"
-  x        | "x"
-  id       | "id"
-  xml      | "xml"
-  http     | "http"
-  https    | "https"
-  ios      | "ios"
-  oauth    | "oauth"
+table Word | spelling: Str | title: Str {
+  user     | "user"        | "User"
+  idea     | "idea"        | "Idea"
+  x        | "x"           | "X"
+  id       | "id"          | "ID"
+  xml      | "xml"         | "XML"
+  http     | "http"        | "HTTP"
+  https    | "https"       | "HTTPS"
+  ios      | "ios"         | "iOS"
+  oauth    | "oauth"       | "OAuth"
 }
 
 test "no word break is lost unless two single letters touch" (words: List<Word>) {
@@ -177,6 +226,18 @@ test "no word break is lost unless two single letters touch" (words: List<Word>)
     converted = Converter(style, known).convert(name)
     expect Converter(name_case.snake, known).convert(converted) == name
   }
+}
+
+test "every acronym is spelled as it was listed, unless a single letter is in the way" (
+  words: List<Word>,
+) {
+  known: List<Text> = ["ID", "XML", "HTTP", "HTTPS", "iOS", "OAuth"]
+  name = words.map(word => word.spelling).join("_")
+  expect Converter(name_case.title, known).convert(name) == words.map(word => word.title).join(" ")
+
+  longer = words.filter(word => word is not :x)
+  expect Converter(name_case.pascal, known).convert(longer.map(word => word.spelling).join("_"))
+    == longer.map(word => model.with_first_capital(word.title)).join("")
 }
 
 test "the report has exactly the pairs that collide, in any order" (

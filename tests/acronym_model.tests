@@ -1,0 +1,103 @@
+// The model's rules for acronyms, from README.md and NOTES.md. It works on whole words, by trying
+// every acronym in every form.
+
+import name_case { Capitalization, DigitRule, Style }
+import ./model
+
+fn forms(acronym: Str) -> List<Text> {
+  [
+    "{acronym}",
+    "{acronym}s",
+    model.with_first_capital(acronym),
+    model.recase(acronym, :lower),
+    model.recase(acronym, :upper),
+    model.recase(acronym, :capitalized),
+  ]
+}
+
+// Takes `size` bytes off the front of some words, which may cut one of them in two.
+fn after(words: [Text], size: Int) -> List<Text> {
+  if size == 0 { return copy words }
+  if size >= words[0].size { return after(words[1..], size - words[0].size) }
+  rest: List<Text> = ["{words[0][size..]}"]
+  rest + words[1..]
+}
+
+// Returns what's left of a word that's cut at `size` bytes, or "" if that's a word break.
+fn rest_of_word(words: [Text], size: Int) -> Text {
+  if size <= words[0].size { return "{words[0][size..]}" }
+  rest_of_word(words[1..], size - words[0].size)
+}
+
+// Returns the longest acronym that some ordinary words begin with, along with its version.
+fn leading_acronym(words: [Text], known: [Text]) -> Text? {
+  text = words.join("")
+  var found = List<Text>()
+  for form in known.flat_map(acronym => forms(acronym)) {
+    if not text.starts_with(form) { continue }
+
+    var word = copy form
+    if model.without_version(form) == form {
+      word.add(model.leading_digits(rest_of_word(words, form.size)))
+    }
+
+    // It can only be parted from the rest of a word at a capital that begins another acronym.
+    rest = rest_of_word(words, word.size)
+    is_parted = model.starts_with_capital(rest)
+      and leading_acronym(after(words, word.size), known) is not none
+    if rest.is_empty() or is_parted { found.push(word) }
+  }
+
+  found.max_by(word => word.size)
+}
+
+pub fn words(name: Str, known: [Text], digits: DigitRule) -> List<Text> {
+  var words = List<Text>()
+  for part in model.parts_between_punctuation(name) {
+    var rest = model.words(part, digits)
+    while not rest.is_empty() {
+      word = leading_acronym(rest, known) else rest[0]
+      words.push(word)
+      rest = after(rest, word.size)
+    }
+  }
+
+  words
+}
+
+fn spell(word: Str, capitalization: Capitalization, style: Style, known: [Text]) -> Text {
+  plain = model.recase(word, capitalization)
+  if capitalization is not :capitalized { return plain }
+  for stem in [word, model.without_version(word)] {
+    acronym = known.first_where(it => model.letters_of(it) == model.letters_of(stem)) else continue
+    spelled = acronym + word[stem.size..]
+    return if style.separator.is_empty() { model.with_first_capital(spelled) } else { spelled }
+  }
+
+  plain
+}
+
+fn spelled_words(name: Str, style: Style, known: [Text], digits: DigitRule) -> List<Text> {
+  var spelled = words(name, known, digits)
+  for at, edit word in spelled {
+    word = spell(word, if at == 0 { style.first } else { style.later }, style, known)
+  }
+
+  spelled
+}
+
+// Returns the spelling with acronyms, unless it would blur a word break.
+fn with_acronyms(name: Str, style: Style, known: [Text], digits: DigitRule) -> Text? {
+  spelled = spelled_words(name, style, known, digits)
+  written = spelled.join(style.separator)
+  if spelled_words(written, style, known, digits) == spelled { written } else { none }
+}
+
+pub fn convert(name: Str, style: Style, known: [Text], digits: DigitRule) -> Text {
+  if with_acronyms(name, style, known, digits) is some(written) { return written }
+  if model.convert(name, style, digits) == name { return name }
+
+  // The same words are written as ordinary ones, and then taken as they read.
+  plain = model.convert(model.write(words(name, known, digits), style), style, digits)
+  with_acronyms(plain, style, known, digits) else plain
+}
