@@ -27,12 +27,28 @@ pub type Acronyms {
   }
 
 pub fn Acronyms.new(spellings: [Text]) -> Acronyms fails AcronymError {
+  claim succeeds == are_good_acronyms(spellings)
+  claim if succeeds { result.are_exactly(spellings) }
+
   var acronyms = Acronyms {}
-  for spelling in spellings { acronyms.add(spelling) }
+  for at, spelling in spellings {
+    invariant are_good_acronyms(spellings[..at]) and acronyms.are_exactly(spellings[..at])
+
+    acronyms.add(spelling)
+  }
+
   acronyms
 }
 
 fn Acronyms.add(edit self, text: Str) fails AcronymError {
+  spec chars = text.chars.remaining()
+
+  claim succeeds == (is_word(chars) and ((old @spellings).get(key_of(text)) else chars) == chars)
+  claim if succeeds { @spellings.get(key_of(text)) == chars }
+  claim every other: List<Char> {
+    other == key_of(text) or @spellings.get(other) == (old @spellings).get(other)
+  }
+
   spelling = text.char_list()
 
   // Punctuation never survives a conversion, so an acronym such as R&D could never be written.
@@ -172,3 +188,22 @@ fn Acronyms.spelling_of(self, word: [Letter]) -> List<Char>? {
 spec fn is_word(spelling: [Char]) -> Bool {
   spelling.size > 0 and every char in spelling { is_letter_or_digit(char) }
 }
+
+// Each is one word of letters and digits, and no two differ only in their case.
+pub spec fn are_good_acronyms(listed: [Text]) -> Bool {
+  every one in listed {
+    is_word(one.chars.remaining()) and every other in listed {
+      if key_of(one) == key_of(other) { one.chars.remaining() == other.chars.remaining() }
+    }
+  }
+}
+
+// Every acronym that was listed is known, in that spelling, and no other is.
+pub spec fn Acronyms.are_exactly(self, listed: [Text]) -> Bool {
+  (every text in listed { @spellings.get(key_of(text)) == text.chars.remaining() })
+    and every _, spelling in @spellings {
+      any text in listed { spelling == text.chars.remaining() }
+    }
+}
+
+spec fn key_of(text: Str) -> [Char] { text.chars.remaining().map(without_case) }

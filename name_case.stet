@@ -7,7 +7,7 @@ pub module
 
 must only panic explicitly
 
-import ./acronyms as known_acronyms { Acronyms }
+import ./acronyms as known_acronyms { Acronyms, are_good_acronyms }
 import ./speller { Speller }
 import ./style as styles
 import ./words
@@ -35,8 +35,10 @@ pub fn Converter.new(
   acronyms: [Text] = [],
   digits: DigitRule = :with_previous,
 ) -> Converter fails StyleError | AcronymError {
-  claim if succeeds { style.is_stable() }
-  claim if style.is_stable() and acronyms.is_empty() { succeeds }
+  claim never panics
+  claim terminates
+  claim succeeds == (style.is_stable() and are_good_acronyms(acronyms))
+  claim if succeeds { result.speller.is_set_to(style, acronyms, digits) }
 
   Converter { speller: Speller(style, Acronyms(acronyms), digits) }
 }

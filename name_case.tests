@@ -128,6 +128,16 @@ test "a bad acronym is refused" {
   expect Converter(camel, ["R&D"]) fails AcronymError.not_a_word("R&D")
 }
 
+test "a refusal can be shown to a person" {
+  expect "{AcronymError.not_a_word("R&D")}"
+    == `the acronym "R&D" isn't one word of letters and digits`
+  expect "{AcronymError.two_spellings("ID", "Id")}" == `one acronym is spelled both "ID" and "Id"`
+  expect "{StyleError.bad_separator('x')}"
+    == `the separator has "x", which wouldn't be read as a word break`
+  expect "{StyleError.capitals_run_into_lower}"
+    == "an upper-case word needs a separator before a lower-case one"
+}
+
 test "converting twice is converting once" (
   name: Text,
   first: Capitalization,

@@ -55,3 +55,7 @@ pub fn Speller.is_final(self, name: [Char]) -> Bool {
   spelling = @faithful_spelling(name) else return is_settled(name, @style, @digits)
   spelling == name
 }
+
+pub spec fn Speller.is_set_to(self, style: Style, acronyms: [Text], digits: DigitRule) -> Bool {
+  @style == style and @acronyms.are_exactly(acronyms) and @digits == digits
+}
