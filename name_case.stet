@@ -75,6 +75,8 @@ Collisions is Shown {
 // Converts each name, keeping their order. If different names would come out the same, it fails
 // with every such group.
 pub fn Converter.convert_all(self, names: [Text]) -> List<Text> fails Collisions {
+  claim never panics
+  claim terminates
   claim succeeds == @collisions(names).is_empty()
   claim if fails Collisions(report) { report.groups == @collisions(names) }
   claim if succeeds {
@@ -98,11 +100,14 @@ pub fn Converter.convert_all(self, names: [Text]) -> List<Text> fails Collisions
 // Returns every group of different names that would come out the same, sorted by their first
 // names. A name that's merely repeated doesn't collide with itself.
 pub fn Converter.collisions(self, names: [Text]) -> List<Collision> {
+  claim never panics
+  claim terminates
   claim every group in result { @is_collision(group, names) }
   claim @reports_every_collision(result, names)
   claim result.all_distinct(group => group.converted)
+  claim are_in_order(result)
 
-  @collisions_among(sorted_without_repeats(names))
+  in_order(@collisions_among(sorted_without_repeats(names)))
 }
 
 fn Converter.collisions_among(self, distinct: [Text]) -> List<Collision> {
@@ -138,6 +143,18 @@ fn Converter.collisions_among(self, distinct: [Text]) -> List<Collision> {
   collisions
 }
 
+// `group_by` leaves them in this order already, but doesn't claim to.
+fn in_order(take groups: List<Collision>) -> List<Collision> {
+  proved require every group in groups { group.names.size > 0 }
+  claim is_permutation(result, old groups)
+  claim every j in 0..result.size {
+    every i in 0..j { not (result[j].names[0] < result[i].names[0]) }
+  }
+
+  groups.sort_with((a, b) => a.names[0] < b.names[0])
+  groups
+}
+
 internal fn sorted_without_repeats(names: [Text]) -> List<Text> {
   claim result.strictly_sorted((a, b) => a < b)
   claim every name in result { names.has(name) }
@@ -167,5 +184,12 @@ pub spec fn Converter.reports_every_collision(self, groups: [Collision], names: 
         any group in groups { group.converted == @convert(one) }
       }
     }
+  }
+}
+
+// The groups are sorted by their first names.
+pub spec fn are_in_order(groups: [Collision]) -> Bool {
+  (every group in groups { group.names.size > 0 }) and every j in 0..groups.size {
+    every i in 0..j { groups[i].names[0] < groups[j].names[0] }
   }
 }

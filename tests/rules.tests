@@ -255,6 +255,9 @@ test "the report has exactly the pairs that collide, in any order" (
     }
   }
 
+  expect report.map(group => group.names[0]).is_sorted()
+  expect report.all(group => group.names.is_sorted())
+
   var rng = random.new(seed)
   rng.shuffle(edit names)
   expect converter.collisions(names) == report
