@@ -90,6 +90,7 @@ fn with_first_capital(word: [Char]) -> List<Char> {
 // both joins words, as in OAuth, and parts them, as in XMLHTTP.
 pub fn Acronyms.split(self, name: [Char], digits: DigitRule) -> List<Letter> {
   claim are_same_letters(result, chunks_of(name))
+  claim every at, letter in result { letter.char == chunks_of(name)[at].char }
 
   chunks = words.split_at_punctuation(name)
   var letters = words.split_chunks(chunks, digits)

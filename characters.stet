@@ -99,7 +99,11 @@ spec fn is_case_of(other: Char, char: Char) -> Bool {
   other == char or other == unicode.upper_char(char) or (char == 'ß' and other == 'ẞ')
 }
 
+pub spec fn letters_and_digits(name: [Char]) -> [Char] {
+  name.filter(char => is_letter_or_digit(char))
+}
+
 // What a conversion has to preserve: a name's letters and digits, in order, apart from their case.
 pub spec fn essence(name: [Char]) -> [Char] {
-  name.filter(char => is_letter_or_digit(char)).map(char => without_case(char))
+  letters_and_digits(name).map(char => without_case(char))
 }

@@ -10,7 +10,9 @@ must only panic explicitly
 import ./acronyms as known_acronyms { Acronyms, are_good_acronyms }
 import ./speller { Speller }
 import ./style as styles
-import ./words
+import ./words { chars_of }
+import ./characters { letters_and_digits }
+import ./proofs/joining { chunks_have_the_letters }
 
 pub type Style = styles.Style
 pub type Capitalization = styles.Capitalization
@@ -45,6 +47,12 @@ pub fn Converter.new(
 
 // Returns the words of a name, with their case as it was.
 pub fn Converter.words(self, name: Str) -> List<Text> {
+  claim never panics
+  claim terminates
+  claim every word in result { not word.is_empty() }
+  claim chars_of(result) == letters_and_digits(name.chars.remaining())
+
+  proof chunks_have_the_letters(name.chars.remaining())
   words.texts(@speller.split(name.char_list()))
 }
 

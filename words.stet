@@ -88,8 +88,14 @@ pub fn first_word_size(letters: [Letter]) -> Size {
 }
 
 pub fn texts(letters: [Letter]) -> List<Text> {
+  claim every word in result { not word.is_empty() }
+  claim chars_of(result) == letters.map(letter => letter.char)
+
   var words = List<Text>()
-  for letter in letters {
+  for at, letter in letters {
+    invariant every word in words { not word.is_empty() }
+    invariant chars_of(words) == letters[..at].map(it => it.char)
+
     if letter.starts_word or words.is_empty() { words.push("") }
     words[words.size - 1].push_char(letter.char)
   }
@@ -98,6 +104,8 @@ pub fn texts(letters: [Letter]) -> List<Text> {
 }
 
 // The claims are written in terms of these definitions, which are never compiled.
+
+pub spec fn chars_of(words: [Text]) -> [Char] { words.flat_map(word => word.chars.remaining()) }
 
 pub spec fn chunks_of(name: [Char]) -> [Letter] {
   claim result.size <= name.size

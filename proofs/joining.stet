@@ -1,6 +1,6 @@
 // Shows that joining a name's words in a style neither loses a letter nor adds one.
 
-import ../characters { essence, kind_of, without_case }
+import ../characters { essence, kind_of, letters_and_digits, without_case }
 import ../style { Style, joined }
 import ../words { Letter, are_same_letters, chunks_of }
 
@@ -28,4 +28,10 @@ proof fn essence_of_joined(letters: [Letter], separator: [Char]) {
   prove essence(separator) == []
 
   if letters.size > 0 { essence_of_joined(letters[..letters.size - 1], separator) }
+}
+
+pub proof fn chunks_have_the_letters(name: [Char]) {
+  claim chunks_of(name).map(letter => letter.char) == letters_and_digits(name)
+
+  if name.size > 0 { chunks_have_the_letters(name[..name.size - 1]) }
 }
