@@ -159,7 +159,7 @@ fn in_order(take groups: List<Collision>) -> List<Collision> {
     every i in 0..j { not (result[j].names[0] < result[i].names[0]) }
   }
 
-  groups.sort_with((a, b) => a.names[0] < b.names[0])
+  groups.sort_with((a, b) => a.names < b.names)
   groups
 }
 
