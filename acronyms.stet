@@ -1,8 +1,10 @@
 // Keeps the user's acronyms, finds them in names, and spells them.
 
+part proofs/acronyms
+
 import ./characters { is_letter_or_digit, kind_of, to_capital, to_lower, to_upper, without_case }
 import ./style { Style }
-import ./words { DigitRule, Letter, are_same_letters, chunks_of }
+import ./words { DigitRule, Letter, are_same_letters, chunks_of, have_same_breaks, is_word_at }
 
 pub type AcronymError = not_a_word(Text) | two_spellings(Text, Text)
 
@@ -23,7 +25,7 @@ pub type Acronyms {
   longest_form: Size = 0,
 }
   claim every key, spelling in @spellings {
-    is_word(spelling) and key == spelling.map(without_case)
+    is_one_word(spelling) and key == spelling.map(without_case)
   }
 
 pub fn Acronyms.new(spellings: [Text]) -> Acronyms fails AcronymError {
@@ -43,7 +45,8 @@ pub fn Acronyms.new(spellings: [Text]) -> Acronyms fails AcronymError {
 fn Acronyms.add(edit self, text: Str) fails AcronymError {
   spec chars = text.chars.remaining()
 
-  claim succeeds == (is_word(chars) and ((old @spellings).get(key_of(text)) else chars) == chars)
+  claim succeeds
+    == (is_one_word(chars) and ((old @spellings).get(key_of(text)) else chars) == chars)
   claim if succeeds { @spellings.get(key_of(text)) == chars }
   claim every other: List<Char> {
     other == key_of(text) or @spellings.get(other) == (old @spellings).get(other)
@@ -147,26 +150,59 @@ fn is_digit(letter: Letter) -> Bool { kind_of(letter.char) is :digit }
 
 // Gives each letter its case in a style, with a capitalized acronym spelled as the user spelled it.
 pub fn Acronyms.recase(self, letters: [Letter], style: Style) -> List<Letter> {
-  claim if are_same_letters(letters, letters) { are_same_letters(result, letters) }
+  proved require every letter in letters { kind_of(letter.char).is_kept() }
+  claim are_same_letters(result, letters) and have_same_breaks(result, letters)
+  claim @are_in_style(result, style)
 
   var recased = style.recase(letters)
+  proof plain_words_are_in_style(self, recased, style)
   for start, letter in letters {
+    invariant are_same_letters(recased, letters) and have_same_breaks(recased, letters)
+    invariant @are_in_style(recased, style)
+
     if not letter.starts_word { continue }
     if (if start == 0 { style.first } else { style.later }) is not :capitalized { continue }
 
-    word = letters[start..][..words.first_word_size(letters[start..])]
-    spelling = @spelling_of(word) else continue
-
-    for at, char in spelling {
-      invariant if are_same_letters(letters, letters) { are_same_letters(recased, letters) }
-
-      // With no separator, only its first capital shows where the word starts, as in myIOSApp.
-      needs_capital = at == 0 and style.separator.is_empty()
-      recased[start + at].char = if needs_capital { to_capital(char) } else { char }
-    }
+    end = end_of_word(letters, start)
+    spelling = @spelling_of(letters[start..end]) else continue
+    spec before = recased
+    write_spelling(edit recased, start, spelling, style)
+    prove every at in start + spelling.size..end { is_digit(letters[at]) and is_digit(recased[at]) }
+    prove is_spelled_at(recased, start, end, spelling, style)
+    proof spelling_a_word_keeps_style(self, before, recased, start, end, style)
   }
 
   recased
+}
+
+fn end_of_word(letters: [Letter], start: Size) -> Size {
+  require start < letters.size
+  claim start < result <= letters.size
+  claim if letters[start].starts_word { is_word_at(letters, start, result) }
+
+  for at in start + 1..letters.size {
+    if letters[at].starts_word { return at }
+  }
+
+  letters.size
+}
+
+fn write_spelling(edit letters: [Letter], start: Size, spelling: [Char], style: Style) {
+  require start + spelling.size <= letters.size
+  claim have_same_breaks(letters, old letters)
+  claim every at, letter in letters {
+    if start <= at < start + spelling.size {
+      letter.char == char_of(spelling, at - start, style)
+    } else {
+      letter == (old letters)[at]
+    }
+  }
+
+  for at, char in spelling {
+    // With no separator, only its first capital shows where the word starts, as in myIOSApp.
+    needs_capital = at == 0 and style.separator.is_empty()
+    letters[start + at].char = if needs_capital { to_capital(char) } else { char }
+  }
 }
 
 // Returns the spelling of the acronym that a word is, or is a version of.
@@ -175,6 +211,11 @@ fn Acronyms.spelling_of(self, word: [Letter]) -> List<Char>? {
     spelling.size <= word.size and every at, char in spelling {
       kind_of(char).is_kept() and without_case(char) == without_case(word[at].char)
     }
+  }
+
+  claim if result is some(spelling) {
+    (any _, known in @spellings { known == spelling })
+      and every at in spelling.size..word.size { is_digit(word[at]) }
   }
 
   if @spellings.is_empty() { return none }
@@ -186,14 +227,14 @@ fn Acronyms.spelling_of(self, word: [Letter]) -> List<Char>? {
 
 // The claims are written in terms of these definitions, which are never compiled.
 
-spec fn is_word(spelling: [Char]) -> Bool {
+spec fn is_one_word(spelling: [Char]) -> Bool {
   spelling.size > 0 and every char in spelling { is_letter_or_digit(char) }
 }
 
 // Each is one word of letters and digits, and no two differ only in their case.
 pub spec fn are_good_acronyms(listed: [Text]) -> Bool {
   every one in listed {
-    is_word(one.chars.remaining()) and every other in listed {
+    is_one_word(one.chars.remaining()) and every other in listed {
       if key_of(one) == key_of(other) { one.chars.remaining() == other.chars.remaining() }
     }
   }
@@ -208,3 +249,49 @@ pub spec fn Acronyms.are_exactly(self, listed: [Text]) -> Bool {
 }
 
 spec fn key_of(text: Str) -> [Char] { text.chars.remaining().map(without_case) }
+
+// Each word has the style's case, or else is a known acronym where the style says `:capitalized`.
+pub spec fn Acronyms.are_in_style(self, letters: [Letter], style: Style) -> Bool {
+  every start in 0..letters.size {
+    every end in start + 1..=letters.size {
+      if is_word_at(letters, start, end) { @is_word_in_style(letters, start, end, style) }
+    }
+  }
+}
+
+spec fn Acronyms.is_word_in_style(
+  self,
+  letters: [Letter],
+  start: Int,
+  end: Int,
+  style: Style,
+) -> Bool {
+  capitalization = if start == 0 { style.first } else { style.later }
+  if start < 0 or end > letters.size { return false }
+  if every at in start..end { capitalization.suits(letters[at]) } { return true }
+  capitalization is :capitalized
+    and any _, spelling in @spellings { is_spelled_at(letters, start, end, spelling, style) }
+}
+
+// Whether `letters[start..end]` is that spelling, and then nothing but digits.
+spec fn is_spelled_at(
+  letters: [Letter],
+  start: Int,
+  end: Int,
+  spelling: [Char],
+  style: Style,
+) -> Bool {
+  0 <= start and start + spelling.size <= end <= letters.size and every at in start..end {
+    if at - start < spelling.size {
+      letters[at].char == char_of(spelling, at - start, style)
+    } else {
+      kind_of(letters[at].char) is :digit
+    }
+  }
+}
+
+spec fn char_of(spelling: [Char], at: Int, style: Style) -> Char {
+  require 0 <= at < spelling.size
+
+  if at == 0 and style.separator.is_empty() { to_capital(spelling[0]) } else { spelling[at] }
+}

@@ -53,6 +53,7 @@ pub fn to_lower(char: Char) -> Char {
 // Returns the same character for every case of a letter, such as Σ for σ, ς and Σ.
 pub fn without_case(char: Char) -> Char {
   claim is_case_of(result, char) or is_case_of(result, unicode.lower_char(char))
+  claim (kind_of(result) is :digit) == (kind_of(char) is :digit)
 
   to_capital(to_lower(char))
 }

@@ -1,6 +1,6 @@
 // Describes a style, and writes words in it.
 
-import ./characters { kind_of, to_capital, to_lower, to_upper }
+import ./characters { is_half_capital, kind_of, to_capital, to_lower, to_upper }
 import ./words { Letter, first_word_size, is_in_first_word }
 
 pub type Capitalization = lower | upper | capitalized
@@ -39,6 +39,7 @@ internal fn Style.refusal(self) -> StyleError? {
 // Gives each letter the case that it has in this style.
 internal fn Style.recase(self, letters: [Letter]) -> List<Letter> {
   claim @is_recased(result, letters)
+  claim @suits(result)
 
   second_word = first_word_size(letters)
   List.filled_by(letters.size, at => {
@@ -80,6 +81,23 @@ internal spec fn Style.is_stable(self) -> Bool {
 internal spec fn Style.is_recased(self, recased: [Letter], letters: [Letter]) -> Bool {
   recased.size == letters.size and every at, letter in letters {
     recased[at] == (if is_in_first_word(letters, at) { @first } else { @later }).apply(letter)
+  }
+}
+
+// Whether a letter's case suits its word. Unlike `is_recased`, this doesn't ask `apply`.
+internal spec fn Capitalization.suits(self, letter: Letter) -> Bool {
+  kind = kind_of(letter.char)
+  match self {
+    :lower => kind is not :capital
+    :upper => kind is not :small and not is_half_capital(letter.char)
+    :capitalized => if letter.starts_word { kind is not :small } else { kind is not :capital }
+  }
+}
+
+// Whether every word has this style's case, with no acronym spelled in its own way.
+internal spec fn Style.suits(self, letters: [Letter]) -> Bool {
+  every at, letter in letters {
+    (if is_in_first_word(letters, at) { @first } else { @later }).suits(letter)
   }
 }
 

@@ -139,6 +139,19 @@ pub spec fn is_well_formed(letters: [Letter], digits: DigitRule) -> Bool {
   }
 }
 
+// Whether `letters[start..end]` is one whole word.
+pub spec fn is_word_at(letters: [Letter], start: Int, end: Int) -> Bool {
+  0 <= start < end <= letters.size
+    and letters[start].starts_word
+    and (end == letters.size or letters[end].starts_word)
+    and every at in start + 1..end { not letters[at].starts_word }
+}
+
+pub spec fn have_same_breaks(letters: [Letter], others: [Letter]) -> Bool {
+  letters.size == others.size
+    and every at, letter in letters { letter.starts_word == others[at].starts_word }
+}
+
 pub spec fn is_in_first_word(letters: [Letter], at: Int) -> Bool {
   every other, letter in letters { not (1 <= other <= at and letter.starts_word) }
 }

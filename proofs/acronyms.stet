@@ -1,0 +1,41 @@
+// Shows that a name's words stay in their style as its acronyms are spelled, one at a time.
+
+part of acronyms
+
+import ../words { is_in_first_word }
+
+pub proof fn plain_words_are_in_style(acronyms: Acronyms, letters: [Letter], style: Style) {
+  require style.suits(letters)
+  claim acronyms.are_in_style(letters, style)
+
+  prove every start in 0..letters.size {
+    every end in start + 1..=letters.size {
+      if is_word_at(letters, start, end) {
+        every at in start..end { is_in_first_word(letters, at) == (start == 0) }
+      }
+    }
+  }
+}
+
+proof fn spelling_a_word_keeps_style(
+  acronyms: Acronyms,
+  before: [Letter],
+  after: [Letter],
+  start: Int,
+  end: Int,
+  style: Style,
+) {
+  require have_same_breaks(after, before), is_word_at(before, start, end)
+  require every at, letter in after { start <= at < end or letter == before[at] }
+  require acronyms.are_in_style(before, style), acronyms.is_word_in_style(after, start, end, style)
+  claim acronyms.are_in_style(after, style)
+
+  prove every from in 0..after.size {
+    every to in from + 1..=after.size {
+      if is_word_at(after, from, to) {
+        is_word_at(before, from, to)
+          and ((from == start and to == end) or to <= start or end <= from)
+      }
+    }
+  }
+}
