@@ -94,6 +94,7 @@ fn with_first_capital(word: [Char]) -> List<Char> {
 pub fn Acronyms.split(self, name: [Char], digits: DigitRule) -> List<Letter> {
   claim are_same_letters(result, chunks_of(name))
   claim every at, letter in result { letter.char == chunks_of(name)[at].char }
+  claim result.is_empty() or result[0].starts_word
 
   chunks = words.split_at_punctuation(name)
   var letters = words.split_chunks(chunks, digits)
@@ -101,6 +102,8 @@ pub fn Acronyms.split(self, name: [Char], digits: DigitRule) -> List<Letter> {
 
   var acronym_end: Size? = none
   for at, edit letter in letters {
+    invariant letters.is_empty() or (letters[0].starts_word and (at > 0 or acronym_end is none))
+
     if acronym_end is some(end) { letter.starts_word = at == end }
     if letter.starts_word { acronym_end = ends[at] }
   }

@@ -60,6 +60,11 @@ pub fn Converter.words(self, name: Str) -> List<Text> {
 pub fn Converter.convert(self, name: Str) -> Text {
   claim never panics
   claim terminates
+  claim @speller.is_in_style(
+    result.char_list(),
+    @speller.split(result.char_list()),
+    @speller.split_plainly(result.char_list()),
+  )
 
   Text.from_chars(@speller.spell(name.char_list()))
 }

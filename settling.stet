@@ -3,7 +3,7 @@
 part proofs/settling
 
 import ./characters { essence }
-import ./proofs/joining { joining_keeps_essence }
+import ./proofs/joining { joining_keeps_essence, joining_reads_back }
 import ./style { Style }
 import ./words { DigitRule, are_same_letters, chunks_of, is_well_formed, split }
 
@@ -35,5 +35,15 @@ pub fn settle(name: [Char], style: Style, digits: DigitRule) -> List<Char> {
 }
 
 pub fn is_settled(name: [Char], style: Style, digits: DigitRule) -> Bool {
-  style.join(style.recase(split(name, digits))) == name
+  claim if result and style.is_stable() {
+    style.is_joined(name, split(name, digits)) and style.suits(split(name, digits))
+  }
+
+  letters = style.recase(split(name, digits))
+  proof if style.is_stable() {
+    joining_reads_back(letters, style.separator.chars.remaining())
+  }
+
+  prove if style.is_stable() and style.join(letters) == name { split(name, digits) == letters }
+  style.join(letters) == name
 }

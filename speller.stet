@@ -2,7 +2,7 @@
 
 import ./acronyms { Acronyms }
 import ./characters { essence }
-import ./proofs/joining { joining_keeps_essence }
+import ./proofs/joining { joining_keeps_essence, joining_reads_back }
 import ./settling { is_settled, settle }
 import ./style { Style, StyleError }
 import ./words { DigitRule, Letter }
@@ -18,11 +18,15 @@ pub fn Speller.new(style: Style, take acronyms: Acronyms, digits: DigitRule) -> 
 
 pub fn Speller.split(self, name: [Char]) -> List<Letter> { @acronyms.split(name, @digits) }
 
+// Splits a name as if no acronyms were known. Only claims call this.
+pub fn Speller.split_plainly(self, name: [Char]) -> List<Letter> { words.split(name, @digits) }
+
 pub fn Speller.spell(self, name: [Char]) -> List<Char> {
   claim terminates
   claim @is_final(result)
   claim if @is_final(name) { result == name }
   claim essence(result) == essence(name)
+  claim @is_in_style(result, @split(result), @split_plainly(result))
 
   if @faithful_spelling(name) is some(spelling) { return spelling }
 
@@ -41,10 +45,16 @@ pub fn Speller.spell(self, name: [Char]) -> List<Char> {
 // Acronyms can overlap in too many ways to foresee, so this tries it.
 fn Speller.faithful_spelling(self, name: [Char]) -> List<Char>? {
   claim if result is some(spelling) { essence(spelling) == essence(name) }
+  claim if result is some(spelling) {
+    @style.is_joined(spelling, @split(spelling))
+      and @acronyms.are_in_style(@split(spelling), @style)
+  }
 
   letters = @read(name)
   proof joining_keeps_essence(letters, name, @style)
   spelling = @style.join(letters)
+  proof joining_reads_back(letters, @style.separator.chars.remaining())
+  prove if @read(spelling) == letters { @split(spelling) == letters }
   if @read(spelling) == letters { spelling } else { none }
 }
 
@@ -58,4 +68,11 @@ pub fn Speller.is_final(self, name: [Char]) -> Bool {
 
 pub spec fn Speller.is_set_to(self, style: Style, acronyms: [Text], digits: DigitRule) -> Bool {
   @style == style and @acronyms.are_exactly(acronyms) and @digits == digits
+}
+
+// Whether a name is in the style when it's read with its acronyms, or else when it's read without.
+// It's judged by the words that are read in it, since any run of letters could pass as camel case.
+pub spec fn Speller.is_in_style(self, name: [Char], read: [Letter], plain: [Letter]) -> Bool {
+  (@style.is_joined(name, read) and @acronyms.are_in_style(read, @style))
+    or (@style.is_joined(name, plain) and @style.suits(plain))
 }

@@ -1,6 +1,6 @@
 // Describes a style, and writes words in it.
 
-import ./characters { is_half_capital, kind_of, to_capital, to_lower, to_upper }
+import ./characters { is_half_capital, is_letter_or_digit, kind_of, to_capital, to_lower, to_upper }
 import ./words { Letter, first_word_size, is_in_first_word }
 
 pub type Capitalization = lower | upper | capitalized
@@ -98,6 +98,13 @@ internal spec fn Capitalization.suits(self, letter: Letter) -> Bool {
 internal spec fn Style.suits(self, letters: [Letter]) -> Bool {
   every at, letter in letters {
     (if is_in_first_word(letters, at) { @first } else { @later }).suits(letter)
+  }
+}
+
+// Whether a name is just those words, with one separator between each two.
+internal spec fn Style.is_joined(self, name: [Char], letters: [Letter]) -> Bool {
+  name == joined(letters, @separator.chars.remaining()) and every at, letter in letters {
+    is_letter_or_digit(letter.char) and (at > 0 or letter.starts_word)
   }
 }
 

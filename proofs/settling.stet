@@ -3,9 +3,9 @@
 
 part of settling
 
-import ../characters { kind_of }
+import ./joining { is_read_back }
 import ../style { joined }
-import ../words { Letter, ends_in_gap, is_in_first_word, is_split, is_word_start }
+import ../words { Letter, is_in_first_word, is_split, is_word_start }
 
 spec fn word_count(letters: [Letter]) -> Int {
   claim result >= 0
@@ -57,35 +57,6 @@ proof fn fewer_breaks(after: [Letter], before: [Letter]) {
   if after.size > 0 {
     fewer_breaks(after[..after.size - 1], before[..before.size - 1])
   }
-}
-
-// The same letters come back, and punctuation shows every word break or none of them.
-spec fn is_read_back(chunks: [Letter], letters: [Letter], has_separator: Bool) -> Bool {
-  chunks.size == letters.size and every at, letter in letters {
-    chunks[at].char == letter.char
-      and chunks[at].starts_word == (at == 0 or (has_separator and letter.starts_word))
-  }
-}
-
-proof fn joining_reads_back(letters: [Letter], separator: [Char]) {
-  require every char in separator { kind_of(char) is :punctuation }
-  require every letter in letters { kind_of(letter.char).is_kept() }
-  claim is_read_back(chunks_of(joined(letters, separator)), letters, separator.size > 0)
-  claim ends_in_gap(joined(letters, separator)) == (letters.size == 0)
-
-  if letters.last() is some(letter) {
-    before = letters[..letters.size - 1]
-    joining_reads_back(before, separator)
-    separator_is_a_gap(joined(before, separator), separator)
-  }
-}
-
-proof fn separator_is_a_gap(name: [Char], separator: [Char]) {
-  require every char in separator { kind_of(char) is :punctuation }
-  claim chunks_of(name + separator) == chunks_of(name)
-  claim ends_in_gap(name + separator) == (separator.size > 0 or ends_in_gap(name))
-
-  if separator.size > 0 { separator_is_a_gap(name, separator[..separator.size - 1]) }
 }
 
 // Inside a word, only the style `upper` has a capital. The letter before it isn't small, and the
