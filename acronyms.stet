@@ -4,7 +4,9 @@ part proofs/acronyms
 
 import ./characters { is_letter_or_digit, kind_of, to_capital, to_lower, to_upper, without_case }
 import ./style { Style }
-import ./words { DigitRule, Letter, are_same_letters, chunks_of, have_same_breaks, is_word_at }
+import ./words {
+  DigitRule, Letter, are_same_letters, chunks_of, have_same_breaks, is_word_at, keeps_breaks,
+}
 
 pub type AcronymError = not_a_word(Text) | two_spellings(Text, Text)
 
@@ -95,6 +97,7 @@ pub fn Acronyms.split(self, name: [Char], digits: DigitRule) -> List<Letter> {
   claim are_same_letters(result, chunks_of(name))
   claim every at, letter in result { letter.char == chunks_of(name)[at].char }
   claim result.is_empty() or result[0].starts_word
+  claim keeps_breaks(result, chunks_of(name))
 
   chunks = words.split_at_punctuation(name)
   var letters = words.split_chunks(chunks, digits)
@@ -103,6 +106,8 @@ pub fn Acronyms.split(self, name: [Char], digits: DigitRule) -> List<Letter> {
   var acronym_end: Size? = none
   for at, edit letter in letters {
     invariant letters.is_empty() or (letters[0].starts_word and (at > 0 or acronym_end is none))
+    invariant keeps_breaks(letters, chunks)
+    invariant if acronym_end is some(end) { at <= end and has_no_break(chunks, at, end) }
 
     if acronym_end is some(end) { letter.starts_word = at == end }
     if letter.starts_word { acronym_end = ends[at] }
@@ -114,7 +119,11 @@ pub fn Acronyms.split(self, name: [Char], digits: DigitRule) -> List<Letter> {
 // Returns, for each position, the end of the longest acronym that can start there. One counts only
 // if it's followed by a word break or by another that counts, so that ID isn't found in IDEA.
 fn Acronyms.find_ends(self, chunks: [Letter], letters: [Letter]) -> List<Size?> {
-  require chunks.size == letters.size
+  proved require keeps_breaks(letters, chunks)
+  claim result.size == letters.size
+  claim every start, found in result {
+    if found is some(end) { start < end and has_no_break(chunks, start + 1, end) }
+  }
 
   var ends = List<Size?>.filled(letters.size, none), form = List<Char>()
   for start in reverse 0..letters.size {
@@ -122,6 +131,8 @@ fn Acronyms.find_ends(self, chunks: [Letter], letters: [Letter]) -> List<Size?> 
 
     form.clear()
     for at in start..min(start + @longest_form, letters.size) {
+      invariant has_no_break(chunks, start + 1, at)
+
       if at > start and chunks[at].starts_word { break }
       form.push(letters[at].char)
       if not @forms.has(form) { continue }
@@ -140,6 +151,7 @@ fn Acronyms.find_ends(self, chunks: [Letter], letters: [Letter]) -> List<Size?> 
 // ends in a digit takes no more, since S300 isn't a version of S3.
 fn after_version(letters: [Letter], acronym_end: Size) -> Size {
   require 0 < acronym_end <= letters.size
+  claim acronym_end <= result <= letters.size and has_no_break(letters, acronym_end, result)
 
   if is_digit(letters[acronym_end - 1]) { return acronym_end }
   for at in acronym_end..letters.size {
@@ -229,6 +241,10 @@ fn Acronyms.spelling_of(self, word: [Letter]) -> List<Char>? {
 }
 
 // The claims are written in terms of these definitions, which are never compiled.
+
+spec fn has_no_break(letters: [Letter], from: Int, to: Int) -> Bool {
+  every at, letter in letters { not (from <= at < to and letter.starts_word) }
+}
 
 spec fn is_one_word(spelling: [Char]) -> Bool {
   spelling.size > 0 and every char in spelling { is_letter_or_digit(char) }

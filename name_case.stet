@@ -65,6 +65,7 @@ pub fn Converter.convert(self, name: Str) -> Text {
     @speller.split(result.char_list()),
     @speller.split_plainly(result.char_list()),
   )
+  claim @speller.style.keeps_gaps(result.char_list(), name.char_list())
 
   Text.from_chars(@speller.spell(name.char_list()))
 }

@@ -3,9 +3,9 @@
 part proofs/settling
 
 import ./characters { essence }
-import ./proofs/joining { joining_keeps_essence, joining_reads_back }
+import ./proofs/joining { joining_keeps_essence, joining_keeps_gaps, joining_reads_back }
 import ./style { Style }
-import ./words { DigitRule, are_same_letters, chunks_of, is_well_formed, split }
+import ./words { DigitRule, are_same_letters, chunks_of, is_well_formed, keeps_breaks, split }
 
 // Rewrites a name in a style until that changes nothing. Words can run together when there's no
 // separator, and they're then taken as they read: a_b_c is written ABC, which settles as Abc.
@@ -14,6 +14,7 @@ pub fn settle(name: [Char], style: Style, digits: DigitRule) -> List<Char> {
   claim terminates
   claim is_settled(result, style, digits)
   claim essence(result) == essence(name)
+  claim style.keeps_gaps(result, name)
 
   var letters = style.recase(split(name, digits))
   proof recasing_keeps_form(split(name, digits), letters, style, digits)
@@ -21,11 +22,13 @@ pub fn settle(name: [Char], style: Style, digits: DigitRule) -> List<Char> {
     // The letters are always well-formed words in the style, so reading back can only merge them.
     invariant is_well_formed(letters, digits) and style.is_recased(letters, letters)
     invariant are_same_letters(letters, chunks_of(name))
+    invariant style.separator.is_empty() or keeps_breaks(letters, chunks_of(name))
     decreases word_count(letters)
 
     written = style.join(letters)
     read_back = style.recase(split(written, digits))
     proof joining_keeps_essence(letters, name, style)
+    proof joining_keeps_gaps(letters, name, style)
     proof joining_reads_back(letters, style.separator.chars.remaining())
     if read_back == letters { return written }
     proof words_only_merge(letters, split(written, digits), read_back, style, digits)

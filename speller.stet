@@ -2,12 +2,12 @@
 
 import ./acronyms { Acronyms }
 import ./characters { essence }
-import ./proofs/joining { joining_keeps_essence, joining_reads_back }
+import ./proofs/joining { joining_keeps_essence, joining_keeps_gaps, joining_reads_back }
 import ./settling { is_settled, settle }
 import ./style { Style, StyleError }
 import ./words { DigitRule, Letter }
 
-pub type Speller { style: Style, acronyms: Acronyms, digits: DigitRule }
+pub type Speller { pub readonly style: Style, acronyms: Acronyms, digits: DigitRule }
   claim @style.is_stable()
 
 pub fn Speller.new(style: Style, take acronyms: Acronyms, digits: DigitRule) -> Speller
@@ -26,6 +26,7 @@ pub fn Speller.spell(self, name: [Char]) -> List<Char> {
   claim @is_final(result)
   claim if @is_final(name) { result == name }
   claim essence(result) == essence(name)
+  claim @style.keeps_gaps(result, name)
   claim @is_in_style(result, @split(result), @split_plainly(result))
 
   if @faithful_spelling(name) is some(spelling) { return spelling }
@@ -35,6 +36,7 @@ pub fn Speller.spell(self, name: [Char]) -> List<Char> {
 
   letters = @style.recase(@split(name))
   proof joining_keeps_essence(letters, name, @style)
+  proof joining_keeps_gaps(letters, name, @style)
   plain = settle(@style.join(letters), @style, @digits)
 
   // Settling may have merged the words that were in the acronyms' way.
@@ -45,6 +47,7 @@ pub fn Speller.spell(self, name: [Char]) -> List<Char> {
 // Acronyms can overlap in too many ways to foresee, so this tries it.
 fn Speller.faithful_spelling(self, name: [Char]) -> List<Char>? {
   claim if result is some(spelling) { essence(spelling) == essence(name) }
+  claim if result is some(spelling) { @style.keeps_gaps(spelling, name) }
   claim if result is some(spelling) {
     @style.is_joined(spelling, @split(spelling))
       and @acronyms.are_in_style(@split(spelling), @style)
@@ -52,6 +55,7 @@ fn Speller.faithful_spelling(self, name: [Char]) -> List<Char>? {
 
   letters = @read(name)
   proof joining_keeps_essence(letters, name, @style)
+  proof joining_keeps_gaps(letters, name, @style)
   spelling = @style.join(letters)
   proof joining_reads_back(letters, @style.separator.chars.remaining())
   prove if @read(spelling) == letters { @split(spelling) == letters }

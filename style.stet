@@ -1,7 +1,7 @@
 // Describes a style, and writes words in it.
 
 import ./characters { is_half_capital, is_letter_or_digit, kind_of, to_capital, to_lower, to_upper }
-import ./words { Letter, first_word_size, is_in_first_word }
+import ./words { Letter, chunks_of, first_word_size, is_in_first_word, keeps_breaks }
 
 pub type Capitalization = lower | upper | capitalized
 
@@ -106,6 +106,11 @@ internal spec fn Style.is_joined(self, name: [Char], letters: [Letter]) -> Bool 
   name == joined(letters, @separator.chars.remaining()) and every at, letter in letters {
     is_letter_or_digit(letter.char) and (at > 0 or letter.starts_word)
   }
+}
+
+// If there's a separator, `written` has one wherever punctuation parted two letters of `name`.
+internal spec fn Style.keeps_gaps(self, written: [Char], name: [Char]) -> Bool {
+  @separator.is_empty() or keeps_breaks(chunks_of(written), chunks_of(name))
 }
 
 pub spec fn joined(letters: [Letter], separator: [Char]) -> [Char] {

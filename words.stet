@@ -152,6 +152,13 @@ pub spec fn have_same_breaks(letters: [Letter], others: [Letter]) -> Bool {
     and every at, letter in letters { letter.starts_word == others[at].starts_word }
 }
 
+// Whether a word starts in `after` wherever one did in `before`.
+pub spec fn keeps_breaks(after: [Letter], before: [Letter]) -> Bool {
+  after.size == before.size and every at, letter in before {
+    if letter.starts_word { after[at].starts_word }
+  }
+}
+
 pub spec fn is_in_first_word(letters: [Letter], at: Int) -> Bool {
   every other, letter in letters { not (1 <= other <= at and letter.starts_word) }
 }

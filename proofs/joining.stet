@@ -3,7 +3,7 @@
 
 import ../characters { essence, kind_of, letters_and_digits, without_case }
 import ../style { Style, joined }
-import ../words { Letter, are_same_letters, chunks_of, ends_in_gap }
+import ../words { Letter, are_same_letters, chunks_of, ends_in_gap, keeps_breaks }
 
 pub proof fn joining_keeps_essence(letters: [Letter], name: [Char], style: Style) {
   require style.is_stable(), are_same_letters(letters, chunks_of(name))
@@ -64,4 +64,13 @@ proof fn separator_is_a_gap(name: [Char], separator: [Char]) {
   claim ends_in_gap(name + separator) == (separator.size > 0 or ends_in_gap(name))
 
   if separator.size > 0 { separator_is_a_gap(name, separator[..separator.size - 1]) }
+}
+
+pub proof fn joining_keeps_gaps(letters: [Letter], name: [Char], style: Style) {
+  require style.is_stable(), every letter in letters { kind_of(letter.char).is_kept() }
+  require style.separator.is_empty() or keeps_breaks(letters, chunks_of(name))
+  claim style.keeps_gaps(joined(letters, style.separator.chars.remaining()), name)
+
+  joining_reads_back(letters, style.separator.chars.remaining())
+  prove style.separator.is_empty() == (style.separator.chars.remaining().size == 0)
 }
