@@ -188,7 +188,7 @@ fn is_in_style(name: Str, style: Style, known: [Text]) -> Bool {
 fn starts_in_style(name: Str, capitalization: Capitalization, style: Style, known: [Text]) -> Bool {
   for size in reverse 1..=name.char_count() {
     word = name.first_chars(size)
-    if not is_word_in_style(word, capitalization, known) { continue }
+    if not is_word_in_style(word, capitalization, style, known) { continue }
     if word == name { return true }
     rest = name[word.size..].strip_prefix(style.separator) else continue
     if starts_in_style(rest, style.later, style, known) { return true }
@@ -197,12 +197,29 @@ fn starts_in_style(name: Str, capitalization: Capitalization, style: Style, know
   false
 }
 
-fn is_word_in_style(word: Str, capitalization: Capitalization, known: [Text]) -> Bool {
+fn is_word_in_style(
+  word: Str,
+  capitalization: Capitalization,
+  style: Style,
+  known: [Text],
+) -> Bool {
   if not word.char_list().all(is_word_char) { return false }
   if word == model.recase(word, capitalization) { return true }
   capitalization is :capitalized and known.any(acronym => {
-    word.strip_prefix(acronym) is some(version) and model.is_number(version)
+    spelled = if style.separator.is_empty() {
+      model.with_first_capital(acronym)
+    } else {
+      copy acronym
+    }
+
+    word.strip_prefix(spelled) is some(version) and model.is_number(version)
   })
+}
+
+test "with no separator, an acronym is in the style only if it begins with a capital" {
+  style = Style { separator: "", first: :capitalized, later: :lower }
+  expect Converter(style, ["bA"], :own_word).convert("BA") == "BA"
+  expect is_in_style("BA", style, ["bA"]) and not is_in_style("bA", style, ["bA"])
 }
 
 table Word | spelling: Str | title: Str {
