@@ -31,6 +31,12 @@ test "an acronym is recognized with a first capital, but not in any other mix of
   expect read("myEBAy", ["eBay"]) == "my EB Ay"
 }
 
+test "an acronym has just the forms that NOTES.md lists" {
+  expect Set.of(forms_of("iOS".char_list()).map(form => Text.from_chars(form)))
+    == Set<Text>.of(["iOS", "IOS", "ios", "Ios", "iOSs"])
+  expect read("ǄIXML", ["ǅi", "XML"]) == "ǄI XML"
+}
+
 test "an acronym doesn't join words that were meant to be apart" {
   expect read("i_d", ["ID"]) == "i d"
   expect read("aId", ["AID"]) == "a Id"
