@@ -29,34 +29,38 @@ fn rest_of_word(words: [Text], size: Int) -> Text {
   rest_of_word(words[1..], size - words[0].size)
 }
 
-// Returns the longest acronym that some ordinary words begin with, along with its version.
-fn leading_acronym(words: [Text], known: [Text]) -> Text? {
+// Returns each acronym that some ordinary words begin with, along with its version.
+fn leading_acronyms(words: [Text], all_forms: [Text]) -> List<Text> {
   text = words.join("")
-  var found = List<Text>()
-  for form in known.flat_map(acronym => forms(acronym)) {
-    if not text.starts_with(form) { continue }
+  all_forms.filter(form => text.starts_with(form)).map(form => {
+    ends_in_digit = model.without_version(form) != form
+    form + if ends_in_digit { "" } else { model.leading_digits(rest_of_word(words, form.size)) }
+  })
+}
 
-    var word = copy form
-    if model.without_version(form) == form {
-      word.add(model.leading_digits(rest_of_word(words, form.size)))
-    }
-
-    // It can only be parted from the rest of a word at a capital that begins another acronym.
-    rest = rest_of_word(words, word.size)
-    is_parted = model.starts_with_capital(rest)
-      and leading_acronym(after(words, word.size), known) is not none
-    if rest.is_empty() or is_parted { found.push(word) }
+// An acronym ends at a word break, or else where more of them, each with a capital, lead up to one.
+fn can_end_at(words: [Text], size: Int, all_forms: [Text]) -> Bool {
+  var cuts: List<Int> = [size], tried = 0
+  while tried < cuts.size {
+    cut = cuts[tried]
+    tried += 1
+    rest = rest_of_word(words, cut)
+    if rest.is_empty() { return true }
+    if not model.starts_with_capital(rest) { continue }
+    for next in leading_acronyms(after(words, cut), all_forms) { cuts.push_unique(cut + next.size) }
   }
 
-  found.max_by(word => word.size)
+  false
 }
 
 pub fn words(name: Str, known: [Text], digits: DigitRule) -> List<Text> {
+  all_forms = known.flat_map(acronym => forms(acronym))
   var words = List<Text>()
   for part in model.parts_between_punctuation(name) {
     var rest = model.words(part, digits)
     while not rest.is_empty() {
-      word = leading_acronym(rest, known) else rest[0]
+      found = leading_acronyms(rest, all_forms).filter(it => can_end_at(rest, it.size, all_forms))
+      word = found.max_by(it => it.size) else rest[0]
       words.push(word)
       rest = after(rest, word.size)
     }

@@ -166,6 +166,12 @@ test "every short name with acronyms converts as the model says" {
   for name in names_up_to(4, "aAbB1_") { expect_acronym_model(name, main_styles, known, digits) }
 }
 
+test "a long run of overlapping acronyms converts as the model says" {
+  known: List<Text> = ["A", "AB", "bA", "ABAB", "BaB"]
+  name = "AAB".repeat(12) + each("", "C")
+  expect_acronym_model(name, main_styles, known, :with_next)
+}
+
 test "an acronym is recognized in its forms, and in no other case or ending" {
   set_time_limit(120s)
   known: List<Text> = ["iOS", "XML"]
