@@ -8,11 +8,11 @@ pub module
 must only panic explicitly
 
 import ./acronyms as known_acronyms { Acronyms, are_good_acronyms }
+import ./characters { letters_and_digits }
+import ./proofs/joining { chunks_have_the_letters }
 import ./speller { Speller }
 import ./style as styles
 import ./words { chars_of }
-import ./characters { letters_and_digits }
-import ./proofs/joining { chunks_have_the_letters }
 
 pub type Style = styles.Style
 pub type Capitalization = styles.Capitalization
@@ -132,12 +132,6 @@ fn Converter.collisions_among(self, distinct: [Text]) -> List<Collision> {
 
   groups = distinct.group_by(name => @convert(name))
   prove every _, names in groups { names.strictly_sorted((a, b) => a < b) }
-
-  prove every converted, names in groups {
-    every name in distinct {
-      if @convert(name) == converted { names.has(name) }
-    }
-  }
 
   var collisions = List<Collision>()
   for converted, names in groups {

@@ -21,7 +21,11 @@ pub fn settle(name: [Char], style: Style, digits: DigitRule) -> List<Char> {
   loop {
     // The letters are always well-formed words in the style, so reading back can only merge them.
     invariant is_well_formed(letters, digits) and style.is_recased(letters, letters)
+
+    // No round loses a letter.
     invariant are_same_letters(letters, chunks_of(name))
+
+    // A separator shows every break, so words merge only where there's none.
     invariant style.separator.is_empty() or keeps_breaks(letters, chunks_of(name))
     decreases word_count(letters)
 

@@ -2,19 +2,9 @@
 
 part of acronyms
 
-import ../words { is_in_first_word }
-
-pub proof fn plain_words_are_in_style(acronyms: Acronyms, letters: [Letter], style: Style) {
+proof fn plain_words_are_in_style(acronyms: Acronyms, letters: [Letter], style: Style) {
   require style.suits(letters)
   claim acronyms.are_in_style(letters, style)
-
-  prove every start in 0..letters.size {
-    every end in start + 1..=letters.size {
-      if is_word_at(letters, start, end) {
-        every at in start..end { is_in_first_word(letters, at) == (start == 0) }
-      }
-    }
-  }
 }
 
 proof fn spelling_a_word_keeps_style(
@@ -30,6 +20,7 @@ proof fn spelling_a_word_keeps_style(
   require acronyms.are_in_style(before, style), acronyms.is_word_in_style(after, start, end, style)
   claim acronyms.are_in_style(after, style)
 
+  // Words don't overlap, so every other word is as it was.
   prove every from in 0..after.size {
     every to in from + 1..=after.size {
       if is_word_at(after, from, to) {
