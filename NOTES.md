@@ -16,7 +16,7 @@
 ## Other rules
 - The report is sorted by bytes: the names in each group, and the groups by their first names.
 - Results collide only if they're exactly equal. Text isn't normalized, so a precomposed `é` differs from `e` with an accent mark.
-- An accent mark is kept, and counts as a letter with no case. So do numerals such as `²`.
+- An accent mark is kept, and counts as a letter with no case. So do other marks, numerals such as `²` and `Ⅷ`, and Greek letters with an iota below, such as `ᾳ`. A mark that encloses, such as a keycap, is punctuation.
 - Case doesn't depend on the language or on a letter's neighbours: `I` becomes `i`, and a final `Σ` becomes `σ`.
 - A character that's two letters, such as `ǅ`, becomes `Ǆ` in a word in capitals. At the start of a capitalized word it stays as it is, and `ǆ` becomes `Ǆ`.
 - A capitalized word that begins with a digit has no capital, as in `1st`.

@@ -55,17 +55,26 @@ List each as it should be spelled, such as `HTTP`, `OAuth` or `UTF8`. It's read 
 
 ## What's proved
 These hold for every name, every accepted style, any acronyms and any digit rule.
+- Making a converter, `convert`, `words`, `collisions` and `convert_all` always end, and never panic, given enough memory.
 - Converting twice gives the same result as converting once.
-- `convert` always ends, and never panics.
-- A name keeps its letters and digits, in order, apart from their case.
-- The two kinds of style above are refused. Given no acronyms, every other is accepted.
-- `collisions` has one group for each spelling that two or more different names share, with exactly those names. The report is the same in whatever order they're given.
+- A name keeps its letters and digits, in order, apart from their case, and gains none. Those are Unicode's letters, marks and numbers, other than invisible ones and enclosing marks.
+- The result is in the style. It's words with one separator between each two, and no other punctuation. Each word has the style's case or, where that's `:capitalized`, may be a listed acronym in its own spelling, followed by any digits. With no separator, such an acronym has a first capital. The words are those that are read in the result, either with the acronyms or without them.
+- If the style has a separator, there's one wherever the name had punctuation between two letters or digits.
+- `words` returns exactly the name's letters and digits, in order and in their own case, and no word is empty.
+- A converter is refused exactly when its style is one of the two kinds above, an acronym isn't one word of letters and digits, or two acronyms differ only in case.
+- `collisions` has one group for each spelling that two or more different names share, with exactly those names. The names in a group are sorted, and the groups are sorted by their first names. The report is the same in whatever order the names are given.
 - `convert_all` fails with that report if it isn't empty, and otherwise returns each name's conversion.
 
+## What's checked on every call
+Whether a spelling with acronyms reads back. The plain spelling that's used otherwise is proved to.
+
 ## What's only tested
-- Which characters count as letters, digits or punctuation, and which are two cases of one letter. The proofs take those from the code.
-- Where words break, and that the result has the style's separators and capitals. Without acronyms, both are compared with a separate model.
-- Finding, spelling and refusing acronyms. Whether a spelling with acronyms reads back is checked on every call, and the plain spelling that's used otherwise is proved to.
+- Which letters are capital or small, which two are cases of one letter, and which dropped characters end a word. The proofs take those from the code, and the tests compare them with Unicode's tables for every character.
+- Where capitals, digits and acronyms break a word, and that nothing else does. The proofs would allow too few breaks, or too many.
+- That an acronym is found and does get its spelling. The proofs would allow it to be written as an ordinary word.
+- Which error a refusal has, the wording of the messages, and what the six built-in styles are.
+
+Splitting and converting are also compared with a separate model in tests/. Without acronyms, that includes some Greek and Cyrillic letters, accent marks and apostrophes.
 
 ## Speed
 A typical name takes about 15 microseconds, and twice that in a batch. Time grows in step with a name's length, except in a style with no separator, an `:upper` first word and `:capitalized` later ones, where a contrived name can take quadratic time (half a second for 8 KB).
