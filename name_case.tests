@@ -88,6 +88,7 @@ test "an acronym may mix cases and have digits" {
   expect convert_known("my_ios_oauth2_key", title) == "My iOS OAuth2 Key"
   expect convert_known("my_ios_oauth2_key", camel) == "myIOSOAuth2Key"
   expect convert_known("myIOSOAuth2Key", upper_snake) == "MY_IOS_OAUTH2_KEY"
+  expect convert_known("to_utf8", camel) == "toUTF8"
   expect Converter(snake, known, :own_word).convert("UTF8ToUTF16") == "utf8_to_utf_16"
 }
 

@@ -161,7 +161,7 @@ const main_styles: List<Style> = [
 
 test "every short name with acronyms converts as the model says" {
   set_time_limit(120s)
-  known: List<Text> = each(["AB", "bA"], ["A", "ABa", "A1", "1b"])
+  known: List<Text> = each(["AB", "bA"], ["A", "ABa", "A1", "1b"], ["aB1", "1B"])
   digits = each(DigitRule.all)
   for name in names_up_to(4, "aAbB1_") { expect_acronym_model(name, main_styles, known, digits) }
 }
