@@ -180,3 +180,9 @@ test "a very long name settles" {
   expect convert("a_".repeat(20_000), pascal) == "A" + "a".repeat(19_999)
   expect convert_known("XMLHTTP".repeat(5_000), kebab) + "-" == "xml-http-".repeat(5_000)
 }
+
+test "a first word in capitals takes in a long chain of words without stalling" {
+  style = Style { separator: "", first: :upper, later: :capitalized }
+  expect convert("a" + "_b名c".repeat(30_000) + "_end", style)
+    == "A" + "B名C".repeat(30_000) + "End"
+}
