@@ -56,6 +56,7 @@ List each as it should be spelled, such as `HTTP`, `OAuth` or `UTF8`. It's read 
 ## What's proved
 These hold for every name, every accepted style, any acronyms and any digit rule.
 - Making a converter, `convert`, `words`, `collisions` and `convert_all` always end, and never panic, given enough memory.
+- `convert` reads a name, or a spelling of it, at most 12 times, however long it is.
 - Converting twice gives the same result as converting once.
 - A name keeps its letters and digits, in order, apart from their case, and gains none. Those are Unicode's letters, marks and numbers, other than invisible ones and enclosing marks.
 - The result is in the style. It's words with one separator between each two, and no other punctuation. Each word has the style's case or, where that's `:capitalized`, may be a listed acronym in its own spelling, followed by any digits. With no separator, such an acronym has a first capital. The words are those that are read in the result, either with the acronyms or without them.
@@ -72,9 +73,10 @@ Whether a spelling with acronyms reads back. The plain spelling that's used othe
 - Which letters are capital or small, which two are cases of one letter, and which dropped characters end a word. The proofs take those from the code, and the tests compare them with Unicode's tables for every character.
 - Where capitals, digits and acronyms break a word, and that nothing else does. The proofs would allow too few breaks, or too many.
 - That an acronym is found and does get its spelling. The proofs would allow it to be written as an ordinary word.
+- How long each reading of a name takes.
 - Which error a refusal has, the wording of the messages, and what the six built-in styles are.
 
 Splitting and converting are also compared with a separate model in tests/. Without acronyms, that includes some Greek and Cyrillic letters, accent marks and apostrophes.
 
 ## Speed
-A typical name takes about 15 microseconds, and twice that in a batch. Time grows in step with a name's length, except in a style with no separator, an `:upper` first word and `:capitalized` later ones, where a contrived name can take quadratic time (half a second for 8 KB).
+A typical name takes about 15 microseconds, and twice that in a batch. Time grows in step with a name's length, in every style.

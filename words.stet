@@ -55,13 +55,22 @@ pub fn is_word_start(letters: [Letter], at: Size, digits: DigitRule) -> Bool {
   require at < letters.size
   claim never panics
 
-  if at == 0 or letters[at].starts_word { return true }
-  before = kind_of(letters[at - 1].char)
-  kind = kind_of(letters[at].char)
-  if digits.breaks_between(before, kind) { return true }
+  if at == 0 or letters[at].starts_word or breaks_after_any_case(letters, at, digits) {
+    return true
+  }
 
-  // This finds the B of fooBar, and the S of HTTPServer.
-  kind is :capital and (before is :small or continues_small(letters, at + 1))
+  // This finds the B of fooBar.
+  kind_of(letters[at].char) is :capital and kind_of(letters[at - 1].char) is :small
+}
+
+// Whether a word would start here whatever the case of the letter before, as at the S of
+// HTTPServer.
+pub fn breaks_after_any_case(letters: [Letter], at: Size, digits: DigitRule) -> Bool {
+  require 0 < at < letters.size
+
+  kind = kind_of(letters[at].char)
+  digits.breaks_between(kind_of(letters[at - 1].char), kind)
+    or (kind is :capital and continues_small(letters, at + 1))
 }
 
 fn DigitRule.breaks_between(self, before: Kind, after: Kind) -> Bool {

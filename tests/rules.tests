@@ -94,6 +94,19 @@ test "every short name converts as the model says, in every style" {
   }
 }
 
+test "a first word in capitals takes in just the words that the model says" {
+  set_time_limit(120s)
+  style = Style { separator: "", first: :upper, later: :capitalized }
+  digits = each(DigitRule.all)
+  converter = Converter(style, digits: digits)
+
+  // Each x is a word whose capital has no small letter after it, though its last letter is small.
+  for pattern in names_up_to(5, "xb1_名") {
+    name = "a" + pattern.replace("x", "_b名c")
+    expect converter.convert(name) == model.convert(name, style, digits)
+  }
+}
+
 fn expect_plain_model(name: Str, digits: DigitRule) {
   for style in all_styles() {
     converter = Converter(style, digits: digits)
