@@ -125,6 +125,14 @@ test "an acronym that's written as an ordinary word follows the digit rule" {
   expect Converter(snake, ["EC2"]).convert("listEC2s") == "list_ec2_s"
 }
 
+test "an acronym isn't torn apart by trouble elsewhere in its name" {
+  listed: List<Text> = ["B2B", "EC2", "HTTP", "I18N", "K8s", "URL", "XML"]
+  expect Converter(upper_snake, listed).convert("xmlhttp_b2b") == "XML_HTTP_B2B"
+  expect Converter(snake, listed).convert("i18nEC2s") == "i18n_ec2_s"
+  expect Converter(camel, listed).convert("k8s_get_a_url") == "k8sGetAUrl"
+  expect Converter(camel, listed).convert("k8s_x_y_get_a_url") == "k8sXyGetAUrl"
+}
+
 test "a bad acronym is refused" {
   expect Converter(camel, ["R&D"]) fails AcronymError.not_a_word("R&D")
 }
