@@ -276,6 +276,35 @@ test "every acronym is spelled as it was listed, unless a single letter is in th
     == longer.map(word => model.with_first_capital(word.title)).join("")
 }
 
+// The last five can't all be written as they're read, in one style or another.
+table Phrase | spelling: Str    | is_fragile: Bool {
+  b2b        | "b2b"            | true
+  i18n       | "i18n"           | true
+  k8s        | "K8s"            | true
+  utf8       | "UTF8"           | true
+  user       | "user"           | false
+  run        | "xmlhttp"        | false
+  plural     | "EC2s_list"      | false
+  blurred    | "get_a_url"      | false
+  merged     | "point_x_y_axis" | false
+  numbered   | "url_2_go"       | false
+}
+
+test "an acronym with a digit stays one word, whatever happens to the words around it" (
+  phrases: List<Phrase>,
+  digits: DigitRule,
+) {
+  set_time_limit(120s)
+  known: List<Text> = ["B2B", "I18N", "K8s", "UTF8", "EC2", "HTTP", "URL", "XML"]
+  name = phrases.map(phrase => phrase.spelling).join("_")
+  fragile = phrases.filter(phrase => phrase.is_fragile).map(phrase => letters_of(phrase.spelling))
+  for style in main_styles {
+    converter = Converter(style, known, digits)
+    words = converter.words(converter.convert(name)).map(word => letters_of(word))
+    expect words.filter(word => fragile.has(word)) == fragile
+  }
+}
+
 test "the report has exactly the pairs that collide, in any order" (
   batch: List<List<Piece>>,
   seed: u64,
