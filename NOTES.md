@@ -22,7 +22,8 @@
 - A capitalized word that begins with a digit has no capital, as in `1st`.
 - Under every digit rule, a capital before a small letter starts a word, so `10Items` is two.
 - An acronym is letters and digits only, and two spellings of the same one are refused.
-- An acronym holds together whatever the digit rule says, but never across punctuation. The exception is a name whose acronyms have to be written as ordinary words: with `:own_word`, `xmlhttp_utf8` in upper snake case is `XML_HTTP_UTF_8`.
+- An acronym holds together whatever the digit rule says, but never across punctuation. The exception is one that wouldn't be recognized in the result: with `K8s`, `a_k8s` in Pascal case is `Ak8S`.
+- A name whose words still run together after it's been rewritten twice is settled as if no acronyms were listed. They get their spelling afterward, if that reads back.
 - An acronym is recognized as it was listed, in lower case, in capitals or capitalized, and as listed but with a first capital, as in `EBay`. One is parted from its neighbour only at a capital, and only if the whole run is acronyms, so `ID` isn't found in `IDEA`.
 - A word that's wholly made of acronyms is parted once it's in capitals: with `XML` and `HTTP`, `xmlhttp` in upper snake case is `XML_HTTP`.
 - A plural such as `IDs` is read as one word. It's written `Ids` unless `IDs` is listed too, and the digit rule may then part it, so `EC2s` in snake case is `ec2_s`.

@@ -56,7 +56,7 @@ List each as it should be spelled, such as `HTTP`, `OAuth` or `UTF8`. It's read 
 ## What's proved
 These hold for every name, every accepted style, any acronyms and any digit rule.
 - Making a converter, `convert`, `words`, `collisions` and `convert_all` always end, and never panic, given enough memory.
-- `convert` reads a name, or a spelling of it, at most 12 times, however long it is.
+- `convert` reads a name, or a spelling of it, at most 16 times, however long it is.
 - Converting twice gives the same result as converting once.
 - A name keeps its letters and digits, in order, apart from their case, and gains none. Those are Unicode's letters, marks and numbers, other than invisible ones and enclosing marks.
 - The result is in the style. It's words with one separator between each two, and no other punctuation. Each word has the style's case or, where that's `:capitalized`, may be a listed acronym in its own spelling, followed by any digits. With no separator, such an acronym has a first capital. The words are those that are read in the result, either with the acronyms or without them.

@@ -68,7 +68,7 @@ pub fn Converter.convert(self, name: Str) -> Text {
   claim @speller.style.keeps_gaps(result.char_list(), name.char_list())
 
   // However long a name is, it's only read a few times. Every reading starts with this call.
-  claim words.split_at_punctuation.calls.size <= 12
+  claim words.split_at_punctuation.calls.size <= 16
 
   Text.from_chars(@speller.spell(name.char_list()))
 }

@@ -115,14 +115,23 @@ test "acronyms keep their spelling when other words run together" {
   expect convert_known("u_r_l", pascal) == "URL"
 }
 
+test "acronyms keep their spelling when words run together again and again" {
+  style = Style { separator: "", first: :upper, later: :capitalized }
+  count = each(0..6)
+  expect convert_known("a" + "_b名c".repeat(count) + "_end_url", style)
+    == "A" + "B名C".repeat(count) + "EndURL"
+}
+
 test "a word in capitals that's made of acronyms settles as those acronyms" {
   expect convert_known("xmlhttp", snake) == "xmlhttp"
   expect convert_known("xmlhttp", upper_snake) == "XML_HTTP"
 }
 
-test "an acronym that's written as an ordinary word follows the digit rule" {
-  expect Converter(upper_snake, known, :own_word).convert("xmlhttp_utf8") == "XML_HTTP_UTF_8"
+test "an acronym follows the digit rule only where it can't be recognized in the result" {
+  expect Converter(upper_snake, known, :own_word).convert("xmlhttp_utf8") == "XML_HTTP_UTF8"
   expect Converter(snake, ["EC2"]).convert("listEC2s") == "list_ec2_s"
+  expect Converter(snake, ["EC2", "EC2s"]).convert("listEC2s") == "list_ec2s"
+  expect Converter(pascal, ["K8s"]).convert("a_k8s") == "Ak8S"
 }
 
 test "an acronym isn't torn apart by trouble elsewhere in its name" {

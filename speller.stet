@@ -1,4 +1,4 @@
-// Chooses a name's spelling: the one with its acronyms if that reads back, or else a plain one.
+// Chooses a name's spelling: the one with its acronyms if that reads back, or else a plainer one.
 
 import ./acronyms { Acronyms }
 import ./characters { essence }
@@ -28,19 +28,45 @@ pub fn Speller.spell(self, name: [Char]) -> List<Char> {
   claim essence(result) == essence(name)
   claim @style.keeps_gaps(result, name)
   claim @is_in_style(result, @split(result), @split_plainly(result))
+  claim words.split_at_punctuation.calls.size <= 16
 
-  if @faithful_spelling(name) is some(spelling) { return spelling }
+  // Each draft after the first has the acronyms as ordinary words. Writing one may merge or part
+  // the words that were in their way, so it takes a third to see whether the new words read back.
+  var draft = copy name
+  for round in 0..3 {
+    invariant essence(draft) == essence(name) and @style.keeps_gaps(draft, name)
+    invariant if round == 0 { draft == name } else { not @is_final(name) }
+    invariant words.split_at_punctuation.calls.size <= 4 * round
 
-  // The name may be a plain spelling from an earlier conversion, which has to stay as it is.
-  if is_settled(name, @style, @digits) { return copy name }
+    if @faithful_spelling(draft) is some(spelling) { return spelling }
+
+    // The name may be a plain spelling from an earlier conversion, which has to stay as it is.
+    if is_settled(draft, @style, @digits) { return draft }
+
+    next = @ordinary_spelling(draft)
+    if next == draft { return draft }
+    draft = next
+  }
+
+  // This always reads back, but it knows no acronyms, so the digit rule may part one.
+  plain = settle(draft, @style, @digits)
+  @faithful_spelling(plain) else plain
+}
+
+// Returns the spelling in which each acronym is one word, but has the case that any other would.
+fn Speller.ordinary_spelling(self, name: [Char]) -> List<Char> {
+  claim essence(result) == essence(name)
+  claim @style.keeps_gaps(result, name)
+  claim if result == name {
+    @style.is_joined(name, @split(name)) and @acronyms.are_in_style(@split(name), @style)
+  }
 
   letters = @style.recase(@split(name))
   proof joining_keeps_essence(letters, name, @style)
   proof joining_keeps_gaps(letters, name, @style)
-  plain = settle(@style.join(letters), @style, @digits)
-
-  // Settling may have merged the words that were in the acronyms' way.
-  @faithful_spelling(plain) else plain
+  proof joining_reads_back(letters, @style.separator.chars.remaining())
+  prove if @style.join(letters) == name { @split(name) == letters }
+  @style.join(letters)
 }
 
 // Returns the spelling with acronyms, if it reads back as the same words, spelled in the same way.
@@ -66,8 +92,8 @@ fn Speller.read(self, name: [Char]) -> List<Letter> { @acronyms.recase(@split(na
 
 // Whether a name is already spelled as this speller would leave it. Only claims call this.
 pub fn Speller.is_final(self, name: [Char]) -> Bool {
-  spelling = @faithful_spelling(name) else return is_settled(name, @style, @digits)
-  spelling == name
+  if @faithful_spelling(name) is some(spelling) { return spelling == name }
+  is_settled(name, @style, @digits) or @ordinary_spelling(name) == name
 }
 
 pub spec fn Speller.is_set_to(self, style: Style, acronyms: [Text], digits: DigitRule) -> Bool {

@@ -98,10 +98,16 @@ fn with_acronyms(name: Str, style: Style, known: [Text], digits: DigitRule) -> T
 }
 
 pub fn convert(name: Str, style: Style, known: [Text], digits: DigitRule) -> Text {
-  if with_acronyms(name, style, known, digits) is some(written) { return written }
-  if model.convert(name, style, digits) == name { return name }
+  var draft = "{name}"
+  for _ in 0..3 {
+    if with_acronyms(draft, style, known, digits) is some(written) { return written }
 
-  // The same words are written as ordinary ones, and then taken as they read.
-  plain = model.convert(model.write(words(name, known, digits), style), style, digits)
+    // The same words are written as ordinary ones, and then taken as they read.
+    ordinary = model.write(words(draft, known, digits), style)
+    if draft == ordinary or draft == model.convert(draft, style, digits) { return draft }
+    draft = ordinary
+  }
+
+  plain = model.convert(draft, style, digits)
   with_acronyms(plain, style, known, digits) else plain
 }
