@@ -92,6 +92,14 @@ test "an acronym may mix cases and have digits" {
   expect Converter(snake, known, :own_word).convert("UTF8ToUTF16") == "utf8_to_utf_16"
 }
 
+test "an acronym may begin with a digit" {
+  listed: List<Text> = ["2FA", "3D", "ID"]
+  expect Converter(snake, listed).convert("enable2FA") == "enable_2fa"
+  expect Converter(snake, listed).convert("render3DModel") == "render_3d_model"
+  expect Converter(camel, listed).convert("enable_2fa") == "enable2FA"
+  expect Converter(camel, listed).convert("user_id_2fa") == "userID2FA"
+}
+
 test "an acronym gets the very letters that were listed, and not just their cases" {
   expect Converter(title, ["İBB"]).convert("ibb_no") == "İBB No"
   expect Converter(pascal, ["İBB", "XML"]).convert("ibb_xml") == "İBBXML"
