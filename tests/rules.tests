@@ -276,6 +276,43 @@ test "every acronym is spelled as it was listed, unless a single letter is in th
     == longer.map(word => model.with_first_capital(word.title)).join("")
 }
 
+// These begin and end with each kind of character, and none can be made out of the others.
+table Term | spelling: Str {
+  user     | "User"
+  id       | "ID"
+  ios      | "iOS"
+  oauth    | "OAuth"
+  k8s      | "K8s"
+  utf8     | "UTF8"
+  two_step | "2FA"
+  solid    | "3D"
+  wireless | "5GHz"
+}
+
+// Two numbers that touch are one number.
+fn without_touching_digits(terms: [Term]) -> List<Text> {
+  var words = List<Text>()
+  for term in terms {
+    if words.last() == "UTF8" and term.spelling[0].is_digit() { words.push("User") }
+    words.push(term.spelling)
+  }
+
+  words
+}
+
+test "an acronym of any shape is spelled and read as one word, under every digit rule" (
+  terms: List<Term>,
+  digits: DigitRule,
+) {
+  known = Term.all.filter(term => term is not :user).map(term => "{term.spelling}")
+  words = without_touching_digits(terms)
+  name = model.recase(words.join("_"), :lower)
+  pascal = words.map(word => model.with_first_capital(word)).join("")
+  expect Converter(name_case.title, known, digits).convert(name) == words.join(" ")
+  expect Converter(name_case.pascal, known, digits).convert(name) == pascal
+  expect Converter(name_case.snake, known, digits).convert(pascal) == name
+}
+
 // The last five can't all be written as they're read, in one style or another.
 table Phrase | spelling: Str    | is_fragile: Bool {
   b2b        | "b2b"            | true
