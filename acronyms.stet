@@ -109,7 +109,13 @@ pub fn Acronyms.split(self, name: [Char], digits: DigitRule) -> List<Letter> {
     invariant keeps_breaks(letters, chunks)
     invariant if acronym_end is some(end) { at <= end and has_no_break(chunks, at, end) }
 
-    if acronym_end is some(end) { letter.starts_word = at == end }
+    if acronym_end is some(end) {
+      letter.starts_word = at == end
+    } else if is_digit(letter) and ends[at] is not none {
+      // Digits have no capital to mark a break, and the digit rule may not make one: enable2FA.
+      letter.starts_word = true
+    }
+
     if letter.starts_word { acronym_end = ends[at] }
   }
 
@@ -127,7 +133,7 @@ fn Acronyms.find_ends(self, chunks: [Letter], letters: [Letter]) -> List<Size?> 
 
   var ends = List<Size?>.filled(letters.size, none), form = List<Char>()
   for start in reverse 0..letters.size {
-    if not (letters[start].starts_word or kind_of(letters[start].char) is :capital) { continue }
+    if not can_start_acronym(letters, start) { continue }
 
     form.clear()
     for at in start..min(start + @longest_form, letters.size) {
@@ -137,7 +143,9 @@ fn Acronyms.find_ends(self, chunks: [Letter], letters: [Letter]) -> List<Size?> 
       form.push(letters[at].char)
       if not @forms.has(form) { continue }
 
-      end = after_version(letters, at + 1)
+      // Digits that begin another acronym aren't a version of this one, as in ID2FA.
+      is_followed = at + 1 < letters.size and ends[at + 1] is not none
+      end = if is_followed { at + 1 } else { after_version(letters, at + 1) }
       if end == letters.size or letters[end].starts_word or ends[end] is not none {
         ends[start] = end
       }
@@ -145,6 +153,14 @@ fn Acronyms.find_ends(self, chunks: [Letter], letters: [Letter]) -> List<Size?> 
   }
 
   ends
+}
+
+// An acronym starts at a word break, at a capital or at the first digit of a number.
+fn can_start_acronym(letters: [Letter], at: Size) -> Bool {
+  require at < letters.size
+
+  if at == 0 or letters[at].starts_word or kind_of(letters[at].char) is :capital { return true }
+  is_digit(letters[at]) and not is_digit(letters[at - 1])
 }
 
 // Skips the digits that the digit rule attaches to an acronym, such as the 2 of OAuth2. One that

@@ -26,6 +26,13 @@ test "an acronym holds together across its own capitals and digits" {
   expect read("my_{form}Host", ["IPv6"], digits) == "my {form} Host"
 }
 
+test "an acronym that begins with a digit takes a whole number, and ends at a word break" {
+  expect read("OAuth2FA_vec3d", ["OAuth", "2FA", "3D"]) == "OAuth 2FA vec 3d"
+  expect read("room12FA", ["2FA"]) == "room12 FA"
+  expect read("vec3Data", ["3D"]) == "vec3 Data"
+  expect read("S3D", ["S3", "3D"]) == "S3 D"
+}
+
 test "an acronym is recognized with a first capital, but not in any other mix of cases" {
   expect read("myEBay", ["eBay"]) == "my EBay"
   expect read("myEBAy", ["eBay"]) == "my EB Ay"

@@ -29,16 +29,28 @@ fn rest_of_word(words: [Text], size: Int) -> Text {
   rest_of_word(words[1..], size - words[0].size)
 }
 
-// Returns each acronym that some ordinary words begin with, along with its version.
-fn leading_acronyms(words: [Text], all_forms: [Text]) -> List<Text> {
+// Returns each acronym that some ordinary words begin with, without its version and with it.
+fn leading_acronyms(words: [Text], all_forms: [Text]) -> List<(Text, Text)> {
   text = words.join("")
   all_forms.filter(form => text.starts_with(form)).map(form => {
-    ends_in_digit = model.without_version(form) != form
-    form + if ends_in_digit { "" } else { model.leading_digits(rest_of_word(words, form.size)) }
+    version = if ends_in_digit(form) {
+      ""
+    } else {
+      model.leading_digits(rest_of_word(words, form.size))
+    }
+
+    (form, form + version)
   })
 }
 
-// An acronym ends at a word break, or else where more of them, each with a capital, lead up to one.
+fn ends_in_digit(text: Str) -> Bool { model.without_version(text) != text }
+
+fn is_start_of_number(text: Str, cut: Int) -> Bool {
+  model.leading_digits(text[cut..]) != "" and not ends_in_digit(text[..cut])
+}
+
+// An acronym ends at a word break, or else where more of them lead up to one. Each of those begins
+// with a capital or a number.
 fn can_end_at(words: [Text], size: Int, all_forms: [Text]) -> Bool {
   var cuts: List<Int> = [size], tried = 0
   while tried < cuts.size {
@@ -46,11 +58,37 @@ fn can_end_at(words: [Text], size: Int, all_forms: [Text]) -> Bool {
     tried += 1
     rest = rest_of_word(words, cut)
     if rest.is_empty() { return true }
-    if not model.starts_with_capital(rest) { continue }
-    for next in leading_acronyms(after(words, cut), all_forms) { cuts.push_unique(cut + next.size) }
+    if not (model.starts_with_capital(rest) or is_start_of_number(words.join(""), cut)) { continue }
+    for (bare, versioned) in leading_acronyms(after(words, cut), all_forms) {
+      cuts.push_unique(cut + bare.size)
+      cuts.push_unique(cut + versioned.size)
+    }
   }
 
   false
+}
+
+// An acronym takes its version only if those digits don't begin another.
+fn longest_acronym(words: [Text], all_forms: [Text]) -> Text? {
+  found = leading_acronyms(words, all_forms).filter_map(((bare, versioned)) => {
+    [bare, versioned].first_where(it => can_end_at(words, it.size, all_forms)).map(it => "{it}")
+  })
+
+  found.max_by(it => it.size).map(it => "{it}")
+}
+
+// An ordinary word stops short where one of its numbers begins an acronym.
+fn ordinary_word(words: [Text], all_forms: [Text]) -> Text {
+  word = words[0]
+  for count in 1..word.char_count() {
+    start = word.first_chars(count)
+    if is_start_of_number(word, start.size)
+        and longest_acronym(after(words, start.size), all_forms) is not none {
+      return start
+    }
+  }
+
+  word
 }
 
 pub fn words(name: Str, known: [Text], digits: DigitRule) -> List<Text> {
@@ -59,8 +97,7 @@ pub fn words(name: Str, known: [Text], digits: DigitRule) -> List<Text> {
   for part in model.parts_between_punctuation(name) {
     var rest = model.words(part, digits)
     while not rest.is_empty() {
-      found = leading_acronyms(rest, all_forms).filter(it => can_end_at(rest, it.size, all_forms))
-      word = found.max_by(it => it.size) else rest[0]
+      word = longest_acronym(rest, all_forms) else ordinary_word(rest, all_forms)
       words.push(word)
       rest = after(rest, word.size)
     }
