@@ -92,6 +92,13 @@ test "an acronym may mix cases and have digits" {
   expect Converter(snake, known, :own_word).convert("UTF8ToUTF16") == "utf8_to_utf_16"
 }
 
+test "an acronym may be of any length" {
+  long = "Ab".repeat(each(2, 5, 20, 200))
+  lower = long.lower_ascii()
+  expect Converter(snake, [long]).convert("my{long}2Key") == "my_{lower}2_key"
+  expect Converter(camel, [long]).convert("my_{lower}2_key") == "my{long}2Key"
+}
+
 test "an acronym may begin with a digit" {
   listed: List<Text> = ["2FA", "3D", "ID"]
   expect Converter(snake, listed).convert("enable2FA") == "enable_2fa"
