@@ -51,12 +51,12 @@ The built-in styles are `camel`, `pascal`, `snake`, `upper_snake`, `kebab` and `
 | `:inside_word` | `sha256sum` |
 
 ## Acronyms
-List each as it should be spelled, such as `HTTP`, `OAuth` or `UTF8`. It's read as one word, so `XMLHTTPRequest` has three, and it gets that spelling wherever the style says `:capitalized`. If that would blur a word break, the name's acronyms are all written as ordinary words, so `x_url` in Pascal case is `XUrl` and not `XURL`.
+List each as it should be spelled, such as `HTTP`, `OAuth`, `UTF8` or `2FA`. It's read as one word, so `XMLHTTPRequest` has three, and it gets that spelling wherever the style says `:capitalized`. If that would blur a word break, the name's acronyms are all written as ordinary words, so `x_url` in Pascal case is `XUrl` and not `XURL`.
 
 ## What's proved
 These hold for every name, every accepted style, any acronyms and any digit rule.
 - Making a converter, `convert`, `words`, `collisions` and `convert_all` always end, and never panic, given enough memory.
-- `convert` reads a name, or a spelling of it, at most 16 times, however long it is.
+- `convert` splits a name, or a draft of its result, at most 16 times, however long it is.
 - Converting twice gives the same result as converting once.
 - A name keeps its letters and digits, in order, apart from their case, and gains none. Those are Unicode's letters, marks and numbers, other than invisible ones and enclosing marks.
 - The result is in the style. It's words with one separator between each two, and no other punctuation. Each word has the style's case or, where that's `:capitalized`, may be a listed acronym in its own spelling, followed by any digits. With no separator, such an acronym has a first capital. The words are those that are read in the result, either with the acronyms or without them.
@@ -67,13 +67,13 @@ These hold for every name, every accepted style, any acronyms and any digit rule
 - `convert_all` fails with that report if it isn't empty, and otherwise returns each name's conversion.
 
 ## What's checked on every call
-Whether a spelling with acronyms reads back. The plain spelling that's used otherwise is proved to.
+Whether a spelling reads back with the acronyms. If none does, a plain spelling is used, which is proved to.
 
 ## What's only tested
 - Which letters are capital or small, which two are cases of one letter, and which dropped characters end a word. The proofs take those from the code, and the tests compare them with Unicode's tables for every character.
-- Where capitals, digits and acronyms break a word, and that nothing else does. The proofs would allow too few breaks, or too many.
+- Where capitals, digits and acronyms break a word, and that nothing else does. The proofs would allow too few breaks, or too many, such as `username` for `userName` in snake case.
 - That an acronym is found and does get its spelling. The proofs would allow it to be written as an ordinary word.
-- How long each reading of a name takes.
+- That time grows in step with a name's length. The proofs count the splits, and no other work.
 - Which error a refusal has, the wording of the messages, and what the six built-in styles are.
 
 Splitting and converting are also compared with a separate model in tests/. Without acronyms, that includes some Greek and Cyrillic letters, accent marks and apostrophes.
