@@ -193,10 +193,7 @@ proof fn grown_break_shows(
   if at > 0 and grown[at].starts_word {
     prove not is_in_first_word(before, at) and not is_in_first_word(grown, at)
     prove after[at] == before[at]
-    if at + 1 < after.size {
-      prove not is_in_first_word(before, at + 1) and not is_in_first_word(grown, at + 1)
-      prove after[at + 1] == before[at + 1]
-    }
+    if at + 1 < after.size { prove after[at + 1] == before[at + 1] }
 
     if not breaks_after_any_case(before, at, digits) {
       prove not is_in_first_word(before, at - 1) and not is_in_first_word(grown, at - 1)
