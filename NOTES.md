@@ -1,14 +1,9 @@
 # Notes
 
 ## Open questions
-- Which styles "can't have" a stable spelling? We refuse the two kinds that README.md lists. Styles that merely lose the word breaks, such as `flatcase`, are stable and so are accepted.
-- Does the digit rule reach across a separator? We say no: `line_2` stays two words under every rule, since its author put the break there.
-- Should a batch with collisions still return its conversions? We make it fail, so that the report can't be overlooked. A caller who wants both uses `collisions` and `convert`.
 - Should a possessive in capitals be one word? We drop the apostrophe first, so `CEO's Name` in snake case is `ce_os_name`, as `CEOs` would be, unless `CEO` is listed. The alternative is that a capital before an apostrophe starts no word.
 - Should a capital start a word after an accent mark, or after a letter with no case? We say only if a small letter follows. So `caféID` is `café_id`, but `caféid` if its accent is a separate mark, and `ユーザーID` is one word even with `ID` listed. The alternative is to look past marks, and to break wherever letters with case meet those without.
 - Should the plural of an acronym with a digit stay whole? `EC2s` is `ec2_s` in snake case unless `EC2s` is listed too. The alternative is to recognize `ec2s` and `EC2S` as plurals, but then `EC2S3` would no longer be `EC2` and `S3`.
-- Should a capitalized word take Unicode's title case? We use the capital, so Georgian words get one, which that language doesn't write, and `ǆ` becomes `Ǆ` and not `ǅ`.
-- Should the message for a collision escape its names? We quote them as they are, so two that differ by a byte order mark look the same there. `groups` has them exactly.
 
 ## What must always hold
 1. Converting a name a second time changes nothing.
@@ -19,10 +14,15 @@
 6. The report of collisions doesn't depend on the order of my names.
 
 ## Other rules
+- A style that only loses word breaks, such as `flatcase`, is stable and so is accepted.
+- The digit rule never joins words across a separator, so `line_2` is two words under every rule.
+- `convert_all` fails if its batch has a collision. A caller who wants the conversions too uses `collisions` and `convert`.
+- A collision's message quotes names as they are, so two that differ by a byte order mark look the same there. `groups` has them exactly.
 - The report is sorted by bytes: the names in each group, and the groups by their first names.
 - Results collide only if they're exactly equal. Text isn't normalized, so a precomposed `é` differs from `e` with an accent mark.
 - An accent mark is kept, and counts as a letter with no case. So do other marks, numerals such as `²` and `Ⅷ`, and Greek letters with an iota below, such as `ᾳ`. A mark that encloses, such as a keycap, is punctuation.
 - Case doesn't depend on the language or on a letter's neighbours: `I` becomes `i`, and a final `Σ` becomes `σ`.
+- A capitalized word takes the capital, and not Unicode's title case, so a Georgian word gets one.
 - A character that's two letters, such as `ǅ`, becomes `Ǆ` in a word in capitals. At the start of a capitalized word it stays as it is, and `ǆ` becomes `Ǆ`.
 - A capitalized word that begins with a digit has no capital, as in `1st`.
 - Under every digit rule, a capital before a small letter starts a word, so `10Items` is two.

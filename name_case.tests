@@ -40,6 +40,10 @@ test "a letter that's half capital is a whole one in capitals" {
   expect convert("ǅepǈubav", snake) == "ǆep_ǉubav"
 }
 
+test "a capitalized word takes the capital, and not Unicode's title case" {
+  expect convert("ǆep_სახელი", title) == "Ǆep Სახელი"
+}
+
 test "vowel signs, length marks and accents stay in their words" {
   expect convert("किताब घर", snake) == "किताब_घर"
   expect convert("ユーザー ID", kebab) == "ユーザー-id"
@@ -206,6 +210,11 @@ test "a batch fails with every group of names that collide" {
 test "a report of collisions can be shown to a person" {
   report = Collisions { groups: Converter(snake).collisions(["b", "a", "B", "A"]) }
   expect "{report}" == `"A" and "a" would become "a"; "B" and "b" would become "b"`
+}
+
+test "a collision's message quotes names as they are" {
+  report = Collisions { groups: Converter(snake).collisions(["a", "\u{feff}a"]) }
+  expect "{report}" == "\"a\" and \"\u{feff}a\" would become \"a\""
 }
 
 test "a very long name settles" {
