@@ -50,6 +50,27 @@ test "vowel signs, length marks and accents stay in their words" {
   expect convert("cafe\u{301} m²", upper_snake) == "CAFE\u{301}_M²"
 }
 
+test "a possessive in capitals is one word" {
+  name = each("CEO's Name", "CEO’s Name")
+  listed: List<Text> = each([], ["CEO"])
+  expect Converter(snake, listed).convert(name) == "ceos_name"
+  expect Converter(snake, listed).words(name) == ["CEOs", "Name"]
+  expect convert("ABD'nin", snake) == "abdnin"
+}
+
+test "a capital beside an apostrophe still starts a word for any other reason" {
+  expect convert("O'Brien", snake) == "o_brien"
+  expect convert("l'École", snake) == "l_école"
+  expect convert("McDonald's", snake) == "mc_donalds"
+  expect convert("planB's", snake) == "plan_bs"
+}
+
+test "a plural with no apostrophe needs its acronym listed" {
+  expect convert("SKUs", snake) == "sk_us"
+  expect convert("SK\u{ad}U\u{ad}s", snake) == "sk_us"
+  expect Converter(snake, ["SKU"]).convert("SKUs") == "skus"
+}
+
 test "single letters stay apart where they read back, and otherwise become one word" {
   expect convert("get_a_thing", camel) == "getAThing"
   expect convert("x_y", camel) == "xY"
