@@ -128,6 +128,18 @@ test "so do other alphabets, accents and apostrophes" (
   expect_plain_model(pieces.map(piece => piece.spelling).join(""), digits)
 }
 
+test "an ending after an apostrophe joins its word, and moves no break" (
+  pieces: List<ForeignPiece>,
+  digits: DigitRule,
+) {
+  converter = Converter(name_case.snake, digits: digits)
+  name = pieces.map(piece => piece.spelling).join("") + each("a", "B", "BÉ", "٣Ж")
+  apostrophe = each("'", "’", "\u{ad}'", "'\u{ad}")
+  ending = each("s", "ж", "nin")
+  expect converter.words(name + apostrophe + ending).join(" ")
+    == converter.words(name).join(" ") + ending
+}
+
 test "tangled acronyms leave a name stable, whole and in its style" (
   pieces: FewPieces,
   acronyms: List<Acronym>,
