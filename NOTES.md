@@ -1,7 +1,6 @@
 # Notes
 
 ## Open questions
-- Should a possessive in capitals be one word? We drop the apostrophe first, so `CEO's Name` in snake case is `ce_os_name`, as `CEOs` would be, unless `CEO` is listed. The alternative is that a capital before an apostrophe starts no word.
 - Should a capital start a word after an accent mark, or after a letter with no case? We say only if a small letter follows. So `caféID` is `café_id`, but `caféid` if its accent is a separate mark, and `ユーザーID` is one word even with `ID` listed. The alternative is to look past marks, and to break wherever letters with case meet those without.
 - Should the plural of an acronym with a digit stay whole? `EC2s` is `ec2_s` in snake case unless `EC2s` is listed too. The alternative is to recognize `ec2s` and `EC2S` as plurals, but then `EC2S3` would no longer be `EC2` and `S3`.
 
@@ -25,7 +24,7 @@
 - A capitalized word takes the capital, and not Unicode's title case, so a Georgian word gets one.
 - A character that's two letters, such as `ǅ`, becomes `Ǆ` in a word in capitals. At the start of a capitalized word it stays as it is, and `ǆ` becomes `Ǆ`.
 - A capitalized word that begins with a digit has no capital, as in `1st`.
-- Under every digit rule, a capital before a small letter starts a word, so `10Items` is two.
+- Under every digit rule, a capital straight before a small letter starts a word, so `10Items` is two.
 - An acronym is letters and digits only, and two spellings of the same one are refused.
 - An acronym holds together whatever the digit rule says, but never across punctuation. The exception is one that wouldn't be recognized in the result: with `K8s`, `a_k8s` in Pascal case is `Ak8S`.
 - A name whose words still run together after it's been rewritten twice is settled as if no acronyms were listed. They get their spelling afterward, if that reads back.

@@ -80,7 +80,9 @@ fn capital_of(char: Char) -> Char {
 }
 
 // These are apostrophes, and invisible characters such as a soft hyphen or a byte order mark.
-fn is_silent(char: Char) -> Bool { char is '\'' | '’' or unicode.is_default_ignorable(char) }
+fn is_silent(char: Char) -> Bool { is_apostrophe(char) or unicode.is_default_ignorable(char) }
+
+pub fn is_apostrophe(char: Char) -> Bool { char is '\'' | '’' }
 
 // The claims are written in terms of these definitions, which are never compiled.
 

@@ -1,9 +1,10 @@
 // Splits a name into words by its punctuation, its capitals and its digits.
 
-import ./characters { Kind, kind_of, without_case }
+import ./characters { Kind, is_apostrophe, kind_of, without_case }
 
 // A name is held as one flat list of these. Digits and marks count as letters here.
-pub data Letter { char: Char, starts_word: Bool }
+// `follows_apostrophe` only helps to find the breaks, and is false once they've all been found.
+pub data Letter { char: Char, starts_word: Bool, follows_apostrophe: Bool = false }
 
 // Says which word a run of digits belongs to.
 pub table DigitRule | breaks_before: Bool | breaks_after: Bool {
@@ -34,16 +35,18 @@ pub fn split_chunks(letters: [Letter], digits: DigitRule) -> List<Letter> {
 pub fn split_at_punctuation(name: [Char]) -> List<Letter> {
   claim result == chunks_of(name)
 
-  var letters = List<Letter>(), starts_word = true
+  var letters = List<Letter>(), starts_word = true, follows_apostrophe = false
   for at, char in name {
     invariant letters == chunks_of(name[..at]) and starts_word == ends_in_gap(name[..at])
+    invariant follows_apostrophe == ends_in_apostrophe(name[..at])
 
     match kind_of(char) {
       :punctuation => starts_word = true
-      :silent => {}
+      :silent => if is_apostrophe(char) { follows_apostrophe = true }
       :capital | :small | :caseless | :digit => {
-        letters.push(Letter { char, starts_word })
+        letters.push(Letter { char, starts_word, follows_apostrophe })
         starts_word = false
+        follows_apostrophe = false
       }
     }
   }
@@ -81,8 +84,10 @@ fn DigitRule.breaks_between(self, before: Kind, after: Kind) -> Bool {
   }
 }
 
+// A small letter across an apostrophe doesn't count, or CEO's would be CE and Os.
 fn continues_small(letters: [Letter], at: Size) -> Bool {
-  at < letters.size and not letters[at].starts_word and kind_of(letters[at].char) is :small
+  next = letters.get(at) else return false
+  not next.starts_word and not next.follows_apostrophe and kind_of(next.char) is :small
 }
 
 pub fn first_word_size(letters: [Letter]) -> Size {
@@ -123,7 +128,8 @@ pub spec fn chunks_of(name: [Char]) -> [Letter] {
   char = name.last() else return []
   before = name[..name.size - 1]
   if not kind_of(char).is_kept() { return chunks_of(before) }
-  chunks_of(before) + [Letter { char, starts_word: ends_in_gap(before) }]
+  follows_apostrophe = ends_in_apostrophe(before)
+  chunks_of(before) + [Letter { char, starts_word: ends_in_gap(before), follows_apostrophe }]
 }
 
 // Whether a letter that came next would start a word.
@@ -132,9 +138,15 @@ pub spec fn ends_in_gap(name: [Char]) -> Bool {
   kind_of(char) is :punctuation or (kind_of(char) is :silent and ends_in_gap(name[..name.size - 1]))
 }
 
+// Whether there's an apostrophe after the last letter.
+pub spec fn ends_in_apostrophe(name: [Char]) -> Bool {
+  char = name.last() else return false
+  is_apostrophe(char) or (not kind_of(char).is_kept() and ends_in_apostrophe(name[..name.size - 1]))
+}
+
 pub spec fn is_split(letters: [Letter], chunks: [Letter], digits: DigitRule) -> Bool {
   letters.size == chunks.size and every at, letter in letters {
-    letter.char == chunks[at].char and letter.starts_word == is_word_start(chunks, at, digits)
+    letter == Letter { char: chunks[at].char, starts_word: is_word_start(chunks, at, digits) }
   }
 }
 

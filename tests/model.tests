@@ -10,7 +10,8 @@ const capitals = "ABCDEFGHIJKLMNOPQRSTUVWXYZÉЖΣΣẞ"
 fn is_capital(char: Char) -> Bool { capitals.chars.has(char) }
 fn is_small(char: Char) -> Bool { smalls.chars.has(char) }
 fn is_digit(char: Char) -> Bool { char is '0'..='9' | '٣' }
-fn is_silent(char: Char) -> Bool { char is '\'' | '’' | '\u{ad}' }
+fn is_apostrophe(char: Char) -> Bool { char is '\'' | '’' }
+fn is_invisible(char: Char) -> Bool { char == '\u{ad}' }
 
 pub fn is_word_char(char: Char) -> Bool {
   is_capital(char) or is_small(char) or is_digit(char) or char is '名' | 'ー' | '\u{301}'
@@ -55,16 +56,20 @@ pub fn recase(word: Str, capitalization: Capitalization) -> Text {
   }
 }
 
+// The parts still have their apostrophes.
 pub fn parts_between_punctuation(name: Str) -> List<Text> {
-  visible = name.chars.filter(char => not is_silent(char))
-  visible.split_where(char => not is_word_char(char)).map(part => Text.from_chars(part))
+  visible = name.chars.filter(char => not is_invisible(char))
+  parts = visible.split_where(char => not is_word_char(char) and not is_apostrophe(char))
+  parts.map(part => Text.from_chars(part))
 }
 
 pub fn words(name: Str, digits: DigitRule) -> List<Text> {
-  chars = " {name} ".chars.filter(char => not is_silent(char))
+  chars = " {name} ".chars.filter(char => not is_invisible(char))
   var spaced = ""
   for at in 1..chars.size - 1 {
-    (before, char, after) = (chars[at - 1], chars[at], chars[at + 1])
+    (char, after) = (chars[at], chars[at + 1])
+    if is_apostrophe(char) { continue }
+    before = chars[..at].last_where(it => not is_apostrophe(it)) else ' '
     if is_capital(char) and (is_small(before) or is_small(after)) { spaced.add(" ") }
     if is_digit(char) and not is_digit(before) and digits is :with_next | :own_word {
       spaced.add(" ")

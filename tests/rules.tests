@@ -55,6 +55,9 @@ table Acronym | spelling: Str {
 // Checking a name's style takes cubic time.
 type FewPieces = List<Piece> where it.size <= 64
 
+// This keeps a test quick if it tries each name in many ways.
+type FewForeignPieces = List<ForeignPiece> where it.size <= 24
+
 fn name_of(pieces: [Piece]) -> Text { pieces.map(piece => piece.spelling).join("") }
 
 fn all_styles() -> List<Style> {
@@ -129,7 +132,7 @@ test "so do other alphabets, accents and apostrophes" (
 }
 
 test "an ending after an apostrophe joins its word, and moves no break" (
-  pieces: List<ForeignPiece>,
+  pieces: FewForeignPieces,
   digits: DigitRule,
 ) {
   converter = Converter(name_case.snake, digits: digits)
