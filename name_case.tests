@@ -174,6 +174,35 @@ test "an acronym follows the digit rule only where it can't be recognized in the
   expect Converter(pascal, ["K8s"]).convert("a_k8s") == "Ak8S"
 }
 
+const numbered: [Text] = ["EC2", "MP3", "S3"]
+
+test "the plural of an acronym with a digit is one word, under every digit rule" {
+  digits = each(DigitRule.all)
+  name = each("listEC2s", "list_ec2s", "ListEc2s", "LIST_EC2S")
+  expect Converter(snake, numbered, digits).convert(name) == "list_ec2s"
+  expect Converter(upper_snake, numbered, digits).convert(name) == "LIST_EC2S"
+  expect Converter(camel, numbered, digits).convert(name) == "listEc2s"
+  expect Converter(snake, numbered, digits).convert("listMP3sByName") == "list_mp3s_by_name"
+  expect Converter(snake, ["B2B", "2FA"], digits).convert("B2BsWith2FAs") == "b2bs_with_2fas"
+}
+
+test "a plural gets a spelling only if it's listed too" {
+  expect Converter(title, ["EC2"]).convert("listEC2s") == "List Ec2s"
+  listed: List<Text> = each(["EC2", "EC2s"], ["EC2s", "EC2"])
+  expect Converter(title, listed).convert("list_ec2s") == "List EC2s"
+  expect Converter(title, listed, :own_word).convert("ec2s3") == "EC2s 3"
+}
+
+test "an s makes a plural only if it ends the word, and no digit follows it" {
+  converter = Converter(snake, numbered)
+  expect converter.convert("EC2S3") == "ec2_s3"
+  expect converter.convert("EC2Sum") == "ec2_sum" and converter.convert("ec2sum") == "ec2_sum"
+  expect converter.convert("EC2SMP3") == "ec2_smp3"
+  expect converter.convert("ec2_s") == "ec2_s" and converter.convert("ec2S") == "ec2_s"
+  expect Converter(snake, ["EC2"], :own_word).convert(each("EC2s3", "ec2s3", "EC2S3")) == "ec2_s_3"
+  expect Converter(snake, ["IPv6"], :inside_word).convert("IPv6s2") == "ipv6s2"
+}
+
 test "an acronym isn't torn apart by trouble elsewhere in its name" {
   listed: List<Text> = ["B2B", "EC2", "HTTP", "I18N", "K8s", "URL", "XML"]
   expect Converter(upper_snake, listed).convert("xmlhttp_b2b") == "XML_HTTP_B2B"
