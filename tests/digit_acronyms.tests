@@ -1,0 +1,83 @@
+// Tries acronyms of every shape that has a digit. These tests know their answers without a model.
+
+import name_case { Capitalization, Converter, DigitRule, Style }
+import ./model { letters_of }
+
+table Glyph | spelling: Str {
+  a         | "a"
+  big_a     | "A"
+  big_b     | "B"
+  s         | "s"
+  big_s     | "S"
+  one       | "1"
+}
+
+type Glyphs = List<Glyph> where it.size <= 2
+
+// An acronym with a digit somewhere in it.
+data Shape { before: Glyphs, after: Glyphs }
+
+fn Shape.spelling(self) -> Text { text_of(@before) + "2" + text_of(@after) }
+
+fn text_of(glyphs: [Glyph]) -> Text { glyphs.map(glyph => glyph.spelling).join("") }
+
+// One way to write an acronym. It's as it was listed if there's no capitalization.
+data Mention { capitalization: Capitalization?, is_plural: Bool }
+
+fn Mention.of(self, acronym: Str) -> Text {
+  word = if @is_plural { "{acronym}s" } else { "{acronym}" }
+  if @capitalization is some(capitalization) { model.recase(word, capitalization) } else { word }
+}
+
+fn style_of(capitalization: Capitalization) -> Style {
+  Style { separator: "_", first: capitalization, later: capitalization }
+}
+
+test "an acronym or its plural is one word, in any case and under every digit rule" (
+  shape: Shape,
+  mention: Mention,
+) {
+  converter = Converter(style_of(each(Capitalization.all)), [shape.spelling()], each(DigitRule.all))
+  word = mention.of(shape.spelling())
+  expect converter.convert("my_{word}_3").split('_').map(letters_of)
+    == ["my", word[..], "3"].map(letters_of)
+}
+
+type Part = one(Mention) | other(Mention) | glyph(Glyph) | gap
+type Parts = List<Part> where it.size <= 8
+
+// Returns where each word starts and ends, counted in letters.
+fn spans_of(words: [Text]) -> List<(Int, Int)> {
+  var spans = List<(Int, Int)>(), start = 0
+  for word in words {
+    spans.push((start, start + word.char_count()))
+    start += word.char_count()
+  }
+
+  spans
+}
+
+test "an acronym or a plural that was a word of the name is a word of the result" (
+  one: Shape,
+  other: Shape,
+  parts: Parts,
+) {
+  var known: List<Text> = [one.spelling(), other.spelling(), "AB"]
+  known.dedup_by(acronym => letters_of(acronym))
+  whole = known[..known.size - 1].flat_map(it => [letters_of(it), letters_of("{it}s")])
+  name = parts
+    .map(part => match part {
+      :one(mention) => mention.of(one.spelling())
+      :other(mention) => mention.of(other.spelling())
+      :glyph(glyph) => "{glyph.spelling}"
+      :gap => "_"
+    })
+    .join("")
+
+  converter = Converter(style_of(each(Capitalization.all)), known, each(DigitRule.all))
+  words = converter.words(name)
+  written = spans_of(converter.convert(name).split('_').map(word => "{word}"))
+  for at, span in spans_of(words) {
+    if whole.has(letters_of(words[at])) { expect written.has(span) }
+  }
+}
