@@ -2,7 +2,6 @@
 
 ## Open questions
 - Should a capital start a word after an accent mark, or after a letter with no case? We say only if a small letter follows. So `caféID` is `café_id`, but `caféid` if its accent is a separate mark, and `ユーザーID` is one word even with `ID` listed. The alternative is to look past marks, and to break wherever letters with case meet those without.
-- Should the plural of an acronym with a digit stay whole? `EC2s` is `ec2_s` in snake case unless `EC2s` is listed too. The alternative is to recognize `ec2s` and `EC2S` as plurals, but then `EC2S3` would no longer be `EC2` and `S3`.
 
 ## What must always hold
 1. Converting a name a second time changes nothing.
@@ -11,6 +10,7 @@
 4. A style that has no stable spelling is refused up front, and any other converts every name.
 5. If two different names in my batch come out the same, I'm told, and I get no false alarms.
 6. The report of collisions doesn't depend on the order of my names.
+7. In a style with a separator, no digit rule cuts a listed acronym that was a word of my name, or parts it from its plural `s`.
 
 ## Other rules
 - A style that only loses word breaks, such as `flatcase`, is stable and so is accepted.
@@ -31,6 +31,7 @@
 - An acronym is recognized as it was listed, in lower case, in capitals or capitalized, and as listed but with a first capital, as in `EBay`. One is parted from its neighbour at a capital only if the whole run is acronyms, so `ID` isn't found in `IDEA`.
 - An acronym that begins with a digit is found at the start of any number, under every digit rule, so `enable2FA` is `enable` and `2FA`, but `room12FA` has no acronym.
 - A word that's wholly made of acronyms is parted once it's in capitals: with `XML` and `HTTP`, `xmlhttp` in upper snake case is `XML_HTTP`.
-- A plural such as `IDs` is read as one word. It's written `Ids` unless `IDs` is listed too, and the digit rule may then part it, so `EC2s` in snake case is `ec2_s`.
+- A plural such as `IDs` is read as one word. It's written as an ordinary one, `Ids`, unless `IDs` is listed too.
+- If an acronym has a digit anywhere in it, its plural is any of its forms and an `s`, or is all in capitals: `EC2s`, `ec2s`, `Ec2s`, `EC2S`, `b2bs`. The `s` has to end the word, with no digit straight after it, so `EC2S3` is `EC2` and `S3`.
 - An acronym keeps its spelling before digits in the same word, as in `OAuth2`, unless they begin another, as in `OAuth2FA`.
 - With no separator, a capitalized acronym always begins with a capital, as in `myIOSApp`.

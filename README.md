@@ -53,6 +53,8 @@ The built-in styles are `camel`, `pascal`, `snake`, `upper_snake`, `kebab` and `
 ## Acronyms
 List each as it should be spelled, such as `HTTP`, `OAuth`, `UTF8` or `2FA`. It's read as one word, so `XMLHTTPRequest` has three, and it gets that spelling wherever the style says `:capitalized`. If that would blur a word break, the name's acronyms are all written as ordinary words, so `x_url` in Pascal case is `XUrl` and not `XURL`.
 
+An acronym holds together whatever the digit rule says, and so does its plural, which is written as an ordinary word. With `EC2`, `listEC2s` is `list_ec2s` in snake case and `listEc2s` in camel case.
+
 ## What's proved
 These hold for every name, every accepted style, any acronyms and any digit rule.
 - Making a converter, `convert`, `words`, `collisions` and `convert_all` always end, and never panic, given enough memory.

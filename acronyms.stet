@@ -19,11 +19,15 @@ AcronymError is Shown {
   }
 }
 
+// The digit rule could cut the plural of an acronym with a digit, so that's recognized in every
+// case. It's EC2s as it was listed, and ec2s, Ec2s or EC2S once it's been recased.
+type Form = plain | listed_plural | recased_plural
+
 pub type Acronyms {
   // The user's spelling of each acronym, by its letters without their case.
   spellings: Map<List<Char>, List<Char>> = Map(),
   // Every way of writing an acronym that's recognized in a name.
-  forms: Set<List<Char>> = Set(),
+  forms: Map<List<Char>, Form> = Map(),
   longest_form: Size = 0,
 }
   claim every key, spelling in @spellings {
@@ -67,14 +71,28 @@ fn Acronyms.add(edit self, text: Str) fails AcronymError {
   }
 
   @spellings[key] = spelling
-  for form in forms_of(spelling) {
-    @longest_form = max(@longest_form, form.size)
-    @forms.add(form)
+  @longest_form = max(@longest_form, spelling.size + 1)
+  add_forms(edit @forms, spelling)
+}
+
+// A plural that's listed too is an acronym like any other, whichever of the two came first.
+fn add_forms(edit forms: Map<List<Char>, Form>, spelling: [Char]) {
+  written = forms_of(spelling)
+  for form in written { forms[form] = :plain }
+  if not spelling.any(char => kind_of(char) is :digit) {
+    forms[spelling + ['s']] = :plain
+    return
+  }
+
+  _ = forms.get_or_insert(spelling + ['s'], :listed_plural)
+  for form in written {
+    _ = forms.get_or_insert(form + ['s'], :recased_plural)
+    _ = forms.get_or_insert(form.map(to_upper) + ['S'], :recased_plural)
   }
 }
 
-// For iOS, these are iOS, IOS, ios, Ios and the plural iOSs. Any other mix of cases is taken to be
-// several words, so that aId isn't mistaken for AID.
+// For iOS, these are iOS, IOS, ios and Ios. Any other mix of cases is taken to be several words,
+// so that aId isn't mistaken for AID.
 fn forms_of(spelling: [Char]) -> List<List<Char>> {
   lower = spelling.map(to_lower)
   [
@@ -83,7 +101,6 @@ fn forms_of(spelling: [Char]) -> List<List<Char>> {
     lower,
     with_first_capital(lower),
     spelling.map(to_upper),
-    spelling + ['s'],
   ]
 }
 
@@ -131,24 +148,29 @@ fn Acronyms.find_ends(self, chunks: [Letter], letters: [Letter]) -> List<Size?> 
     if found is some(end) { start < end and has_no_break(chunks, start + 1, end) }
   }
 
-  var ends = List<Size?>.filled(letters.size, none), form = List<Char>()
+  var ends = List<Size?>.filled(letters.size, none), chars = List<Char>()
   for start in reverse 0..letters.size {
     if not can_start_acronym(letters, start) { continue }
 
-    form.clear()
+    chars.clear()
     for at in start..min(start + @longest_form, letters.size) {
       invariant has_no_break(chunks, start + 1, at)
 
       if at > start and chunks[at].starts_word { break }
-      form.push(letters[at].char)
-      if not @forms.has(form) { continue }
+      chars.push(letters[at].char)
+      form = @forms.get(chars) else continue
 
       // Digits that begin another acronym aren't a version of this one, as in ID2FA.
       is_followed = at + 1 < letters.size and ends[at + 1] is not none
-      end = if is_followed { at + 1 } else { after_version(letters, at + 1) }
-      if end == letters.size or letters[end].starts_word or ends[end] is not none {
-        ends[start] = end
+      takes_version = not is_followed and form is not :recased_plural
+      end = if takes_version { after_version(letters, at + 1) } else { at + 1 }
+      can_end = if form is not :plain and end == at + 1 {
+        can_end_plural(chunks, letters, end)
+      } else {
+        end == letters.size or letters[end].starts_word or ends[end] is not none
       }
+
+      if can_end { ends[start] = end }
     }
   }
 
@@ -161,6 +183,15 @@ fn can_start_acronym(letters: [Letter], at: Size) -> Bool {
 
   if at == 0 or letters[at].starts_word or kind_of(letters[at].char) is :capital { return true }
   is_digit(letters[at]) and not is_digit(letters[at - 1])
+}
+
+// An s makes a plural only if it ends its word and no digit follows, so EC2S3 is EC2 and S3.
+fn can_end_plural(chunks: [Letter], letters: [Letter], end: Size) -> Bool {
+  require end <= letters.size and letters.size == chunks.size
+
+  end == letters.size
+    or chunks[end].starts_word
+    or (letters[end].starts_word and not is_digit(letters[end]))
 }
 
 // Skips the digits that the digit rule attaches to an acronym, such as the 2 of OAuth2. One that

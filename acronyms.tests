@@ -38,9 +38,13 @@ test "an acronym is recognized with a first capital, but not in any other mix of
   expect read("myEBAy", ["eBay"]) == "my EB Ay"
 }
 
+fn forms(acronym: Text) -> Set<Text> {
+  Set.of(Acronyms([acronym]).forms.keys().map(form => Text.from_chars(form)))
+}
+
 test "an acronym has just the forms that NOTES.md lists" {
-  expect Set.of(forms_of("iOS".char_list()).map(form => Text.from_chars(form)))
-    == Set<Text>.of(["iOS", "IOS", "ios", "Ios", "iOSs"])
+  expect forms("iOS") == Set<Text>.of(["iOS", "IOS", "ios", "Ios", "iOSs"])
+  expect forms("EC2") == Set<Text>.of(["EC2", "ec2", "Ec2", "EC2s", "ec2s", "Ec2s", "EC2S"])
   expect read("ǄIXML", ["ǅi", "XML"]) == "ǄI XML"
 }
 

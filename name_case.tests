@@ -169,7 +169,7 @@ test "a word in capitals that's made of acronyms settles as those acronyms" {
 
 test "an acronym follows the digit rule only where it can't be recognized in the result" {
   expect Converter(upper_snake, known, :own_word).convert("xmlhttp_utf8") == "XML_HTTP_UTF8"
-  expect Converter(snake, ["EC2"]).convert("listEC2s") == "list_ec2_s"
+  expect Converter(snake, ["EC2"]).convert("listEC2s") == "list_ec2s"
   expect Converter(snake, ["EC2", "EC2s"]).convert("listEC2s") == "list_ec2s"
   expect Converter(pascal, ["K8s"]).convert("a_k8s") == "Ak8S"
 }
@@ -206,7 +206,7 @@ test "an s makes a plural only if it ends the word, and no digit follows it" {
 test "an acronym isn't torn apart by trouble elsewhere in its name" {
   listed: List<Text> = ["B2B", "EC2", "HTTP", "I18N", "K8s", "URL", "XML"]
   expect Converter(upper_snake, listed).convert("xmlhttp_b2b") == "XML_HTTP_B2B"
-  expect Converter(snake, listed).convert("i18nEC2s") == "i18n_ec2_s"
+  expect Converter(snake, listed).convert("i18nEC2s") == "i18n_ec2s"
   expect Converter(camel, listed).convert("k8s_get_a_url") == "k8sGetAUrl"
   expect Converter(camel, listed).convert("k8s_x_y_get_a_url") == "k8sXyGetAUrl"
 }

@@ -7,12 +7,30 @@ import ./model
 fn forms(acronym: Str) -> List<Text> {
   [
     "{acronym}",
-    "{acronym}s",
     model.with_first_capital(acronym),
     model.recase(acronym, :lower),
     model.recase(acronym, :upper),
     model.recase(acronym, :capitalized),
   ]
+}
+
+// The plurals of acronyms with digits are kept apart, since they have to end a word. Those that are
+// as their acronyms were listed may take a version instead.
+data Forms { plain: List<Text> = [], plurals: List<Text> = [], listed_plurals: List<Text> = [] }
+
+fn forms_of_all(known: [Text]) -> Forms {
+  var all = Forms {}
+  for acronym in known {
+    all.plain += forms(acronym)
+    if acronym.chars.any(model.is_digit) {
+      all.plurals += forms(acronym).map(form => "{form}s") + [model.recase("{acronym}s", :upper)]
+      all.listed_plurals.push("{acronym}s")
+    } else {
+      all.plain.push("{acronym}s")
+    }
+  }
+
+  all
 }
 
 // Takes `size` bytes off the front of some words, which may cut one of them in two.
@@ -30,17 +48,29 @@ fn rest_of_word(words: [Text], size: Int) -> Text {
 }
 
 // Returns each acronym that some ordinary words begin with, without its version and with it.
-fn leading_acronyms(words: [Text], all_forms: [Text]) -> List<(Text, Text)> {
+fn leading_acronyms(words: [Text], all_forms: Forms) -> List<(Text, Text)> {
   text = words.join("")
-  all_forms.filter(form => text.starts_with(form)).map(form => {
-    version = if ends_in_digit(form) {
-      ""
-    } else {
-      model.leading_digits(rest_of_word(words, form.size))
-    }
+  var found = all_forms.plain
+    .filter(form => text.starts_with(form))
+    .map(form => { (form, form + version_after(form, words)) })
 
-    (form, form + version)
-  })
+  for plural in all_forms.plurals {
+    rest = text.strip_prefix(plural) else continue
+    version = version_after(plural, words)
+    if rest_of_word(words, plural.size) == "" and model.leading_digits(rest) == "" {
+      found.push((plural, plural))
+    } else if version != ""
+        and all_forms.listed_plurals.has(plural)
+        and longest_acronym(after(words, plural.size), all_forms) is none {
+      found.push((plural + version, plural + version))
+    }
+  }
+
+  found
+}
+
+fn version_after(form: Str, words: [Text]) -> Text {
+  if ends_in_digit(form) { "" } else { model.leading_digits(rest_of_word(words, form.size)) }
 }
 
 fn ends_in_digit(text: Str) -> Bool { model.without_version(text) != text }
@@ -51,7 +81,7 @@ fn is_start_of_number(text: Str, cut: Int) -> Bool {
 
 // An acronym ends at a word break, or else where more of them lead up to one. Each of those begins
 // with a capital or a number.
-fn can_end_at(words: [Text], size: Int, all_forms: [Text]) -> Bool {
+fn can_end_at(words: [Text], size: Int, all_forms: Forms) -> Bool {
   var cuts: List<Int> = [size], tried = 0
   while tried < cuts.size {
     cut = cuts[tried]
@@ -69,7 +99,7 @@ fn can_end_at(words: [Text], size: Int, all_forms: [Text]) -> Bool {
 }
 
 // An acronym takes its version only if those digits don't begin another.
-fn longest_acronym(words: [Text], all_forms: [Text]) -> Text? {
+fn longest_acronym(words: [Text], all_forms: Forms) -> Text? {
   found = leading_acronyms(words, all_forms).filter_map(((bare, versioned)) => {
     [bare, versioned].first_where(it => can_end_at(words, it.size, all_forms)).map(it => "{it}")
   })
@@ -78,7 +108,7 @@ fn longest_acronym(words: [Text], all_forms: [Text]) -> Text? {
 }
 
 // An ordinary word stops short where one of its numbers begins an acronym.
-fn ordinary_word(words: [Text], all_forms: [Text]) -> Text {
+fn ordinary_word(words: [Text], all_forms: Forms) -> Text {
   word = words[0]
   for count in 1..word.char_count() {
     start = word.first_chars(count)
@@ -92,7 +122,7 @@ fn ordinary_word(words: [Text], all_forms: [Text]) -> Text {
 }
 
 pub fn words(name: Str, known: [Text], digits: DigitRule) -> List<Text> {
-  all_forms = known.flat_map(acronym => forms(acronym))
+  all_forms = forms_of_all(known)
   var words = List<Text>()
   for part in model.parts_between_punctuation(name) {
     var rest = model.words(part, digits)

@@ -9,7 +9,7 @@ const capitals = "ABCDEFGHIJKLMNOPQRSTUVWXYZÉЖΣΣẞ"
 
 fn is_capital(char: Char) -> Bool { capitals.chars.has(char) }
 fn is_small(char: Char) -> Bool { smalls.chars.has(char) }
-fn is_digit(char: Char) -> Bool { char is '0'..='9' | '٣' }
+pub fn is_digit(char: Char) -> Bool { char is '0'..='9' | '٣' }
 fn is_apostrophe(char: Char) -> Bool { char is '\'' | '’' }
 fn is_invisible(char: Char) -> Bool { char == '\u{ad}' }
 

@@ -14,6 +14,7 @@ table Piece | spelling: Str {
   big_ab    | "AB"
   word      | "Bas"
   s         | "s"
+  big_s     | "S"
   one       | "1"
   gap       | "_"
   dot       | "."
@@ -192,6 +193,16 @@ test "every short name with acronyms converts as the model says" {
   known: List<Text> = each(["AB", "bA"], ["A", "ABa", "A1", "1b"], ["aB1", "1B"])
   digits = each(DigitRule.all)
   for name in names_up_to(4, "aAbB1_") { expect_acronym_model(name, main_styles, known, digits) }
+}
+
+test "every short name with plurals converts as the model says" {
+  set_time_limit(120s)
+  known: List<Text> = each(["A1", "S1"], ["A1", "A1s", "1s"])
+  digits = each(DigitRule.all)
+  start = each("A1", "a1")
+  for rest in names_up_to(3, "AsS1_") {
+    expect_acronym_model(start + rest, main_styles, known, digits)
+  }
 }
 
 test "a long run of overlapping acronyms converts as the model says" {
