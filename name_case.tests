@@ -186,6 +186,11 @@ test "the plural of an acronym with a digit is one word, under every digit rule"
   expect Converter(snake, ["B2B", "2FA"], digits).convert("B2BsWith2FAs") == "b2bs_with_2fas"
 }
 
+test "an acronym with a digit stays whole if a change of case gives it other letters" {
+  expect Converter(upper_snake, ["İ2B"]).convert("i2b_no") == "I2B_NO"
+  expect Converter(snake, ["Δ2ς"]).convert("Δ2Σ") == "δ2σ"
+}
+
 test "a plural gets a spelling only if it's listed too" {
   expect Converter(title, ["EC2"]).convert("listEC2s") == "List Ec2s"
   listed: List<Text> = each(["EC2", "EC2s"], ["EC2s", "EC2"])
