@@ -3,6 +3,7 @@
 import name_case { Capitalization, Converter, DigitRule, Style }
 import ./model { letters_of }
 
+// The last two don't come back from a change of case.
 table Glyph | spelling: Str {
   a         | "a"
   big_a     | "A"
@@ -10,6 +11,8 @@ table Glyph | spelling: Str {
   s         | "s"
   big_s     | "S"
   one       | "1"
+  dotted_i  | "İ"
+  final_s   | "ς"
 }
 
 type Glyphs = List<Glyph> where it.size <= 2
@@ -39,8 +42,11 @@ test "an acronym or its plural is one word, in any case and under every digit ru
 ) {
   converter = Converter(style_of(each(Capitalization.all)), [shape.spelling()], each(DigitRule.all))
   word = mention.of(shape.spelling())
-  expect converter.convert("my_{word}_3").split('_').map(letters_of)
-    == ["my", word[..], "3"].map(letters_of)
+  once = converter.convert("my_{word}_3")
+  expect once.split('_').map(letters_of) == ["my", word[..], "3"].map(letters_of)
+
+  next = Converter(style_of(each(Capitalization.all)), [shape.spelling()], :own_word)
+  expect next.convert(once).split('_').map(letters_of) == once.split('_').map(letters_of)
 }
 
 type Part = one(Mention) | other(Mention) | glyph(Glyph) | gap

@@ -3,9 +3,9 @@
 
 import name_case { Capitalization, DigitRule, Style }
 
-// Each small letter is above its capital. A capital becomes the first small letter that has it.
-const smalls = "abcdefghijklmnopqrstuvwxyzéжσςß"
-const capitals = "ABCDEFGHIJKLMNOPQRSTUVWXYZÉЖΣΣẞ"
+// Each small letter is above its capital. A letter that's here twice takes its first partner.
+const smalls = "abcdefghijklmnopqrstuvwxyzéжσςßi"
+const capitals = "ABCDEFGHIJKLMNOPQRSTUVWXYZÉЖΣΣẞİ"
 
 fn is_capital(char: Char) -> Bool { capitals.chars.has(char) }
 fn is_small(char: Char) -> Bool { smalls.chars.has(char) }
@@ -29,7 +29,7 @@ fn translate(text: Str, from: Str, to: Str) -> Text {
 fn upper(text: Str) -> Text { translate(text, smalls, capitals) }
 fn lower(text: Str) -> Text { translate(text, capitals, smalls) }
 
-pub fn letters_of(name: Str) -> List<Char> { upper(name).chars.filter(is_word_char) }
+pub fn letters_of(name: Str) -> List<Char> { upper(lower(name)).chars.filter(is_word_char) }
 
 pub fn is_number(text: Str) -> Bool { text.chars.all(is_digit) }
 
