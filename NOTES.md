@@ -28,7 +28,7 @@
 - An acronym is letters and digits only, and two spellings of the same one are refused.
 - An acronym holds together whatever the digit rule says, but never across punctuation. The exception is one that wouldn't be recognized in the result: with `K8s`, `a_k8s` in Pascal case is `Ak8S`.
 - A name whose words still run together after it's been rewritten twice is settled as if no acronyms were listed. They get their spelling afterward, if that reads back.
-- An acronym is recognized as it was listed, in lower case, in capitals or capitalized, and as listed but with a first capital, as in `EBay`. One is parted from its neighbour at a capital only if the whole run is acronyms, so `ID` isn't found in `IDEA`.
+- An acronym is recognized as it was listed, in lower case, in capitals or capitalized, and as listed but with a first capital, as in `EBay`. If it has a digit, so is whatever further changes of case make of it, such as `I2B` for `İ2B`. One is parted from its neighbour at a capital only if the whole run is acronyms, so `ID` isn't found in `IDEA`.
 - An acronym that begins with a digit is found at the start of any number, under every digit rule, so `enable2FA` is `enable` and `2FA`, but `room12FA` has no acronym.
 - A word that's wholly made of acronyms is parted once it's in capitals: with `XML` and `HTTP`, `xmlhttp` in upper snake case is `XML_HTTP`.
 - A plural such as `IDs` is read as one word. It's written as an ordinary one, `Ids`, unless `IDs` is listed too.

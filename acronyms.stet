@@ -77,15 +77,17 @@ fn Acronyms.add(edit self, text: Str) fails AcronymError {
 
 // A plural that's listed too is an acronym like any other, whichever of the two came first.
 fn add_forms(edit forms: Map<List<Char>, Form>, spelling: [Char]) {
-  written = forms_of(spelling)
-  for form in written { forms[form] = :plain }
   if not spelling.any(char => kind_of(char) is :digit) {
-    forms[spelling + ['s']] = :plain
+    for form in forms_of(spelling) + [spelling + ['s']] { forms[form] = :plain }
     return
   }
 
   _ = forms.get_or_insert(spelling + ['s'], :listed_plural)
-  for form in written {
+
+  // The digit rule would cut any form that's missing. Some letters take two changes of case to
+  // settle, as İ becomes i and then I.
+  for form in with_recasings(with_recasings(Set.of(forms_of(spelling)))) {
+    forms[form] = :plain
     _ = forms.get_or_insert(form + ['s'], :recased_plural)
     _ = forms.get_or_insert(form.map(to_upper) + ['S'], :recased_plural)
   }
@@ -102,6 +104,22 @@ fn forms_of(spelling: [Char]) -> List<List<Char>> {
     with_first_capital(lower),
     spelling.map(to_upper),
   ]
+}
+
+// Adds each way in which a style could write one of these as an ordinary word.
+fn with_recasings(forms: Set<List<Char>>) -> Set<List<Char>> {
+  var all = copy forms
+  for form in forms {
+    all.add(form.map(to_lower))
+    all.add(form.map(to_upper))
+    all.add(capitalized(form))
+  }
+
+  all
+}
+
+fn capitalized(word: [Char]) -> List<Char> {
+  List.filled_by(word.size, at => if at == 0 { to_capital(word[at]) } else { to_lower(word[at]) })
 }
 
 fn with_first_capital(word: [Char]) -> List<Char> {
