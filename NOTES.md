@@ -32,6 +32,6 @@
 - An acronym that begins with a digit is found at the start of any number, under every digit rule, so `enable2FA` is `enable` and `2FA`, but `room12FA` has no acronym.
 - A word that's wholly made of acronyms is parted once it's in capitals: with `XML` and `HTTP`, `xmlhttp` in upper snake case is `XML_HTTP`.
 - A plural such as `IDs` is read as one word. It's written as an ordinary one, `Ids`, unless `IDs` is listed too.
-- If an acronym has a digit anywhere in it, its plural is any of its forms and an `s`, or is all in capitals: `EC2s`, `ec2s`, `Ec2s`, `EC2S`, `b2bs`. The `s` has to end the word, with no digit straight after it, so `EC2S3` is `EC2` and `S3`.
+- If an acronym has a digit anywhere in it, its plural is any of its forms and an `s`, or is all in capitals: `EC2s`, `ec2s`, `Ec2s`, `EC2S`, `b2bs`. The `s` has to end the word, with no digit straight after it, so `EC2S3` is `EC2` and `S3`. Under `:inside_word`, which cuts nothing, digits may follow the listed spelling's plural, so `IPv6s2` is one word.
 - An acronym keeps its spelling before digits in the same word, as in `OAuth2`, unless they begin another, as in `OAuth2FA`.
 - With no separator, a capitalized acronym always begins with a capital, as in `myIOSApp`.

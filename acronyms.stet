@@ -23,6 +23,13 @@ AcronymError is Shown {
 // case. It's EC2s as it was listed, and ec2s, Ec2s or EC2S once it's been recased.
 type Form = plain | listed_plural | recased_plural
 
+// Where digits never make a break, nothing can cut EC2s, so digits may follow it as they do IDs.
+table Form.must_end_word(self, digits: DigitRule) -> Bool {
+  :plain         | _            => false
+  :listed_plural | :inside_word => false
+  _              | _            => true
+}
+
 pub type Acronyms {
   // The user's spelling of each acronym, by its letters without their case.
   spellings: Map<List<Char>, List<Char>> = Map(),
@@ -136,7 +143,7 @@ pub fn Acronyms.split(self, name: [Char], digits: DigitRule) -> List<Letter> {
 
   chunks = words.split_at_punctuation(name)
   var letters = words.split_chunks(chunks, digits)
-  ends = @find_ends(chunks, letters)
+  ends = @find_ends(chunks, letters, digits)
 
   var acronym_end: Size? = none
   for at, edit letter in letters {
@@ -159,7 +166,7 @@ pub fn Acronyms.split(self, name: [Char], digits: DigitRule) -> List<Letter> {
 
 // Returns, for each position, the end of the longest acronym that can start there. One counts only
 // if it's followed by a word break or by another that counts, so that ID isn't found in IDEA.
-fn Acronyms.find_ends(self, chunks: [Letter], letters: [Letter]) -> List<Size?> {
+fn Acronyms.find_ends(self, chunks: [Letter], letters: [Letter], digits: DigitRule) -> List<Size?> {
   proved require keeps_breaks(letters, chunks)
   claim result.size == letters.size
   claim every start, found in result {
@@ -177,18 +184,17 @@ fn Acronyms.find_ends(self, chunks: [Letter], letters: [Letter]) -> List<Size?> 
       if at > start and chunks[at].starts_word { break }
       chars.push(letters[at].char)
       form = @forms.get(chars) else continue
+      if form.must_end_word(digits) {
+        if can_end_plural(chunks, letters, at + 1) { ends[start] = at + 1 }
+        continue
+      }
 
       // Digits that begin another acronym aren't a version of this one, as in ID2FA.
       is_followed = at + 1 < letters.size and ends[at + 1] is not none
-      takes_version = not is_followed and form is not :recased_plural
-      end = if takes_version { after_version(letters, at + 1) } else { at + 1 }
-      can_end = if form is not :plain and end == at + 1 {
-        can_end_plural(chunks, letters, end)
-      } else {
-        end == letters.size or letters[end].starts_word or ends[end] is not none
+      end = if is_followed { at + 1 } else { after_version(letters, at + 1) }
+      if end == letters.size or letters[end].starts_word or ends[end] is not none {
+        ends[start] = end
       }
-
-      if can_end { ends[start] = end }
     }
   }
 

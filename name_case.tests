@@ -208,6 +208,14 @@ test "an s makes a plural only if it ends the word, and no digit follows it" {
   expect Converter(snake, ["IPv6"], :inside_word).convert("IPv6s2") == "ipv6s2"
 }
 
+test "digits may follow a plural as it was listed, if they never make a break" {
+  expect Converter(snake, ["IPv6", "2FA"], :inside_word).convert("IPv6s2FA") == "ipv6s_2fa"
+  expect Converter(snake, ["2", "2a"], :inside_word).convert("2a2s2a") == "2a_2s_2a"
+
+  // This has no plural, and is in the style already.
+  expect Converter(snake, ["2A", "2B"], :inside_word).convert("2a2bs2a") == "2a2bs2a"
+}
+
 test "an acronym isn't torn apart by trouble elsewhere in its name" {
   listed: List<Text> = ["B2B", "EC2", "HTTP", "I18N", "K8s", "URL", "XML"]
   expect Converter(upper_snake, listed).convert("xmlhttp_b2b") == "XML_HTTP_B2B"

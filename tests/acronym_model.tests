@@ -14,19 +14,17 @@ fn forms(acronym: Str) -> List<Text> {
   ]
 }
 
-// The plurals of acronyms with digits are kept apart, since they have to end a word. Those that are
-// as their acronyms were listed may take a version instead.
-data Forms { plain: List<Text> = [], plurals: List<Text> = [], listed_plurals: List<Text> = [] }
+// The plurals of acronyms with digits are kept apart, since they have to end a word.
+data Forms { plain: List<Text> = [], plurals: List<Text> = [] }
 
-fn forms_of_all(known: [Text]) -> Forms {
+fn forms_of_all(known: [Text], digits: DigitRule) -> Forms {
   var all = Forms {}
   for acronym in known {
+    has_digit = acronym.chars.any(model.is_digit)
     all.plain += forms(acronym)
-    if acronym.chars.any(model.is_digit) {
+    if not has_digit or digits is :inside_word { all.plain.push("{acronym}s") }
+    if has_digit {
       all.plurals += forms(acronym).map(form => "{form}s") + [model.recase("{acronym}s", :upper)]
-      all.listed_plurals.push("{acronym}s")
-    } else {
-      all.plain.push("{acronym}s")
     }
   }
 
@@ -50,27 +48,22 @@ fn rest_of_word(words: [Text], size: Int) -> Text {
 // Returns each acronym that some ordinary words begin with, without its version and with it.
 fn leading_acronyms(words: [Text], all_forms: Forms) -> List<(Text, Text)> {
   text = words.join("")
-  var found = all_forms.plain
-    .filter(form => text.starts_with(form))
-    .map(form => { (form, form + version_after(form, words)) })
-
-  for plural in all_forms.plurals {
-    rest = text.strip_prefix(plural) else continue
-    version = version_after(plural, words)
-    if rest_of_word(words, plural.size) == "" and model.leading_digits(rest) == "" {
-      found.push((plural, plural))
-    } else if version != ""
-        and all_forms.listed_plurals.has(plural)
-        and longest_acronym(after(words, plural.size), all_forms) is none {
-      found.push((plural + version, plural + version))
+  plain = all_forms.plain.filter(form => text.starts_with(form)).map(form => {
+    version = if ends_in_digit(form) {
+      ""
+    } else {
+      model.leading_digits(rest_of_word(words, form.size))
     }
-  }
 
-  found
-}
+    (form, form + version)
+  })
 
-fn version_after(form: Str, words: [Text]) -> Text {
-  if ends_in_digit(form) { "" } else { model.leading_digits(rest_of_word(words, form.size)) }
+  plurals = all_forms.plurals.filter(
+    form => text.strip_prefix(form) is some(rest)
+      and rest_of_word(words, form.size) == ""
+      and model.leading_digits(rest) == ""
+  )
+  plain + plurals.map(form => (form, form))
 }
 
 fn ends_in_digit(text: Str) -> Bool { model.without_version(text) != text }
@@ -122,7 +115,7 @@ fn ordinary_word(words: [Text], all_forms: Forms) -> Text {
 }
 
 pub fn words(name: Str, known: [Text], digits: DigitRule) -> List<Text> {
-  all_forms = forms_of_all(known)
+  all_forms = forms_of_all(known, digits)
   var words = List<Text>()
   for part in model.parts_between_punctuation(name) {
     var rest = model.words(part, digits)

@@ -63,7 +63,7 @@ fn spans_of(words: [Text]) -> List<(Int, Int)> {
   spans
 }
 
-test "an acronym or a plural that was a word of the name is a word of the result" (
+test "an acronym or a plural that was a word of the name is never cut" (
   one: Shape,
   other: Shape,
   parts: Parts,
@@ -80,10 +80,18 @@ test "an acronym or a plural that was a word of the name is a word of the result
     })
     .join("")
 
-  converter = Converter(style_of(each(Capitalization.all)), known, each(DigitRule.all))
+  digits = each(DigitRule.all)
+  converter = Converter(style_of(each(Capitalization.all)), known, digits)
   words = converter.words(name)
   written = spans_of(converter.convert(name).split('_').map(word => "{word}"))
   for at, span in spans_of(words) {
-    if whole.has(letters_of(words[at])) { expect written.has(span) }
+    if not whole.has(letters_of(words[at])) { continue }
+
+    // Under this rule, a name that's in the style may be left as it is, with no new separator.
+    if digits is :inside_word {
+      expect written.any(((start, end)) => start <= span.0 and span.1 <= end)
+    } else {
+      expect written.has(span)
+    }
   }
 }
