@@ -216,6 +216,28 @@ test "digits may follow a plural as it was listed, if they never make a break" {
   expect Converter(snake, ["2A", "2B"], :inside_word).convert("2a2bs2a") == "2a2bs2a"
 }
 
+test "an acronym with a letter after a digit is found straight after other capitals" {
+  listed: List<Text> = ["K8s", "B2B"]
+  expect Converter(camel, listed).convert("is_a_k8s_pod") == "isAK8sPod"
+  expect Converter(pascal, listed).convert("a_b2b_sale") == "AB2BSale"
+  expect Converter(snake, listed).convert("isAK8sPod") == "is_a_k8s_pod"
+  expect Converter(snake, listed).convert("AB2BSale") == "a_b2b_sale"
+  expect Converter(snake, listed).convert("AWSK8sCluster") == "aws_k8s_cluster"
+  expect Converter(snake, listed).convert("AWSB2Bs") == "aws_b2bs"
+  expect Converter(snake, ["EC2", "K8s"]).convert("EC2SK8s") == "ec2s_k8s"
+}
+
+test "no other acronym is found after capitals, and nor is its plural" {
+  expect Converter(snake, numbered).convert("CSS3") == "css3"
+  expect Converter(snake, numbered).convert("CSS3s") == "css3_s"
+  expect Converter(snake, ["ID"]).convert("VALID") == "valid"
+}
+
+test "with no separator, an acronym may run together with a number or a single letter" {
+  expect Converter(pascal, ["S3"]).convert("s3_2") == "S32"
+  expect Converter(pascal, ["S3"]).convert("a_s3") == "As3"
+}
+
 test "an acronym isn't torn apart by trouble elsewhere in its name" {
   listed: List<Text> = ["B2B", "EC2", "HTTP", "I18N", "K8s", "URL", "XML"]
   expect Converter(upper_snake, listed).convert("xmlhttp_b2b") == "XML_HTTP_B2B"
