@@ -95,3 +95,24 @@ test "an acronym or a plural that was a word of the name is never cut" (
     }
   }
 }
+
+// An acronym that begins with a letter, and has a letter after a digit.
+data Numeronym { first: Glyph, middle: Shape, last: Glyph }
+
+fn Numeronym.spelling(self) -> Text {
+  [@first, @last].map(it => if it is :one { "B" } else { it.spelling }).join(@middle.spelling())
+}
+
+test "an acronym with a letter after a digit is a word of its own after any capitals" (
+  numeronym: Numeronym,
+  digits: DigitRule,
+) {
+  acronym = numeronym.spelling()
+  spelled = model.with_first_capital(acronym)
+  converter = Converter(name_case.camel, [acronym], digits)
+  expect converter.convert("is_x_{acronym}_pod") == "isX{spelled}Pod"
+
+  capitals = each("X", "XYZ", "ÉЖ")
+  word = each(spelled, "{spelled}s", model.recase(acronym, :upper))
+  expect converter.words("{capitals}{word}Pod") == [capitals, word[..], "Pod"].map(it => "{it}")
+}
