@@ -26,9 +26,10 @@
 - A capitalized word that begins with a digit has no capital, as in `1st`.
 - Under every digit rule, a capital straight before a small letter starts a word, so `10Items` is two.
 - An acronym is letters and digits only, and two spellings of the same one are refused.
-- An acronym holds together whatever the digit rule says, but never across punctuation. The exception is one that wouldn't be recognized in the result: with `K8s`, `a_k8s` in Pascal case is `Ak8S`.
+- An acronym holds together whatever the digit rule says, but never across punctuation.
+- An acronym that begins with a letter and has a letter after a digit is found straight after other capitals too, if it's written with a first capital, and so is its plural. So `AWSK8s` is `AWS` and `K8s`, and `WEB2B` is `WE` and `B2B`. An acronym that began earlier comes first.
 - A name whose words still run together after it's been rewritten twice is settled as if no acronyms were listed. They get their spelling afterward, if that reads back.
-- An acronym is recognized as it was listed, in lower case, in capitals or capitalized, and as listed but with a first capital, as in `EBay`. If it has a digit, so is whatever further changes of case make of it, such as `I2B` for `İ2B`. One is parted from its neighbour at a capital only if the whole run is acronyms, so `ID` isn't found in `IDEA`.
+- An acronym is recognized as it was listed, in lower case, in capitals or capitalized, and as listed but with a first capital, as in `EBay`. If it has a digit, so is whatever further changes of case make of it, such as `I2B` for `İ2B`. Apart from those such as `K8s`, one is parted from its neighbour at a capital only if the whole run is acronyms, so `ID` isn't found in `IDEA`.
 - An acronym that begins with a digit is found at the start of any number, under every digit rule, so `enable2FA` is `enable` and `2FA`, but `room12FA` has no acronym.
 - A word that's wholly made of acronyms is parted once it's in capitals: with `XML` and `HTTP`, `xmlhttp` in upper snake case is `XML_HTTP`.
 - A plural such as `IDs` is read as one word. It's written as an ordinary one, `Ids`, unless `IDs` is listed too.

@@ -53,7 +53,9 @@ The built-in styles are `camel`, `pascal`, `snake`, `upper_snake`, `kebab` and `
 ## Acronyms
 List each as it should be spelled, such as `HTTP`, `OAuth`, `UTF8` or `2FA`. It's read as one word, so `XMLHTTPRequest` has three, and it gets that spelling wherever the style says `:capitalized`. If that would blur a word break, the name's acronyms are all written as ordinary words, so `x_url` in Pascal case is `XUrl` and not `XURL`.
 
-An acronym holds together whatever the digit rule says, and so does its plural, which is written as an ordinary word. With `EC2`, `listEC2s` is `list_ec2s` in snake case and `listEc2s` in camel case.
+An acronym holds together whatever the digit rule says, and so does its plural, which is written as an ordinary word. With `EC2`, `listEC2s` is `list_ec2s` in snake case and `listEc2s` in camel case. One that begins with a letter and has a letter after a digit is found straight after other capitals too, so `isAK8sPod` has `K8s`, though `CSS3` doesn't have `S3`.
+
+With no separator, an acronym may still run together with a neighbouring number or single letter. With `S3`, `s3_2` in Pascal case is `S32`, and `a_s3` is `As3`.
 
 ## What's proved
 These hold for every name, every accepted style, any acronyms and any digit rule.

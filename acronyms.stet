@@ -2,6 +2,7 @@
 
 part proofs/acronyms
 
+import unicode
 import ./characters { is_letter_or_digit, kind_of, to_capital, to_lower, to_upper, without_case }
 import ./style { Style }
 import ./words {
@@ -143,7 +144,7 @@ pub fn Acronyms.split(self, name: [Char], digits: DigitRule) -> List<Letter> {
 
   chunks = words.split_at_punctuation(name)
   var letters = words.split_chunks(chunks, digits)
-  ends = @find_ends(chunks, letters, digits)
+  ends = @find_ends(chunks, edit letters, digits)
 
   var acronym_end: Size? = none
   for at, edit letter in letters {
@@ -165,9 +166,20 @@ pub fn Acronyms.split(self, name: [Char], digits: DigitRule) -> List<Letter> {
 }
 
 // Returns, for each position, the end of the longest acronym that can start there. One counts only
-// if it's followed by a word break or by another that counts, so that ID isn't found in IDEA.
-fn Acronyms.find_ends(self, chunks: [Letter], letters: [Letter], digits: DigitRule) -> List<Size?> {
+// if it's followed by a word break or by another that counts, so that ID isn't found in IDEA. This
+// also adds the break before one that stands out from the capitals before it.
+fn Acronyms.find_ends(
+  self,
+  chunks: [Letter],
+  edit letters: [Letter],
+  digits: DigitRule,
+) -> List<Size?> {
   proved require keeps_breaks(letters, chunks)
+  claim keeps_breaks(letters, old letters)
+  claim every at, letter in letters {
+    letter == Letter { ..(old letters)[at], starts_word: letter.starts_word }
+  }
+
   claim result.size == letters.size
   claim every start, found in result {
     if found is some(end) { start < end and has_no_break(chunks, start + 1, end) }
@@ -184,16 +196,16 @@ fn Acronyms.find_ends(self, chunks: [Letter], letters: [Letter], digits: DigitRu
       if at > start and chunks[at].starts_word { break }
       chars.push(letters[at].char)
       form = @forms.get(chars) else continue
-      if form.must_end_word(digits) {
-        if can_end_plural(chunks, letters, at + 1) { ends[start] = at + 1 }
-        continue
+      end = if form.must_end_word(digits) {
+        end_of_plural(chunks, letters, at + 1)
+      } else {
+        end_of_acronym(letters, ends, at + 1)
       }
 
-      // Digits that begin another acronym aren't a version of this one, as in ID2FA.
-      is_followed = at + 1 < letters.size and ends[at + 1] is not none
-      end = if is_followed { at + 1 } else { after_version(letters, at + 1) }
-      if end == letters.size or letters[end].starts_word or ends[end] is not none {
-        ends[start] = end
+      if end is none { continue }
+      ends[start] = end
+      if stands_out(letters, start, if form is :plain { at + 1 } else { at }) {
+        letters[start].starts_word = true
       }
     }
   }
@@ -201,21 +213,44 @@ fn Acronyms.find_ends(self, chunks: [Letter], letters: [Letter], digits: DigitRu
   ends
 }
 
+// Returns where an acronym's word ends, after any version, or none if it can't end there.
+fn end_of_acronym(letters: [Letter], ends: [Size?], after: Size) -> Size? {
+  require 0 < after <= letters.size and ends.size == letters.size
+
+  // Digits that begin another acronym aren't a version of this one, as in ID2FA.
+  is_followed = after < letters.size and ends[after] is not none
+  end = if is_followed { after } else { after_version(letters, after) }
+  if end == letters.size or letters[end].starts_word or ends[end] is not none { end } else { none }
+}
+
+// An s makes a plural only if it ends its word and no digit follows, so EC2S3 is EC2 and S3.
+fn end_of_plural(chunks: [Letter], letters: [Letter], after: Size) -> Size? {
+  require after <= letters.size and letters.size == chunks.size
+
+  if after == letters.size or chunks[after].starts_word { return after }
+  if letters[after].starts_word and not is_digit(letters[after]) { after } else { none }
+}
+
+// Whether the acronym `letters[start..end]` starts a word after another capital. It takes a letter
+// after a digit to be sure that it's no accident, so K8s is found in AK8s, but S3 isn't in CSS3.
+fn stands_out(letters: [Letter], start: Size, end: Size) -> Bool {
+  require start <= end <= letters.size and start < letters.size
+
+  if start == 0 or not (is_capital(letters[start - 1]) and is_capital(letters[start])) {
+    return false
+  }
+
+  acronym = letters[start..end]
+  first_digit = acronym.find_where(is_digit) else return false
+  acronym[first_digit..].any(letter => unicode.is_letter(letter.char))
+}
+
 // An acronym starts at a word break, at a capital or at the first digit of a number.
 fn can_start_acronym(letters: [Letter], at: Size) -> Bool {
   require at < letters.size
 
-  if at == 0 or letters[at].starts_word or kind_of(letters[at].char) is :capital { return true }
+  if at == 0 or letters[at].starts_word or is_capital(letters[at]) { return true }
   is_digit(letters[at]) and not is_digit(letters[at - 1])
-}
-
-// An s makes a plural only if it ends its word and no digit follows, so EC2S3 is EC2 and S3.
-fn can_end_plural(chunks: [Letter], letters: [Letter], end: Size) -> Bool {
-  require end <= letters.size and letters.size == chunks.size
-
-  end == letters.size
-    or chunks[end].starts_word
-    or (letters[end].starts_word and not is_digit(letters[end]))
 }
 
 // Skips the digits that the digit rule attaches to an acronym, such as the 2 of OAuth2. One that
@@ -232,6 +267,7 @@ fn after_version(letters: [Letter], acronym_end: Size) -> Size {
   letters.size
 }
 
+fn is_capital(letter: Letter) -> Bool { kind_of(letter.char) is :capital }
 fn is_digit(letter: Letter) -> Bool { kind_of(letter.char) is :digit }
 
 // Gives each letter its case in a style, with a capitalized acronym spelled as the user spelled it.

@@ -167,11 +167,11 @@ test "a word in capitals that's made of acronyms settles as those acronyms" {
   expect convert_known("xmlhttp", upper_snake) == "XML_HTTP"
 }
 
-test "an acronym follows the digit rule only where it can't be recognized in the result" {
+test "an acronym doesn't follow the digit rule" {
   expect Converter(upper_snake, known, :own_word).convert("xmlhttp_utf8") == "XML_HTTP_UTF8"
   expect Converter(snake, ["EC2"]).convert("listEC2s") == "list_ec2s"
   expect Converter(snake, ["EC2", "EC2s"]).convert("listEC2s") == "list_ec2s"
-  expect Converter(pascal, ["K8s"]).convert("a_k8s") == "Ak8S"
+  expect Converter(pascal, ["K8s"]).convert("a_k8s") == "AK8s"
 }
 
 const numbered: [Text] = ["EC2", "MP3", "S3"]

@@ -15,7 +15,8 @@ fn forms(acronym: Str) -> List<Text> {
 }
 
 // The plurals of acronyms with digits are kept apart, since they have to end a word.
-data Forms { plain: List<Text> = [], plurals: List<Text> = [] }
+// `after_capitals` has those of either kind that are found straight after other capitals too.
+data Forms { plain: List<Text> = [], plurals: List<Text> = [], after_capitals: List<Text> = [] }
 
 fn forms_of_all(known: [Text], digits: DigitRule) -> Forms {
   var all = Forms {}
@@ -23,8 +24,12 @@ fn forms_of_all(known: [Text], digits: DigitRule) -> Forms {
     has_digit = acronym.chars.any(model.is_digit)
     all.plain += forms(acronym)
     if not has_digit or digits is :inside_word { all.plain.push("{acronym}s") }
-    if has_digit {
-      all.plurals += forms(acronym).map(form => "{form}s") + [model.recase("{acronym}s", :upper)]
+    if not has_digit { continue }
+
+    plurals = forms(acronym).map(form => "{form}s") + [model.recase("{acronym}s", :upper)]
+    all.plurals += plurals
+    if model.without_version(acronym).chars.any(model.is_digit) {
+      all.after_capitals += (forms(acronym) + plurals).filter(model.starts_with_capital)
     }
   }
 
@@ -60,10 +65,19 @@ fn leading_acronyms(words: [Text], all_forms: Forms) -> List<(Text, Text)> {
 
   plurals = all_forms.plurals.filter(
     form => text.strip_prefix(form) is some(rest)
-      and rest_of_word(words, form.size) == ""
+      and (rest_of_word(words, form.size) == "" or stands_out(words, form.size, all_forms))
       and model.leading_digits(rest) == ""
   )
   plain + plurals.map(form => (form, form))
+}
+
+// Whether an acronym such as K8s is found at `cut`, straight after a capital.
+fn stands_out(words: [Text], cut: Int, all_forms: Forms) -> Bool {
+  text = words.join("")
+  model.ends_in_capital(text[..cut])
+    and all_forms.after_capitals.any(form => text[cut..].starts_with(form))
+    and longest_acronym(after(words, cut), all_forms) is some(found)
+    and all_forms.after_capitals.any(form => found.starts_with(form))
 }
 
 fn ends_in_digit(text: Str) -> Bool { model.without_version(text) != text }
@@ -100,11 +114,12 @@ fn longest_acronym(words: [Text], all_forms: Forms) -> Text? {
   found.max_by(it => it.size).map(it => "{it}")
 }
 
-// An ordinary word stops short where one of its numbers begins an acronym.
+// An ordinary word stops short where one of its numbers begins an acronym, or one stands out.
 fn ordinary_word(words: [Text], all_forms: Forms) -> Text {
   word = words[0]
   for count in 1..word.char_count() {
     start = word.first_chars(count)
+    if stands_out(words, start.size, all_forms) { return start }
     if is_start_of_number(word, start.size)
         and longest_acronym(after(words, start.size), all_forms) is not none {
       return start

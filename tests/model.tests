@@ -43,6 +43,8 @@ pub fn without_version(word: Str) -> Str {
 
 pub fn starts_with_capital(text: Str) -> Bool { text.first_chars(1).chars.any(is_capital) }
 
+pub fn ends_in_capital(text: Str) -> Bool { text.chars.last() is some(last) and is_capital(last) }
+
 pub fn with_first_capital(word: Str) -> Text {
   first = word.first_chars(1)
   upper(first) + word[first.size..]

@@ -51,6 +51,7 @@ table Acronym | spelling: Str {
   abab        | "ABAB"
   a1          | "A1"
   one_b       | "1b"
+  b1b         | "B1b"
 }
 
 // Checking a name's style takes cubic time.
@@ -197,9 +198,9 @@ test "every short name with acronyms converts as the model says" {
 
 test "every short name with plurals converts as the model says" {
   set_time_limit(120s)
-  known: List<Text> = each(["A1", "S1"], ["A1", "A1s", "1s"])
+  known: List<Text> = each(["A1", "S1", "A1A"], ["A1", "A1s", "1s"])
   digits = each(DigitRule.all)
-  start = each("A1", "a1")
+  start = each("A1", "a1", "SA1", "A1SA1")
   for rest in names_up_to(3, "AsS1_") {
     expect_acronym_model(start + rest, main_styles, known, digits)
   }
