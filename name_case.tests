@@ -50,6 +50,31 @@ test "vowel signs, length marks and accents stay in their words" {
   expect convert("cafe\u{301} m²", upper_snake) == "CAFE\u{301}_M²"
 }
 
+test "an accent that's a separate mark breaks as the accented letter does" {
+  expect convert("cafe\u{301}ID", snake) == "cafe\u{301}_id"
+  expect convert("XMLE\u{301}cole", snake) == "xml_e\u{301}cole"
+  expect convert("VIE\u{323}\u{302}T_Vie\u{323}\u{302}VN", snake)
+    == "vie\u{323}\u{302}t_vie\u{323}\u{302}_vn"
+  expect convert("CAFE\u{301}'s", snake) == "cafe\u{301}s"
+  expect Converter(snake, ["K8s"]).convert("E\u{301}K8s") == "e\u{301}_k8s"
+}
+
+test "a mark stays with the digit that it's on" {
+  expect convert("x1\u{305}2\u{305}y", snake) == "x1\u{305}2\u{305}_y"
+  expect convert_known("OAuth2\u{305}Key", snake) == "oauth2\u{305}_key"
+  expect Converter(snake, ["2FA"]).convert("x1\u{305}2FA") == "x1\u{305}2_fa"
+}
+
+test "a mark after punctuation is on no letter" {
+  expect convert("a_\u{301}B", snake) == "a_\u{301}b"
+  expect convert("a1_\u{301}b", camel) == "a1\u{301}B"
+}
+
+test "an s with an accent makes no plural" {
+  expect Converter(snake, ["EC2"]).words("EC2s\u{301}") == ["EC2", "s\u{301}"]
+  expect Converter(snake, ["EC2"]).words("EC2ś") == ["EC2", "ś"]
+}
+
 test "a possessive in capitals is one word" {
   name = each("CEO's Name", "CEO’s Name")
   listed: List<Text> = each([], ["CEO"])
