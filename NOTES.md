@@ -1,7 +1,8 @@
 # Notes
 
 ## Open questions
-- Should a capital start a word after an accent mark, or after a letter with no case? We say only if a small letter follows. So `caféID` is `café_id`, but `caféid` if its accent is a separate mark, and `ユーザーID` is one word even with `ID` listed. The alternative is to look past marks, and to break wherever letters with case meet those without.
+- Is a plural's `s` part of its acronym, as rule 8 means it? We say so. An accent on it makes another letter, so `EC2ś` is no plural, however its accent is written.
+- Should a capital start a word after a letter with no case? We say only if a small letter follows, so `ユーザーID` is one word even with `ID` listed. The alternative is to break wherever letters with case meet those without.
 
 ## What must always hold
 1. Converting a name a second time changes nothing.
@@ -11,6 +12,7 @@
 5. If two different names in my batch come out the same, I'm told, and I get no false alarms.
 6. The report of collisions doesn't depend on the order of my names.
 7. In a style with a separator, no digit rule cuts a listed acronym that was a word of my name, or parts it from its plural `s`.
+8. Putting a separate accent mark on a letter never changes where a name's words break, unless that letter is part of an acronym.
 
 ## Other rules
 - A style that only loses word breaks, such as `flatcase`, is stable and so is accepted.
@@ -19,7 +21,8 @@
 - A collision's message quotes names as they are, so two that differ by a byte order mark look the same there. `groups` has them exactly.
 - The report is sorted by bytes: the names in each group, and the groups by their first names.
 - Results collide only if they're exactly equal. Text isn't normalized, so a precomposed `é` differs from `e` with an accent mark.
-- An accent mark is kept, and counts as a letter with no case. So do other marks, numerals such as `²` and `Ⅷ`, and Greek letters with an iota below, such as `ᾳ`. A mark that encloses, such as a keycap, is punctuation.
+- An accent or other mark is kept, and stays with the letter or digit that it's on. One that follows punctuation is on nothing, and counts as a letter with no case. A mark that encloses, such as a keycap, is punctuation.
+- Numerals such as `²` and `Ⅷ`, and Greek letters with an iota below, such as `ᾳ`, are kept, and count as letters with no case.
 - Case doesn't depend on the language or on a letter's neighbours: `I` becomes `i`, and a final `Σ` becomes `σ`.
 - A capitalized word takes the capital, and not Unicode's title case, so a Georgian word gets one.
 - A character that's two letters, such as `ǅ`, becomes `Ǆ` in a word in capitals. At the start of a capitalized word it stays as it is, and `ǆ` becomes `Ǆ`.
@@ -34,5 +37,5 @@
 - A word that's wholly made of acronyms is parted once it's in capitals: with `XML` and `HTTP`, `xmlhttp` in upper snake case is `XML_HTTP`.
 - A plural such as `IDs` is read as one word. It's written as an ordinary one, `Ids`, unless `IDs` is listed too.
 - If an acronym has a digit anywhere in it, its plural is any of its forms and an `s`, or is all in capitals: `EC2s`, `ec2s`, `Ec2s`, `EC2S`, `b2bs`. The `s` has to end the word, with no digit straight after it, so `EC2S3` is `EC2` and `S3`. Under `:inside_word`, which cuts nothing, digits may follow the listed spelling's plural, so `IPv6s2` is one word.
-- An acronym keeps its spelling before digits in the same word, as in `OAuth2`, unless they begin another, as in `OAuth2FA`.
+- An acronym keeps its spelling before digits in the same word, as in `OAuth2`, unless they begin another, as in `OAuth2FA`. If one of those digits has a mark, the word is spelled as an ordinary one.
 - With no separator, a capitalized acronym always begins with a capital, as in `myIOSApp`.

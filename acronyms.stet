@@ -7,6 +7,7 @@ import ./characters { is_letter_or_digit, kind_of, to_capital, to_lower, to_uppe
 import ./style { Style }
 import ./words {
   DigitRule, Letter, are_same_letters, chunks_of, have_same_breaks, is_word_at, keeps_breaks,
+  kind_before,
 }
 
 pub type AcronymError = not_a_word(Text) | two_spellings(Text, Text)
@@ -236,7 +237,7 @@ fn end_of_plural(chunks: [Letter], letters: [Letter], after: Size) -> Size? {
 fn stands_out(letters: [Letter], start: Size, end: Size) -> Bool {
   require start <= end <= letters.size and start < letters.size
 
-  if start == 0 or not (is_capital(letters[start - 1]) and is_capital(letters[start])) {
+  if start == 0 or not is_capital(letters[start]) or kind_before(letters, start) is not :capital {
     return false
   }
 
@@ -250,7 +251,7 @@ fn can_start_acronym(letters: [Letter], at: Size) -> Bool {
   require at < letters.size
 
   if at == 0 or letters[at].starts_word or is_capital(letters[at]) { return true }
-  is_digit(letters[at]) and not is_digit(letters[at - 1])
+  is_digit(letters[at]) and kind_before(letters, at) is not :digit
 }
 
 // Skips the digits that the digit rule attaches to an acronym, such as the 2 of OAuth2. One that
@@ -261,7 +262,8 @@ fn after_version(letters: [Letter], acronym_end: Size) -> Size {
 
   if is_digit(letters[acronym_end - 1]) { return acronym_end }
   for at in acronym_end..letters.size {
-    if letters[at].starts_word or not is_digit(letters[at]) { return at }
+    is_marking_digit = at > acronym_end and kind_of(letters[at].char) is :mark
+    if letters[at].starts_word or not (is_digit(letters[at]) or is_marking_digit) { return at }
   }
 
   letters.size

@@ -2,8 +2,9 @@
 
 import unicode
 
-// A `silent` character is dropped without ending the word, and `punctuation` ends it.
-pub type Kind = capital | small | caseless | digit | silent | punctuation
+// A `mark`, such as an accent, belongs to the character before it. A `silent` character is dropped
+// without ending the word, and `punctuation` ends it.
+pub type Kind = capital | small | caseless | mark | digit | silent | punctuation
 
 // Whether a character of this kind belongs to a word, and so survives a conversion.
 pub fn Kind.is_kept(self) -> Bool { self is not :silent | :punctuation }
@@ -22,7 +23,7 @@ pub fn kind_of(char: Char) -> Kind {
     :decimal_number => :digit
     _ if is_silent(char) => :silent
     :modifier_letter | :other_letter | :letter_number | :other_number => :caseless
-    :nonspacing_mark | :spacing_mark => :caseless
+    :nonspacing_mark | :spacing_mark => :mark
     else => :punctuation
   }
 }

@@ -62,6 +62,7 @@ test "an accent that's a separate mark breaks as the accented letter does" {
 test "a mark stays with the digit that it's on" {
   expect convert("x1\u{305}2\u{305}y", snake) == "x1\u{305}2\u{305}_y"
   expect convert_known("OAuth2\u{305}Key", snake) == "oauth2\u{305}_key"
+  expect convert_known("OAuth2\u{305}Key", title) == "Oauth2\u{305} Key"
   expect Converter(snake, ["2FA"]).convert("x1\u{305}2FA") == "x1\u{305}2_fa"
 }
 

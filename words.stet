@@ -43,7 +43,7 @@ pub fn split_at_punctuation(name: [Char]) -> List<Letter> {
     match kind_of(char) {
       :punctuation => starts_word = true
       :silent => if is_apostrophe(char) { follows_apostrophe = true }
-      :capital | :small | :caseless | :digit => {
+      :capital | :small | :caseless | :mark | :digit => {
         letters.push(Letter { char, starts_word, follows_apostrophe })
         starts_word = false
         follows_apostrophe = false
@@ -63,7 +63,7 @@ pub fn is_word_start(letters: [Letter], at: Size, digits: DigitRule) -> Bool {
   }
 
   // This finds the B of fooBar.
-  kind_of(letters[at].char) is :capital and kind_of(letters[at - 1].char) is :small
+  kind_of(letters[at].char) is :capital and kind_before(letters, at) is :small
 }
 
 // Whether a word would start here whatever the case of the letter before, as at the S of
@@ -72,7 +72,8 @@ pub fn breaks_after_any_case(letters: [Letter], at: Size, digits: DigitRule) -> 
   require 0 < at < letters.size
 
   kind = kind_of(letters[at].char)
-  digits.breaks_between(kind_of(letters[at - 1].char), kind)
+  if kind is :mark { return false }
+  digits.breaks_between(kind_before(letters, at), kind)
     or (kind is :capital and continues_small(letters, at + 1))
 }
 
@@ -86,8 +87,52 @@ fn DigitRule.breaks_between(self, before: Kind, after: Kind) -> Bool {
 
 // A small letter across an apostrophe doesn't count, or CEO's would be CE and Os.
 fn continues_small(letters: [Letter], at: Size) -> Bool {
-  next = letters.get(at) else return false
-  not next.starts_word and not next.follows_apostrophe and kind_of(next.char) is :small
+  require at <= letters.size
+
+  next = after_marks(letters, at)
+  next < letters.size
+    and not letters[next].starts_word
+    and kind_of(letters[next].char) is :small
+    and not letters[at..=next].any(letter => letter.follows_apostrophe)
+}
+
+// Returns the kind of the letter before a position, looking past any marks that are on it.
+pub fn kind_before(letters: [Letter], at: Size) -> Kind {
+  require 0 < at <= letters.size
+
+  kind_of(letters[letter_before(letters, at)].char)
+}
+
+pub fn letter_before(letters: [Letter], at: Size) -> Size {
+  require 0 < at <= letters.size
+  claim result < at and not is_attached(letters, result)
+  claim every between in result + 1..at { is_attached(letters, between) }
+
+  for before in reverse 1..at {
+    if not is_attached(letters, before) { return before }
+  }
+
+  0
+}
+
+pub fn after_marks(letters: [Letter], at: Size) -> Size {
+  require at <= letters.size
+  claim at <= result <= letters.size
+    and (result == letters.size or not is_attached(letters, result))
+  claim every between in at..result { is_attached(letters, between) }
+
+  for next in at..letters.size {
+    if not is_attached(letters, next) { return next }
+  }
+
+  letters.size
+}
+
+// Whether this is a mark on what comes before it. One that follows punctuation is on nothing.
+pub fn is_attached(letters: [Letter], at: Size) -> Bool {
+  require at < letters.size
+
+  at > 0 and not letters[at].starts_word and kind_of(letters[at].char) is :mark
 }
 
 pub fn first_word_size(letters: [Letter]) -> Size {
@@ -156,7 +201,8 @@ pub spec fn is_well_formed(letters: [Letter], digits: DigitRule) -> Bool {
     kind_of(letter.char).is_kept()
       and (letter.starts_word
         or (at > 0
-          and not digits.breaks_between(kind_of(letters[at - 1].char), kind_of(letter.char))))
+          and (kind_of(letter.char) is :mark
+            or not digits.breaks_between(kind_before(letters, at), kind_of(letter.char)))))
   }
 }
 

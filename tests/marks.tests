@@ -50,12 +50,16 @@ test "putting marks on letters never changes where a name's words break" (
     })
     .join("")
 
+  has_marked_digit = pieces.any(((piece, marks)) => piece is :digit and not marks.is_empty())
   known: List<Text> = each([], ["ID", "K8s", "2FA"])
   for style in styles {
     converter = Converter(style, known, digits)
     words = converter.words(name)
     expect words.map(without_marks) == converter.words(without_marks(name))
     expect words.all(word => without_marks(word.first_chars(1)) != "")
+
+    // A digit may be an acronym's version, and with a mark that word is spelled as an ordinary one.
+    if has_marked_digit and not known.is_empty() { continue }
     expect without_marks(converter.convert(name)) == converter.convert(without_marks(name))
   }
 }

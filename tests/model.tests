@@ -11,10 +11,11 @@ fn is_capital(char: Char) -> Bool { capitals.chars.has(char) }
 fn is_small(char: Char) -> Bool { smalls.chars.has(char) }
 pub fn is_digit(char: Char) -> Bool { char is '0'..='9' | '٣' }
 fn is_apostrophe(char: Char) -> Bool { char is '\'' | '’' }
+fn is_mark(char: Char) -> Bool { char == '\u{301}' }
 fn is_invisible(char: Char) -> Bool { char == '\u{ad}' }
 
 pub fn is_word_char(char: Char) -> Bool {
-  is_capital(char) or is_small(char) or is_digit(char) or char is '名' | 'ー' | '\u{301}'
+  is_capital(char) or is_small(char) or is_digit(char) or is_mark(char) or char is '名' | 'ー'
 }
 
 fn translate(text: Str, from: Str, to: Str) -> Text {
@@ -69,9 +70,15 @@ pub fn words(name: Str, digits: DigitRule) -> List<Text> {
   chars = " {name} ".chars.filter(char => not is_invisible(char))
   var spaced = ""
   for at in 1..chars.size - 1 {
-    (char, after) = (chars[at], chars[at + 1])
+    char = chars[at]
     if is_apostrophe(char) { continue }
-    before = chars[..at].last_where(it => not is_apostrophe(it)) else ' '
+    if is_mark(char) {
+      spaced.push_char(char)
+      continue
+    }
+
+    before = chars[..at].last_where(it => not is_apostrophe(it) and not is_mark(it)) else ' '
+    after = chars[at + 1..].first_where(it => not is_mark(it)) else ' '
     if is_capital(char) and (is_small(before) or is_small(after)) { spaced.add(" ") }
     if is_digit(char) and not is_digit(before) and digits is :with_next | :own_word {
       spaced.add(" ")
