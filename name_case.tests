@@ -135,6 +135,26 @@ test "an acronym has its own spelling wherever a word is capitalized" {
   expect convert_known(name, snake) == "xml_http_request"
 }
 
+test "a word breaks where a script with no case meets a letter with case" {
+  expect convert_known("顧客ID", snake) == "顧客_id"
+  expect convert_known("顧客ID", title) == "顧客 ID"
+  expect convert_known("顧客ID", camel) == "顧客ID"
+  expect convert_known("ユーザーID", snake) == "ユーザー_id"
+  expect convert_known("商品URL一覧", snake) == "商品_url_一覧"
+  expect convert_known("顧客id", snake) == "顧客_id"
+  expect convert("Tシャツ", snake) == "t_シャツ"
+  expect convert("고객ID_ที่ID_الـAPI_ﾕｰｻﾞID_人々ID", snake) == "고객_id_ที่_id_الـ_api_ﾕｰｻﾞ_id_人々_id"
+}
+
+test "a sign, or a letter with no partner, makes no break" {
+  expect convert("Hawaiʻi", snake) == "hawaiʻi"
+  expect convert("CO₂", snake) == "co₂"
+  expect convert("Nº Factura", snake) == "nº_factura"
+  expect convert("ﬁle", snake) == "ﬁle"
+  expect convert("商品一覧", snake) == "商品一覧"
+  expect convert("ᾳδω_aǃb_ℵa_Ⅷa_名ﬁ_名²a", snake) == "ᾳδω_aǃb_ℵa_Ⅷa_名ﬁ_名²a"
+}
+
 test "an acronym may mix cases and have digits" {
   expect convert_known("my_ios_oauth2_key", title) == "My iOS OAuth2 Key"
   expect convert_known("my_ios_oauth2_key", camel) == "myIOSOAuth2Key"
