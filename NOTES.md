@@ -2,7 +2,6 @@
 
 ## Open questions
 - Is a plural's `s` part of its acronym, as rule 8 means it? We say so. An accent on it makes another letter, so `EC2ś` is no plural, however its accent is written.
-- Should a capital start a word after a letter with no case? We say only if a small letter follows, so `ユーザーID` is one word even with `ID` listed. The alternative is to break wherever letters with case meet those without.
 
 ## What must always hold
 1. Converting a name a second time changes nothing.
@@ -21,8 +20,9 @@
 - A collision's message quotes names as they are, so two that differ by a byte order mark look the same there. `groups` has them exactly.
 - The report is sorted by bytes: the names in each group, and the groups by their first names.
 - Results collide only if they're exactly equal. Text isn't normalized, so a precomposed `é` differs from `e` with an accent mark.
-- An accent or other mark is kept, and stays with the letter or digit that it's on. One that follows punctuation is on nothing, and counts as a letter with no case. A mark that encloses, such as a keycap, is punctuation.
-- Numerals such as `²` and `Ⅷ`, and Greek letters with an iota below, such as `ᾳ`, are kept, and count as letters with no case.
+- An accent or other mark is kept, and stays with the letter or digit that it's on. One that follows punctuation is on nothing, and counts as a sign. A mark that encloses, such as a keycap, is punctuation.
+- Numerals such as `²` and `Ⅷ`, and Greek letters with an iota below, such as `ᾳ`, are kept, and count as signs. A sign or a digit between two scripts keeps them from meeting, so `名²a` is one word.
+- The letters of a script with no case include its own numerals, such as `〇`, and the letters that it shares with others, such as Arabic's joining stroke `ـ`. Georgian has case.
 - Case doesn't depend on the language or on a letter's neighbours: `I` becomes `i`, and a final `Σ` becomes `σ`.
 - A capitalized word takes the capital, and not Unicode's title case, so a Georgian word gets one.
 - A character that's two letters, such as `ǅ`, becomes `Ǆ` in a word in capitals. At the start of a capitalized word it stays as it is, and `ǆ` becomes `Ǆ`.

@@ -40,6 +40,7 @@ The built-in styles are `camel`, `pascal`, `snake`, `upper_snake`, `kebab` and `
 ## Words
 - **Punctuation,** which includes spaces and symbols, ends a word and is dropped, even at the ends of a name. Apostrophes and invisible characters are dropped without ending it. A name with nothing else becomes empty.
 - **A capital** starts a word after a small letter or before one, as in `userName` and `HTTPServer`. A small letter that follows across an apostrophe doesn't count, so `CEO's` is one word. A plural with no apostrophe, such as `SKUs`, needs its acronym listed, since it can't be told from `XMLIs`.
+- **A script with no case,** such as Chinese, Japanese, Korean, Thai or Arabic, is parted from a letter with case on either side, so `顧客ID` and `Tシャツ` are two words each. Signs such as `²`, `º` and the `ʻ` of `Hawaiʻi` make no break, and nor do letters with no partner, such as `ﬁ`.
 - **An accent** that's written as a separate mark is kept, and breaks are found by the letter that it's on, so `caféID` is two words either way. Text isn't normalized.
 - **Case** is changed one letter at a time, in any alphabet, and `ß` pairs with `ẞ`. A letter with no one-letter partner stays as it is.
 - **Words that run together** are taken as they read. In camel case, `get_a_thing` is `getAThing`, but `point_x_y` settles as `pointXy`.

@@ -2,9 +2,11 @@
 
 import unicode
 
-// A `mark`, such as an accent, belongs to the character before it. A `silent` character is dropped
-// without ending the word, and `punctuation` ends it.
-pub type Kind = capital | small | caseless | mark | digit | silent | punctuation
+// A `caseless` letter is of a script that has no case, such as Chinese. A `sign` is any other
+// letter or numeral with no case, such as º, ² or ﬁ. A `mark`, such as an accent, belongs to the
+// character before it. A `silent` character is dropped without ending the word, and `punctuation`
+// ends it.
+pub type Kind = capital | small | caseless | sign | mark | digit | silent | punctuation
 
 // Whether a character of this kind belongs to a word, and so survives a conversion.
 pub fn Kind.is_kept(self) -> Bool { self is not :silent | :punctuation }
@@ -14,15 +16,16 @@ pub fn kind_of(char: Char) -> Kind {
   claim (result is :digit) == (unicode.category(char) is :decimal_number)
 
   match unicode.category(char) {
-    :lowercase_letter => if is_small(char) { :small } else { :caseless }
+    :lowercase_letter => if is_small(char) { :small } else { :sign }
     :uppercase_letter | :titlecase_letter => if is_small(unicode.lower_char(char)) {
       :capital
     } else {
-      :caseless
+      :sign
     }
     :decimal_number => :digit
     _ if is_silent(char) => :silent
-    :modifier_letter | :other_letter | :letter_number | :other_number => :caseless
+    :modifier_letter | :other_letter | :letter_number if is_of_caseless_script(char) => :caseless
+    :modifier_letter | :other_letter | :letter_number | :other_number => :sign
     :nonspacing_mark | :spacing_mark => :mark
     else => :punctuation
   }
@@ -73,6 +76,26 @@ fn is_small(char: Char) -> Bool {
     and unicode.category(capital) is :uppercase_letter
     and unicode.category(small) is :lowercase_letter
     and capital_of(small) == capital
+}
+
+fn is_of_caseless_script(char: Char) -> Bool {
+  match unicode.script(char) {
+    :latin | :greek | :cyrillic | :armenian | :georgian | :coptic | :glagolitic => false
+    :adlam | :beria_erfe | :cherokee | :deseret | :garay | :medefaidrin => false
+    :old_hungarian | :osage | :vithkuqi | :warang_citi => false
+    :common => is_shared_by_caseless_scripts(char)
+    else => true
+  }
+}
+
+// Unicode gives a letter no script if several share it. Most such are signs, like the ʻ of Hawaiʻi.
+table is_shared_by_caseless_scripts(char: Char) -> Bool {
+  '\u{640}'               => true  // Arabic's joining stroke
+  '\u{1ce9}'..='\u{1cfa}' => true  // Vedic letters
+  '\u{3006}'..='\u{30fc}' => true  // Japanese length and repeat marks, such as ー
+  '\u{a9cf}'              => true  // The Javanese repeat mark
+  '\u{ff70}'..='\u{ff9f}' => true  // Japanese length and voicing marks, at half width
+  else                    => false
 }
 
 // The usual SS would turn one letter into two, and so change the word.

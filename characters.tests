@@ -5,7 +5,8 @@ fn all_are(text: Str, kind: Kind) -> Bool { text.char_list().all(char => kind_of
 test "each character has its kind" {
   expect all_are("AZÉЖΣİẞǅ", :capital)
   expect all_are("azéжσςıß", :small)
-  expect all_are("名אकﬁŉ²Ⅷᾳᾼー", :caseless)
+  expect all_are("名אक한ー々〇", :caseless)
+  expect all_are("ﬁŉ²ºʻⅧᾳᾼ", :sign)
   expect all_are("\u{301}\u{345}\u{93f}\u{3099}", :mark)
   expect all_are("09٣", :digit)
   expect all_are("'’\u{ad}\u{feff}\u{fe0f}\u{3164}", :silent)

@@ -204,8 +204,8 @@ test "acronyms keep their spelling when other words run together" {
 test "acronyms keep their spelling when words run together again and again" {
   style = Style { separator: "", first: :upper, later: :capitalized }
   count = each(0..6)
-  expect convert_known("a" + "_b名c".repeat(count) + "_end_url", style)
-    == "A" + "B名C".repeat(count) + "EndURL"
+  expect convert_known("a" + "_b²c".repeat(count) + "_end_url", style)
+    == "A" + "B²C".repeat(count) + "EndURL"
 }
 
 test "a word in capitals that's made of acronyms settles as those acronyms" {
@@ -355,6 +355,5 @@ test "a very long name settles" {
 
 test "a first word in capitals takes in a long chain of words without stalling" {
   style = Style { separator: "", first: :upper, later: :capitalized }
-  expect convert("a" + "_b名c".repeat(30_000) + "_end", style)
-    == "A" + "B名C".repeat(30_000) + "End"
+  expect convert("a" + "_b²c".repeat(30_000) + "_end", style) == "A" + "B²C".repeat(30_000) + "End"
 }

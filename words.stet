@@ -1,4 +1,4 @@
-// Splits a name into words by its punctuation, its capitals and its digits.
+// Splits a name into words by its punctuation, its capitals, its digits and its scripts.
 
 import ./characters { Kind, is_apostrophe, kind_of, without_case }
 
@@ -21,7 +21,7 @@ pub fn split(name: [Char], digits: DigitRule) -> List<Letter> {
   split_chunks(split_at_punctuation(name), digits)
 }
 
-// Adds the word breaks that case and digits make, to those that punctuation made.
+// Adds the word breaks that case, digits and scripts make, to those that punctuation made.
 pub fn split_chunks(letters: [Letter], digits: DigitRule) -> List<Letter> {
   claim is_split(result, letters, digits)
 
@@ -43,7 +43,7 @@ pub fn split_at_punctuation(name: [Char]) -> List<Letter> {
     match kind_of(char) {
       :punctuation => starts_word = true
       :silent => if is_apostrophe(char) { follows_apostrophe = true }
-      :capital | :small | :caseless | :mark | :digit => {
+      :capital | :small | :caseless | :sign | :mark | :digit => {
         letters.push(Letter { char, starts_word, follows_apostrophe })
         starts_word = false
         follows_apostrophe = false
@@ -73,8 +73,15 @@ pub fn breaks_after_any_case(letters: [Letter], at: Size, digits: DigitRule) -> 
 
   kind = kind_of(letters[at].char)
   if kind is :mark { return false }
-  digits.breaks_between(kind_before(letters, at), kind)
+  always_breaks(kind_before(letters, at), kind, digits)
     or (kind is :capital and continues_small(letters, at + 1))
+}
+
+// Whether a word breaks between two kinds of letter, whatever the case of either.
+fn always_breaks(before: Kind, after: Kind, digits: DigitRule) -> Bool {
+  digits.breaks_between(before, after)
+    or (before is :caseless and after is :capital | :small)
+    or (before is :capital | :small and after is :caseless)
 }
 
 fn DigitRule.breaks_between(self, before: Kind, after: Kind) -> Bool {
@@ -195,14 +202,14 @@ pub spec fn is_split(letters: [Letter], chunks: [Letter], digits: DigitRule) -> 
   }
 }
 
-// There's no punctuation, and no word goes on where the digit rule would end it.
+// There's no punctuation, and no word goes on where the digit rule or a script would end it.
 pub spec fn is_well_formed(letters: [Letter], digits: DigitRule) -> Bool {
   every at, letter in letters {
     kind_of(letter.char).is_kept()
       and (letter.starts_word
         or (at > 0
           and (kind_of(letter.char) is :mark
-            or not digits.breaks_between(kind_before(letters, at), kind_of(letter.char)))))
+            or not always_breaks(kind_before(letters, at), kind_of(letter.char), digits))))
   }
 }
 

@@ -11,11 +11,18 @@ fn is_capital(char: Char) -> Bool { capitals.chars.has(char) }
 fn is_small(char: Char) -> Bool { smalls.chars.has(char) }
 pub fn is_digit(char: Char) -> Bool { char is '0'..='9' | '٣' }
 fn is_apostrophe(char: Char) -> Bool { char is '\'' | '’' }
+fn is_caseless(char: Char) -> Bool { char is '名' | 'ー' }
+fn has_case(char: Char) -> Bool { is_capital(char) or is_small(char) }
 fn is_mark(char: Char) -> Bool { char == '\u{301}' }
 fn is_invisible(char: Char) -> Bool { char == '\u{ad}' }
 
 pub fn is_word_char(char: Char) -> Bool {
-  is_capital(char) or is_small(char) or is_digit(char) or is_mark(char) or char is '名' | 'ー'
+  is_capital(char)
+    or is_small(char)
+    or is_digit(char)
+    or is_mark(char)
+    or is_caseless(char)
+    or char == '²'
 }
 
 fn translate(text: Str, from: Str, to: Str) -> Text {
@@ -80,6 +87,8 @@ pub fn words(name: Str, digits: DigitRule) -> List<Text> {
     before = chars[..at].last_where(it => not is_apostrophe(it) and not is_mark(it)) else ' '
     after = chars[at + 1..].first_where(it => not is_mark(it)) else ' '
     if is_capital(char) and (is_small(before) or is_small(after)) { spaced.add(" ") }
+    if is_caseless(before) and has_case(char) { spaced.add(" ") }
+    if has_case(before) and is_caseless(char) { spaced.add(" ") }
     if is_digit(char) and not is_digit(before) and digits is :with_next | :own_word {
       spaced.add(" ")
     }

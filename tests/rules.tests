@@ -19,6 +19,7 @@ table Piece | spelling: Str {
   gap       | "_"
   dot       | "."
   caseless  | "名"
+  sign      | "²"
 }
 
 // These are kept apart from the pieces above, which would otherwise seldom make an acronym.
@@ -88,7 +89,7 @@ fn names_up_to(size: Int, alphabet: Str) -> List<Text> {
 
 test "every short name converts as the model says, in every style" {
   set_time_limit(120s)
-  names = names_up_to(4, each("aB1_名", "жΣ'\u{301}_"))
+  names = names_up_to(4, each("aB1_名", "aB名²\u{301}", "aB1_²", "жΣ'\u{301}_"))
   for style in all_styles() {
     for digits in DigitRule.all {
       converter = Converter(style, digits: digits)
@@ -106,8 +107,8 @@ test "a first word in capitals takes in just the words that the model says" {
   converter = Converter(style, digits: digits)
 
   // Each x is a word whose capital has no small letter after it, though its last letter is small.
-  for pattern in names_up_to(5, "xb1_名") {
-    name = "a" + pattern.replace("x", "_b名c")
+  for pattern in names_up_to(5, "xb1_²") {
+    name = "a" + pattern.replace("x", "_b²c")
     expect converter.convert(name) == model.convert(name, style, digits)
   }
 }
