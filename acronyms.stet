@@ -3,7 +3,9 @@
 part proofs/acronyms
 
 import unicode
-import ./characters { is_letter_or_digit, kind_of, to_capital, to_lower, to_upper, without_case }
+import ./characters {
+  is_capital, is_letter_or_digit, is_mark, kind_of, to_capital, to_lower, to_upper, without_case,
+}
 import ./style { Style }
 import ./words {
   DigitRule, Letter, are_same_letters, chunks_of, have_same_breaks, is_word_at, keeps_breaks,
@@ -237,7 +239,9 @@ fn end_of_plural(chunks: [Letter], letters: [Letter], after: Size) -> Size? {
 fn stands_out(letters: [Letter], start: Size, end: Size) -> Bool {
   require start <= end <= letters.size and start < letters.size
 
-  if start == 0 or not is_capital(letters[start]) or kind_before(letters, start) is not :capital {
+  if start == 0
+      or not is_capital(letters[start].char)
+      or kind_before(letters, start) is not :capital {
     return false
   }
 
@@ -250,7 +254,7 @@ fn stands_out(letters: [Letter], start: Size, end: Size) -> Bool {
 fn can_start_acronym(letters: [Letter], at: Size) -> Bool {
   require at < letters.size
 
-  if at == 0 or letters[at].starts_word or is_capital(letters[at]) { return true }
+  if at == 0 or letters[at].starts_word or is_capital(letters[at].char) { return true }
   is_digit(letters[at]) and kind_before(letters, at) is not :digit
 }
 
@@ -262,14 +266,13 @@ fn after_version(letters: [Letter], acronym_end: Size) -> Size {
 
   if is_digit(letters[acronym_end - 1]) { return acronym_end }
   for at in acronym_end..letters.size {
-    is_marking_digit = at > acronym_end and kind_of(letters[at].char) is :mark
+    is_marking_digit = at > acronym_end and is_mark(letters[at].char)
     if letters[at].starts_word or not (is_digit(letters[at]) or is_marking_digit) { return at }
   }
 
   letters.size
 }
 
-fn is_capital(letter: Letter) -> Bool { kind_of(letter.char) is :capital }
 fn is_digit(letter: Letter) -> Bool { kind_of(letter.char) is :digit }
 
 // Gives each letter its case in a style, with a capitalized acronym spelled as the user spelled it.

@@ -31,6 +31,20 @@ pub fn kind_of(char: Char) -> Kind {
   }
 }
 
+// These two are asked of every letter, and rule most out more quickly than `kind_of` does.
+
+pub fn is_capital(char: Char) -> Bool {
+  claim result == (kind_of(char) is :capital)
+
+  unicode.category(char) is :uppercase_letter | :titlecase_letter and kind_of(char) is :capital
+}
+
+pub fn is_mark(char: Char) -> Bool {
+  claim result == (kind_of(char) is :mark)
+
+  unicode.category(char) is :nonspacing_mark | :spacing_mark and not is_silent(char)
+}
+
 // Returns a letter as it's written in a word that's all in capitals.
 pub fn to_upper(char: Char) -> Char {
   claim kind_of(result) == kind_of(to_capital(char)) and not is_half_capital(result)
@@ -51,7 +65,7 @@ pub fn to_lower(char: Char) -> Char {
   claim if kind_of(char) is :capital { kind_of(result) is :small } else { result == char }
   claim without_case(result) == without_case(char)
 
-  if kind_of(char) is :capital { unicode.lower_char(char) } else { char }
+  if is_capital(char) { unicode.lower_char(char) } else { char }
 }
 
 // Returns the same character for every case of a letter, such as Σ for σ, ς and Σ.

@@ -1,6 +1,6 @@
 // Splits a name into words by its punctuation, its capitals, its digits and its scripts.
 
-import ./characters { Kind, is_apostrophe, kind_of, without_case }
+import ./characters { Kind, is_apostrophe, is_capital, is_mark, kind_of, without_case }
 
 // A name is held as one flat list of these. Digits and marks count as letters here.
 // `follows_apostrophe` only helps to find the breaks, and is false once they've all been found.
@@ -63,7 +63,7 @@ pub fn is_word_start(letters: [Letter], at: Size, digits: DigitRule) -> Bool {
   }
 
   // This finds the B of fooBar.
-  kind_of(letters[at].char) is :capital and kind_before(letters, at) is :small
+  is_capital(letters[at].char) and kind_before(letters, at) is :small
 }
 
 // Whether a word would start here whatever the case of the letter before, as at the S of
@@ -139,7 +139,7 @@ pub fn after_marks(letters: [Letter], at: Size) -> Size {
 pub fn is_attached(letters: [Letter], at: Size) -> Bool {
   require at < letters.size
 
-  at > 0 and not letters[at].starts_word and kind_of(letters[at].char) is :mark
+  at > 0 and not letters[at].starts_word and is_mark(letters[at].char)
 }
 
 pub fn first_word_size(letters: [Letter]) -> Size {
