@@ -142,6 +142,7 @@ fn with_first_capital(word: [Char]) -> List<Char> {
 pub fn Acronyms.split(self, name: [Char], digits: DigitRule) -> List<Letter> {
   claim are_same_letters(result, chunks_of(name))
   claim every at, letter in result { letter.char == chunks_of(name)[at].char }
+  claim every letter in result { not letter.follows_apostrophe }
   claim result.is_empty() or result[0].starts_word
   claim keeps_breaks(result, chunks_of(name))
 

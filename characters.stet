@@ -56,6 +56,7 @@ pub fn to_upper(char: Char) -> Char {
 // Returns a letter as it's written at the start of a capitalized word.
 pub fn to_capital(char: Char) -> Char {
   claim if kind_of(char) is :small { kind_of(result) is :capital } else { result == char }
+  claim (kind_of(result) is :digit) == (kind_of(char) is :digit)
   claim without_case(result) == without_case(char)
 
   if kind_of(char) is :small { capital_of(char) } else { char }
@@ -63,6 +64,7 @@ pub fn to_capital(char: Char) -> Char {
 
 pub fn to_lower(char: Char) -> Char {
   claim if kind_of(char) is :capital { kind_of(result) is :small } else { result == char }
+  claim (kind_of(result) is :digit) == (kind_of(char) is :digit)
   claim without_case(result) == without_case(char)
 
   if is_capital(char) { unicode.lower_char(char) } else { char }

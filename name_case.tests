@@ -71,6 +71,11 @@ test "a mark after punctuation is on no letter" {
   expect convert("a1_\u{301}b", camel) == "a1\u{301}B"
 }
 
+test "with no separator, such a mark lands on the letter before, and the name still settles" {
+  expect convert("名_\u{301}b", camel) == "名\u{301}B"
+  expect convert("名_\u{301}b_c", camel) == "名\u{301}Bc"
+}
+
 test "an s with an accent makes no plural" {
   expect Converter(snake, ["EC2"]).words("EC2s\u{301}") == ["EC2", "s\u{301}"]
   expect Converter(snake, ["EC2"]).words("EC2ś") == ["EC2", "ś"]

@@ -12,8 +12,10 @@ import ./words {
 
 // Writes a name in a style so that it reads back. Words can run together when there's no
 // separator, and they're then taken as they read: a_b_c is written ABC, which settles as Abc.
+// A mark that moved to another letter could make new breaks, so a name that has punctuation before
+// a mark has to be written in the style once first.
 pub fn settle(name: [Char], style: Style, digits: DigitRule) -> List<Char> {
-  proved require style.is_stable()
+  proved require style.is_stable() and style.leaves_marks(chunks_of(name))
   claim terminates
   claim is_settled(result, style, digits)
   claim essence(result) == essence(name)
@@ -22,6 +24,7 @@ pub fn settle(name: [Char], style: Style, digits: DigitRule) -> List<Char> {
   meant = style.recase(split(name, digits))
   read = split(style.join(meant), digits)
   var letters = style.recase(read)
+  prove style.leaves_marks(split(name, digits))
   proof recasing_keeps_form(split(name, digits), meant, style, digits)
   proof reading_back_only_merges(meant, read, style, digits)
   proof recasing_keeps_form(read, letters, style, digits)
@@ -31,6 +34,7 @@ pub fn settle(name: [Char], style: Style, digits: DigitRule) -> List<Char> {
     merged = grow_first_word(letters, digits)
     spec before = letters
     letters = style.recase(merged)
+    proof growing_keeps_form(before, merged, style, digits)
     proof recasing_keeps_form(merged, letters, style, digits)
     proof growing_leaves_breaks_that_show(before, merged, letters, style, digits)
   }

@@ -7,7 +7,7 @@ fn rewrite_until_stable(name: [Char], style: Style, digits: DigitRule) -> List<C
 }
 
 // A first word in capitals can swallow a whole row of the last piece, one at a time.
-const pieces: [Str] = ["a", "B", "1", "名", "²", "_", "_b²c"]
+const pieces: [Str] = ["a", "B", "1", "名", "²", "e\u{301}", "_", "_b²c"]
 
 fn names_of(piece_count: Int) -> List<Text> {
   if piece_count == 0 { return [""] }

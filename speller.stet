@@ -5,7 +5,7 @@ import ./characters { essence }
 import ./proofs/joining { joining_keeps_essence, joining_keeps_gaps, joining_reads_back }
 import ./settling { is_settled, settle }
 import ./style { Style, StyleError }
-import ./words { DigitRule, Letter }
+import ./words { DigitRule, Letter, chunks_of }
 
 pub type Speller { pub readonly style: Style, acronyms: Acronyms, digits: DigitRule }
   claim @style.is_stable()
@@ -36,6 +36,7 @@ pub fn Speller.spell(self, name: [Char]) -> List<Char> {
   for round in 0..3 {
     invariant essence(draft) == essence(name) and @style.keeps_gaps(draft, name)
     invariant if round == 0 { draft == name } else { not @is_final(name) }
+    invariant round == 0 or @style.leaves_marks(chunks_of(draft))
     invariant words.split_at_punctuation.calls.size <= 4 * round
 
     if @faithful_spelling(draft) is some(spelling) { return spelling }
@@ -57,6 +58,7 @@ pub fn Speller.spell(self, name: [Char]) -> List<Char> {
 fn Speller.ordinary_spelling(self, name: [Char]) -> List<Char> {
   claim essence(result) == essence(name)
   claim @style.keeps_gaps(result, name)
+  claim @style.leaves_marks(chunks_of(result))
   claim if result == name {
     @style.is_joined(name, @split(name)) and @acronyms.are_in_style(@split(name), @style)
   }

@@ -1,6 +1,8 @@
 // Describes a style, and writes words in it.
 
-import ./characters { is_half_capital, is_letter_or_digit, kind_of, to_capital, to_lower, to_upper }
+import ./characters {
+  is_half_capital, is_letter_or_digit, is_mark, kind_of, to_capital, to_lower, to_upper,
+}
 import ./words { Letter, chunks_of, first_word_size, is_in_first_word, keeps_breaks }
 
 pub type Capitalization = lower | upper | capitalized
@@ -111,6 +113,13 @@ internal spec fn Style.is_joined(self, name: [Char], letters: [Letter]) -> Bool 
 // If there's a separator, `written` has one wherever punctuation parted two letters of `name`.
 internal spec fn Style.keeps_gaps(self, written: [Char], name: [Char]) -> Bool {
   @separator.is_empty() or keeps_breaks(chunks_of(written), chunks_of(name))
+}
+
+// Whether joining these letters puts no mark on a letter that it wasn't on. With no separator, one
+// that starts a word would land on the word before.
+internal spec fn Style.leaves_marks(self, letters: [Letter]) -> Bool {
+  not @separator.is_empty()
+    or every at, letter in letters { not (at > 0 and letter.starts_word and is_mark(letter.char)) }
 }
 
 pub spec fn joined(letters: [Letter], separator: [Char]) -> [Char] {

@@ -1,6 +1,7 @@
 // Splits a name into words by its punctuation, its capitals, its digits and its scripts.
 
 import ./characters { Kind, is_apostrophe, is_capital, is_mark, kind_of, without_case }
+import ./proofs/marks { splitting_gives_form }
 
 // A name is held as one flat list of these. Digits and marks count as letters here.
 // `follows_apostrophe` only helps to find the breaks, and is false once they've all been found.
@@ -18,7 +19,9 @@ pub fn split(name: [Char], digits: DigitRule) -> List<Letter> {
   claim is_split(result, chunks_of(name), digits)
   claim is_well_formed(result, digits)
 
-  split_chunks(split_at_punctuation(name), digits)
+  letters = split_chunks(split_at_punctuation(name), digits)
+  proof splitting_gives_form(letters, chunks_of(name), digits)
+  letters
 }
 
 // Adds the word breaks that case, digits and scripts make, to those that punctuation made.
@@ -193,7 +196,7 @@ pub spec fn ends_in_gap(name: [Char]) -> Bool {
 // Whether there's an apostrophe after the last letter.
 pub spec fn ends_in_apostrophe(name: [Char]) -> Bool {
   char = name.last() else return false
-  is_apostrophe(char) or (not kind_of(char).is_kept() and ends_in_apostrophe(name[..name.size - 1]))
+  not kind_of(char).is_kept() and (is_apostrophe(char) or ends_in_apostrophe(name[..name.size - 1]))
 }
 
 pub spec fn is_split(letters: [Letter], chunks: [Letter], digits: DigitRule) -> Bool {
@@ -206,11 +209,16 @@ pub spec fn is_split(letters: [Letter], chunks: [Letter], digits: DigitRule) -> 
 pub spec fn is_well_formed(letters: [Letter], digits: DigitRule) -> Bool {
   every at, letter in letters {
     kind_of(letter.char).is_kept()
-      and (letter.starts_word
-        or (at > 0
-          and (kind_of(letter.char) is :mark
-            or not always_breaks(kind_before(letters, at), kind_of(letter.char), digits))))
+      and not letter.follows_apostrophe
+      and (letter.starts_word or (at > 0 and not must_break(letters, at, digits)))
   }
+}
+
+pub spec fn must_break(letters: [Letter], at: Int, digits: DigitRule) -> Bool {
+  require 0 < at < letters.size
+
+  kind = kind_of(letters[at].char)
+  kind is not :mark and always_breaks(kind_before(letters, at), kind, digits)
 }
 
 // Whether `letters[start..end]` is one whole word.
@@ -223,7 +231,7 @@ pub spec fn is_word_at(letters: [Letter], start: Int, end: Int) -> Bool {
 
 pub spec fn have_same_breaks(letters: [Letter], others: [Letter]) -> Bool {
   letters.size == others.size
-    and every at, letter in letters { letter.starts_word == others[at].starts_word }
+    and every at, letter in letters { letter == Letter { ..others[at], char: letter.char } }
 }
 
 // Whether a word starts in `after` wherever one did in `before`.

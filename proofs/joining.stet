@@ -3,7 +3,9 @@
 
 import ../characters { essence, kind_of, letters_and_digits, without_case }
 import ../style { Style, joined }
-import ../words { Letter, are_same_letters, chunks_of, ends_in_gap, keeps_breaks }
+import ../words {
+  Letter, are_same_letters, chunks_of, ends_in_apostrophe, ends_in_gap, keeps_breaks,
+}
 
 pub proof fn joining_keeps_essence(letters: [Letter], name: [Char], style: Style) {
   require style.is_stable(), are_same_letters(letters, chunks_of(name))
@@ -41,6 +43,7 @@ pub proof fn chunks_have_the_letters(name: [Char]) {
 pub spec fn is_read_back(chunks: [Letter], letters: [Letter], has_separator: Bool) -> Bool {
   chunks.size == letters.size and every at, letter in letters {
     chunks[at].char == letter.char
+      and not chunks[at].follows_apostrophe
       and chunks[at].starts_word == (at == 0 or (has_separator and letter.starts_word))
   }
 }
@@ -50,6 +53,7 @@ pub proof fn joining_reads_back(letters: [Letter], separator: [Char]) {
   require every letter in letters { kind_of(letter.char).is_kept() }
   claim is_read_back(chunks_of(joined(letters, separator)), letters, separator.size > 0)
   claim ends_in_gap(joined(letters, separator)) == (letters.size == 0)
+  claim not ends_in_apostrophe(joined(letters, separator))
 
   if letters.last() is some(letter) {
     before = letters[..letters.size - 1]
@@ -62,6 +66,7 @@ proof fn separator_is_a_gap(name: [Char], separator: [Char]) {
   require every char in separator { kind_of(char) is :punctuation }
   claim chunks_of(name + separator) == chunks_of(name)
   claim ends_in_gap(name + separator) == (separator.size > 0 or ends_in_gap(name))
+  claim ends_in_apostrophe(name + separator) == ends_in_apostrophe(name)
 
   if separator.size > 0 { separator_is_a_gap(name, separator[..separator.size - 1]) }
 }

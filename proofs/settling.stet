@@ -4,9 +4,16 @@
 part of settling
 
 import ./joining { is_read_back }
-import ../characters { kind_of }
+import ./marks {
+  have_same_marks, letter_after_is_in_its_word, letter_before_is_in_its_word, same_letter_after,
+  same_letter_before, splitting_keeps_marks,
+}
+import ../characters { Kind, is_mark, kind_of }
 import ../style { joined }
-import ../words { is_in_first_word, is_split, is_word_start }
+import ../words {
+  after_marks, is_attached, is_in_first_word, is_split, is_word_start, kind_before, letter_before,
+  must_break,
+}
 
 // Whether a reader would see a word start here.
 spec fn shows(letters: [Letter], at: Int, style: Style, digits: DigitRule) -> Bool {
@@ -15,11 +22,14 @@ spec fn shows(letters: [Letter], at: Int, style: Style, digits: DigitRule) -> Bo
   at == 0
     or not style.separator.is_empty()
     or breaks_after_any_case(letters, at, digits)
-    or (kind_of(letters[at].char) is :capital and kind_of(letters[at - 1].char) is :small)
+    or (kind_of(letters[at].char) is :capital and kind_before(letters, at) is :small)
 }
 
 spec fn is_styled(letters: [Letter], style: Style, digits: DigitRule) -> Bool {
-  style.is_stable() and is_well_formed(letters, digits) and style.is_recased(letters, letters)
+  style.is_stable()
+    and is_well_formed(letters, digits)
+    and style.is_recased(letters, letters)
+    and style.leaves_marks(letters)
 }
 
 // `read` has the same letters, and just those breaks that show.
@@ -30,8 +40,8 @@ spec fn has_shown_breaks(
   digits: DigitRule,
 ) -> Bool {
   read.size == letters.size and every at, letter in letters {
-    read[at].char == letter.char
-      and read[at].starts_word == (letter.starts_word and shows(letters, at, style, digits))
+    read[at]
+      == Letter { ..letter, starts_word: letter.starts_word and shows(letters, at, style, digits) }
   }
 }
 
@@ -46,9 +56,11 @@ proof fn reading_back_only_merges(
   require is_styled(letters, style, digits), is_split(read, chunks, digits)
 
   claim has_shown_breaks(read, letters, style, digits)
+  claim style.leaves_marks(read)
 
   joining_reads_back(letters, style.separator.chars.remaining())
   prove style.separator.is_empty() == (style.separator.chars.remaining().size == 0)
+  prove have_same_marks(letters, chunks)
   prove every at in 0..letters.size {
     read[at].starts_word == (letters[at].starts_word and shows(letters, at, style, digits))
   } by {
@@ -66,13 +78,26 @@ proof fn no_lost_break(
 ) {
   require is_styled(letters, style, digits)
   require is_read_back(chunks, letters, not style.separator.is_empty()), at < letters.size
+  require have_same_marks(letters, chunks)
   claim if letters[at].starts_word {
     is_word_start(chunks, at, digits) == shows(letters, at, style, digits)
   }
 
   if letters[at].starts_word and at > 0 {
     prove not is_in_first_word(letters, at)
-    if at + 1 < letters.size { prove not is_in_first_word(letters, at + 1) }
+    same_letter_before(letters, chunks, at)
+    same_letter_after(letters, chunks, at + 1)
+    letter_after_is_in_its_word(letters, at)
+    prove kind_before(letters, at) == kind_before(chunks, at)
+    next = after_marks(letters, at + 1)
+    if next < letters.size {
+      prove if kind_of(letters[at].char) is :capital and letters[next].starts_word {
+        kind_of(letters[next].char) is not :small
+      }
+
+      prove not letters[at + 1..=next].any(letter => letter.follows_apostrophe)
+      prove not chunks[at + 1..=next].any(letter => letter.follows_apostrophe)
+    }
   }
 }
 
@@ -133,11 +158,34 @@ proof fn break_that_was_read_shows(
 
   if at > 0 and read[at].starts_word {
     prove not is_in_first_word(meant, at) and not is_in_first_word(read, at)
-    prove if is_in_first_word(meant, at - 1) { is_in_first_word(read, at - 1) }
-    prove is_in_first_word(letters, at - 1) == is_in_first_word(read, at - 1)
     prove letters[at] == meant[at]
-    if at + 1 < letters.size {
-      prove not is_in_first_word(meant, at + 1) and not is_in_first_word(read, at + 1)
+    if style.separator.is_empty() {
+      merging_keeps_marks(meant, read, style)
+      recasing_keeps_marks(read, letters, style)
+      prove have_same_marks(meant, letters)
+      same_letter_before(meant, letters, at)
+      same_letter_after(meant, letters, at + 1)
+      before = letter_before(meant, at)
+      next = after_marks(meant, at + 1)
+      prove are_alike(kind_of(meant[before].char), kind_of(letters[before].char))
+      if next < letters.size {
+        prove not is_in_first_word(meant, next) and not is_in_first_word(read, next)
+        prove if not meant[next].starts_word { letters[next] == meant[next] }
+      }
+
+      break_after_any_case_stays(meant, letters, at, digits)
+      prove if is_in_first_word(meant, before) { is_in_first_word(read, before) }
+      prove is_in_first_word(letters, at - 1) == is_in_first_word(read, before) by {
+        prove every between in before + 1..at {
+          not letters[between].starts_word and not read[between].starts_word
+        }
+      }
+
+      prove if kind_of(letters[at].char) is :capital
+          and kind_of(meant[before].char) is :small
+          and not (style.first is :upper and is_in_first_word(read, before)) {
+        kind_of(letters[before].char) is :small
+      }
     }
   }
 }
@@ -146,6 +194,7 @@ proof fn break_that_was_read_shows(
 spec fn is_grown(grown: [Letter], letters: [Letter], digits: DigitRule) -> Bool {
   grown.size == letters.size and every at, letter in letters {
     grown[at].char == letter.char
+      and grown[at].follows_apostrophe == letter.follows_apostrophe
       and grown[at].starts_word
         == (letter.starts_word
           and (at == 0 or any first in 1..=at {
@@ -193,11 +242,30 @@ proof fn grown_break_shows(
   if at > 0 and grown[at].starts_word {
     prove not is_in_first_word(before, at) and not is_in_first_word(grown, at)
     prove after[at] == before[at]
-    if at + 1 < after.size { prove after[at + 1] == before[at + 1] }
+    if style.separator.is_empty() {
+      merging_keeps_marks(before, grown, style)
+      recasing_keeps_marks(grown, after, style)
+      prove have_same_marks(before, after)
+      same_letter_before(before, after, at)
+      previous = letter_before(before, at)
+      next = after_marks(before, at + 1)
+      prove are_alike(kind_of(before[previous].char), kind_of(after[previous].char))
+      if next < after.size {
+        prove not is_in_first_word(before, next) and not is_in_first_word(grown, next)
+        prove after[next] == before[next]
+      }
 
-    if not breaks_after_any_case(before, at, digits) {
-      prove not is_in_first_word(before, at - 1) and not is_in_first_word(grown, at - 1)
-      prove after[at - 1] == before[at - 1]
+      break_after_any_case_stays(before, after, at, digits)
+      if not breaks_after_any_case(before, at, digits) {
+        prove every between in previous + 1..at { not before[between].starts_word }
+        prove any first in 1..=previous {
+          before[first].starts_word and breaks_after_any_case(before, first, digits)
+        }
+
+        prove not is_in_first_word(before, at - 1)
+        prove not is_in_first_word(before, previous) and not is_in_first_word(grown, previous)
+        prove after[previous] == before[previous]
+      }
     }
   }
 }
@@ -213,14 +281,24 @@ proof fn no_new_break(
 ) {
   require style.is_stable(), is_well_formed(letters, digits), style.is_recased(letters, letters)
   require is_read_back(chunks, letters, not style.separator.is_empty()), at < letters.size
+  require have_same_marks(letters, chunks)
   claim if is_word_start(chunks, at, digits) { letters[at].starts_word }
 
   if not letters[at].starts_word {
     prove at > 0
-    prove is_in_first_word(letters, at) == is_in_first_word(letters, at - 1)
-    if at + 1 < letters.size {
-      prove is_in_first_word(letters, at + 1)
-        == (is_in_first_word(letters, at) and not letters[at + 1].starts_word)
+    same_letter_before(letters, chunks, at)
+    same_letter_after(letters, chunks, at + 1)
+    letter_before_is_in_its_word(letters, at)
+    letter_after_is_in_its_word(letters, at)
+    prove kind_before(letters, at) == kind_before(chunks, at)
+    prove not must_break(chunks, at, digits)
+    if kind_of(letters[at].char) is :capital {
+      prove (if is_in_first_word(letters, at) { style.first } else { style.later }) is :upper
+      prove kind_before(letters, at) is not :small
+      next = after_marks(letters, at + 1)
+      prove next == letters.size
+        or chunks[next].starts_word
+        or kind_of(chunks[next].char) is not :small
     }
   }
 }
@@ -233,8 +311,80 @@ proof fn recasing_keeps_form(
 ) {
   require is_well_formed(letters, digits), style.is_recased(recased, letters)
   claim is_well_formed(recased, digits) and style.is_recased(recased, recased)
+  claim if style.leaves_marks(letters) { style.leaves_marks(recased) }
+
+  recasing_keeps_marks(letters, recased, style)
+  prove every at in 1..letters.size {
+    must_break(recased, at, digits) == must_break(letters, at, digits)
+  } by {
+    same_letter_before(letters, recased, at)
+    prove are_alike(kind_of(letters[at].char), kind_of(recased[at].char))
+    prove are_alike(kind_before(letters, at), kind_before(recased, at))
+  }
 
   prove every at in 0..letters.size {
     is_in_first_word(recased, at) == is_in_first_word(letters, at)
+  }
+}
+
+// Two kinds differ at most in their case.
+spec fn are_alike(kind: Kind, other: Kind) -> Bool {
+  kind == other or (kind is :capital | :small and other is :capital | :small)
+}
+
+proof fn recasing_keeps_marks(letters: [Letter], recased: [Letter], style: Style) {
+  require style.is_recased(recased, letters)
+  claim every at, letter in letters { are_alike(kind_of(letter.char), kind_of(recased[at].char)) }
+  claim have_same_marks(letters, recased)
+
+  prove every at, letter in letters { are_alike(kind_of(letter.char), kind_of(recased[at].char)) }
+}
+
+proof fn merging_keeps_marks(letters: [Letter], merged: [Letter], style: Style) {
+  require style.separator.is_empty(), style.leaves_marks(letters), keeps_breaks(letters, merged)
+  require every at, letter in letters { merged[at].char == letter.char }
+  claim have_same_marks(letters, merged) and style.leaves_marks(merged)
+}
+
+// Such a break needs only its own letter, the kind of the one before, and any small one after.
+proof fn break_after_any_case_stays(
+  before: [Letter],
+  after: [Letter],
+  at: Size,
+  digits: DigitRule,
+) {
+  require have_same_marks(before, after), 0 < at < before.size
+
+  spec next = after_marks(before, at + 1)
+
+  require after[at] == before[at], are_alike(kind_before(before, at), kind_before(after, at))
+  require if next < before.size and not before[next].starts_word { after[next] == before[next] }
+  require every letter in after { not letter.follows_apostrophe }
+
+  claim if breaks_after_any_case(before, at, digits) { breaks_after_any_case(after, at, digits) }
+
+  same_letter_after(before, after, at + 1)
+  if next < after.size {
+    prove not after[at + 1..=next].any(letter => letter.follows_apostrophe)
+  }
+}
+
+proof fn growing_keeps_form(letters: [Letter], grown: [Letter], style: Style, digits: DigitRule) {
+  require is_styled(letters, style, digits),
+    style.separator.is_empty(),
+    is_grown(grown, letters, digits)
+  claim is_well_formed(grown, digits) and style.leaves_marks(grown)
+
+  merging_keeps_marks(letters, grown, style)
+  prove every at in 1..letters.size {
+    must_break(grown, at, digits) == must_break(letters, at, digits)
+  } by {
+    same_letter_before(letters, grown, at)
+  }
+
+  prove every at in 1..letters.size {
+    if must_break(letters, at, digits) {
+      letters[at].starts_word and breaks_after_any_case(letters, at, digits)
+    }
   }
 }

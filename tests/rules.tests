@@ -89,7 +89,7 @@ fn names_up_to(size: Int, alphabet: Str) -> List<Text> {
 
 test "every short name converts as the model says, in every style" {
   set_time_limit(120s)
-  names = names_up_to(4, each("aB1_名", "aB名²\u{301}", "aB1_²", "жΣ'\u{301}_"))
+  names = names_up_to(4, each("aB1_名", "aB名²\u{301}", "aB1_²", "жΣ'\u{301}_", "a1名\u{301}_"))
   for style in all_styles() {
     for digits in DigitRule.all {
       converter = Converter(style, digits: digits)
