@@ -16,27 +16,17 @@ pub spec fn have_same_marks(letters: [Letter], others: [Letter]) -> Bool {
 pub proof fn same_letter_before(letters: [Letter], others: [Letter], at: Size) {
   require have_same_marks(letters, others), 0 < at <= letters.size
   claim letter_before(letters, at) == letter_before(others, at)
-
-  prove not is_attached(others, letter_before(letters, at))
-  prove not is_attached(letters, letter_before(others, at))
 }
 
 pub proof fn same_letter_after(letters: [Letter], others: [Letter], at: Size) {
   require have_same_marks(letters, others), at <= letters.size
   claim after_marks(letters, at) == after_marks(others, at)
-
-  one = after_marks(letters, at)
-  other = after_marks(others, at)
-  prove one == letters.size or not is_attached(others, one)
-  prove other == letters.size or not is_attached(letters, other)
 }
 
 pub proof fn letter_before_is_in_its_word(letters: [Letter], at: Size) {
   require 0 < at < letters.size
   claim is_in_first_word(letters, at)
     == (is_in_first_word(letters, letter_before(letters, at)) and not letters[at].starts_word)
-
-  prove every between in letter_before(letters, at) + 1..at { not letters[between].starts_word }
 }
 
 pub proof fn letter_after_is_in_its_word(letters: [Letter], at: Size) {
@@ -48,8 +38,6 @@ pub proof fn letter_after_is_in_its_word(letters: [Letter], at: Size) {
     is_in_first_word(letters, next)
       == (is_in_first_word(letters, at) and not letters[next].starts_word)
   }
-
-  prove every between in at + 1..next { not letters[between].starts_word }
 }
 
 pub proof fn splitting_keeps_marks(letters: [Letter], chunks: [Letter], digits: DigitRule) {
@@ -63,9 +51,4 @@ pub proof fn splitting_gives_form(letters: [Letter], chunks: [Letter], digits: D
   claim is_well_formed(letters, digits)
 
   splitting_keeps_marks(letters, chunks, digits)
-  prove every at in 1..letters.size {
-    must_break(letters, at, digits) == must_break(chunks, at, digits)
-  } by {
-    same_letter_before(letters, chunks, at)
-  }
 }

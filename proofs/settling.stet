@@ -60,7 +60,6 @@ proof fn reading_back_only_merges(
 
   joining_reads_back(letters, style.separator.chars.remaining())
   prove style.separator.is_empty() == (style.separator.chars.remaining().size == 0)
-  prove have_same_marks(letters, chunks)
   prove every at in 0..letters.size {
     read[at].starts_word == (letters[at].starts_word and shows(letters, at, style, digits))
   } by {
@@ -88,7 +87,6 @@ proof fn no_lost_break(
     same_letter_before(letters, chunks, at)
     same_letter_after(letters, chunks, at + 1)
     letter_after_is_in_its_word(letters, at)
-    prove kind_before(letters, at) == kind_before(chunks, at)
     next = after_marks(letters, at + 1)
     if next < letters.size {
       prove if kind_of(letters[at].char) is :capital and letters[next].starts_word {
@@ -157,14 +155,11 @@ proof fn break_that_was_read_shows(
   claim shows_unless_hidden(letters, at, style, digits)
 
   if at > 0 and read[at].starts_word {
-    prove not is_in_first_word(meant, at) and not is_in_first_word(read, at)
     prove letters[at] == meant[at]
     if style.separator.is_empty() {
       merging_keeps_marks(meant, read, style)
       recasing_keeps_marks(read, letters, style)
-      prove have_same_marks(meant, letters)
       same_letter_before(meant, letters, at)
-      same_letter_after(meant, letters, at + 1)
       before = letter_before(meant, at)
       next = after_marks(meant, at + 1)
       prove are_alike(kind_of(meant[before].char), kind_of(letters[before].char))
@@ -175,11 +170,7 @@ proof fn break_that_was_read_shows(
 
       break_after_any_case_stays(meant, letters, at, digits)
       prove if is_in_first_word(meant, before) { is_in_first_word(read, before) }
-      prove is_in_first_word(letters, at - 1) == is_in_first_word(read, before) by {
-        prove every between in before + 1..at {
-          not letters[between].starts_word and not read[between].starts_word
-        }
-      }
+      prove is_in_first_word(letters, at - 1) == is_in_first_word(read, before)
 
       prove if kind_of(letters[at].char) is :capital
           and kind_of(meant[before].char) is :small
@@ -240,12 +231,10 @@ proof fn grown_break_shows(
   claim if after[at].starts_word { shows(after, at, style, digits) }
 
   if at > 0 and grown[at].starts_word {
-    prove not is_in_first_word(before, at) and not is_in_first_word(grown, at)
     prove after[at] == before[at]
     if style.separator.is_empty() {
       merging_keeps_marks(before, grown, style)
       recasing_keeps_marks(grown, after, style)
-      prove have_same_marks(before, after)
       same_letter_before(before, after, at)
       previous = letter_before(before, at)
       next = after_marks(before, at + 1)
@@ -262,7 +251,6 @@ proof fn grown_break_shows(
           before[first].starts_word and breaks_after_any_case(before, first, digits)
         }
 
-        prove not is_in_first_word(before, at - 1)
         prove not is_in_first_word(before, previous) and not is_in_first_word(grown, previous)
         prove after[previous] == before[previous]
       }
@@ -285,20 +273,12 @@ proof fn no_new_break(
   claim if is_word_start(chunks, at, digits) { letters[at].starts_word }
 
   if not letters[at].starts_word {
-    prove at > 0
     same_letter_before(letters, chunks, at)
-    same_letter_after(letters, chunks, at + 1)
     letter_before_is_in_its_word(letters, at)
     letter_after_is_in_its_word(letters, at)
-    prove kind_before(letters, at) == kind_before(chunks, at)
-    prove not must_break(chunks, at, digits)
     if kind_of(letters[at].char) is :capital {
       prove (if is_in_first_word(letters, at) { style.first } else { style.later }) is :upper
       prove kind_before(letters, at) is not :small
-      next = after_marks(letters, at + 1)
-      prove next == letters.size
-        or chunks[next].starts_word
-        or kind_of(chunks[next].char) is not :small
     }
   }
 }
@@ -316,10 +296,6 @@ proof fn recasing_keeps_form(
   recasing_keeps_marks(letters, recased, style)
   prove every at in 1..letters.size {
     must_break(recased, at, digits) == must_break(letters, at, digits)
-  } by {
-    same_letter_before(letters, recased, at)
-    prove are_alike(kind_of(letters[at].char), kind_of(recased[at].char))
-    prove are_alike(kind_before(letters, at), kind_before(recased, at))
   }
 
   prove every at in 0..letters.size {
@@ -336,8 +312,6 @@ proof fn recasing_keeps_marks(letters: [Letter], recased: [Letter], style: Style
   require style.is_recased(recased, letters)
   claim every at, letter in letters { are_alike(kind_of(letter.char), kind_of(recased[at].char)) }
   claim have_same_marks(letters, recased)
-
-  prove every at, letter in letters { are_alike(kind_of(letter.char), kind_of(recased[at].char)) }
 }
 
 proof fn merging_keeps_marks(letters: [Letter], merged: [Letter], style: Style) {
@@ -362,11 +336,6 @@ proof fn break_after_any_case_stays(
   require every letter in after { not letter.follows_apostrophe }
 
   claim if breaks_after_any_case(before, at, digits) { breaks_after_any_case(after, at, digits) }
-
-  same_letter_after(before, after, at + 1)
-  if next < after.size {
-    prove not after[at + 1..=next].any(letter => letter.follows_apostrophe)
-  }
 }
 
 proof fn growing_keeps_form(letters: [Letter], grown: [Letter], style: Style, digits: DigitRule) {
@@ -375,16 +344,9 @@ proof fn growing_keeps_form(letters: [Letter], grown: [Letter], style: Style, di
     is_grown(grown, letters, digits)
   claim is_well_formed(grown, digits) and style.leaves_marks(grown)
 
-  merging_keeps_marks(letters, grown, style)
   prove every at in 1..letters.size {
     must_break(grown, at, digits) == must_break(letters, at, digits)
   } by {
     same_letter_before(letters, grown, at)
-  }
-
-  prove every at in 1..letters.size {
-    if must_break(letters, at, digits) {
-      letters[at].starts_word and breaks_after_any_case(letters, at, digits)
-    }
   }
 }
