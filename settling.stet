@@ -30,12 +30,17 @@ pub fn settle(name: [Char], style: Style, digits: DigitRule) -> List<Char> {
   proof recasing_keeps_form(read, letters, style, digits)
   proof breaks_that_were_read_show(meant, read, letters, style, digits)
 
+  // Following the letters through each stage keeps the proof quick.
+  proof recasing_keeps_letters(chunks_of(name), split(name, digits), meant, style)
+  proof recasing_keeps_letters(chunks_of(name), read, letters, style)
+
   if style.separator.is_empty() and style.first is :upper {
     merged = grow_first_word(letters, digits)
     spec before = letters
     letters = style.recase(merged)
     proof growing_keeps_form(before, merged, style, digits)
     proof recasing_keeps_form(merged, letters, style, digits)
+    proof recasing_keeps_letters(chunks_of(name), merged, letters, style)
     proof growing_leaves_breaks_that_show(before, merged, letters, style, digits)
   }
 

@@ -303,6 +303,16 @@ proof fn recasing_keeps_form(
   }
 }
 
+proof fn recasing_keeps_letters(
+  chunks: [Letter],
+  letters: [Letter],
+  recased: [Letter],
+  style: Style,
+) {
+  require are_same_letters(letters, chunks), style.is_recased(recased, letters)
+  claim are_same_letters(recased, chunks)
+}
+
 // Two kinds differ at most in their case.
 spec fn are_alike(kind: Kind, other: Kind) -> Bool {
   kind == other or (kind is :capital | :small and other is :capital | :small)
