@@ -77,7 +77,9 @@ Whether a spelling reads back with the acronyms. If none does, a plain spelling 
 
 ## What's only tested
 - Which letters are capital or small, which two are cases of one letter, and which dropped characters end a word. The proofs take those from the code, and the tests compare them with Unicode's tables for every character.
-- Where capitals, digits and acronyms break a word, and that nothing else does. The proofs would allow too few breaks, or too many, such as `username` for `userName` in snake case.
+- Where capitals, digits, scripts and acronyms break a word, and that nothing else does. The proofs would allow too few breaks, or too many, such as `username` for `userName` in snake case. Which scripts have no case is compared with Unicode's tables.
+- That with a separator, no digit rule cuts an acronym or parts it from its plural. The tests draw both the acronyms and the names.
+- That an accent mark on a letter outside an acronym, or an ending after an apostrophe, moves no word break. The tests draw the names and the marks.
 - That an acronym is found and does get its spelling. The proofs would allow it to be written as an ordinary word.
 - That time grows in step with a name's length. The proofs count the splits, and no other work.
 - Which error a refusal has, the wording of the messages, and what the six built-in styles are.
