@@ -92,9 +92,6 @@ proof fn no_lost_break(
       prove if kind_of(letters[at].char) is :capital and letters[next].starts_word {
         kind_of(letters[next].char) is not :small
       }
-
-      prove not letters[at + 1..=next].any(letter => letter.follows_apostrophe)
-      prove not chunks[at + 1..=next].any(letter => letter.follows_apostrophe)
     }
   }
 }
@@ -165,7 +162,6 @@ proof fn break_that_was_read_shows(
       prove are_alike(kind_of(meant[before].char), kind_of(letters[before].char))
       if next < letters.size {
         prove not is_in_first_word(meant, next) and not is_in_first_word(read, next)
-        prove if not meant[next].starts_word { letters[next] == meant[next] }
       }
 
       break_after_any_case_stays(meant, letters, at, digits)
