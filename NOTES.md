@@ -1,17 +1,20 @@
 # Notes
 
 ## Open questions
-- Is a plural's `s` part of its acronym, as rule 8 means it? We say so. An accent on it makes another letter, so `EC2ś` is no plural, however its accent is written.
+- Should a filler that ends in a digit be refused where there's no separator? We accept it, though a number then runs into it: in camel case with the filler `col1`, a second `line1` is `line1Col12`. It's still usable, and no other entry has it.
 
 ## What must always hold
 1. Converting a name a second time changes nothing.
 2. A conversion never loses, adds or reorders a letter or a digit. Only case and punctuation change.
 3. What comes out is in the style that I asked for.
 4. A style that has no stable spelling is refused up front, and any other converts every name.
-5. If two different names in my batch come out the same, I'm told, and I get no false alarms.
+5. If two different names in my batch convert to the same spelling, I'm told, and I get no false alarms.
 6. The report of collisions doesn't depend on the order of my names.
 7. In a style with a separator, no digit rule cuts a listed acronym that was a word of my name, or parts it from its plural `s`.
-8. Putting a separate accent mark on a letter never changes where a name's words break, unless that letter is part of an acronym.
+8. Putting a separate accent mark on a letter never changes where a name's words break, unless that letter is part of an acronym. A plural's `s` is part of its acronym, so `EC2ś` is no plural.
+9. Every entry of my batch gets a usable identifier, no two get the same one, and a pinned entry gets its pin.
+10. Reordering my batch never changes which identifiers a name gets.
+11. With no pins, giving a batch's identifiers back as a batch, with the same settings, returns them unchanged.
 
 ## Other rules
 - A style that only loses word breaks, such as `flatcase`, is stable and so is accepted.
@@ -39,3 +42,8 @@
 - If an acronym has a digit anywhere in it, its plural is any of its forms and an `s`, or is all in capitals: `EC2s`, `ec2s`, `Ec2s`, `EC2S`, `b2bs`. The `s` has to end the word, with no digit straight after it, so `EC2S3` is `EC2` and `S3`. Under `:inside_word`, which cuts nothing, digits may follow the listed spelling's plural, so `IPv6s2` is one word.
 - An acronym keeps its spelling before digits in the same word, as in `OAuth2`, unless they begin another, as in `OAuth2FA`. If one of those digits has a mark, the word is spelled as an ordinary one.
 - With no separator, a capitalized acronym always begins with a capital, as in `myIOSApp`.
+- Where identifiers ignore case, it's the case that a conversion can change, one letter at a time. So `σ`, `ς` and `Σ` are the same, as are `i`, `ı`, `I` and `İ`. But `ß` isn't `SS`, the sign `Ⅷ` isn't `ⅷ`, and text still isn't normalized.
+- A pin's name is matched exactly, even where case is ignored. The same pin given twice is two pins with one identifier, and is refused.
+- The filler is joined as it was given, and not as it converts alone.
+- The digit that brings a filler before a number may be of any script, such as `٣`. A sign such as `²`, or a mark on a digit, brings none.
+- If several settings are bad, the error names the filler, or else the first pin that's unusable or repeats an identifier.
