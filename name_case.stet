@@ -9,6 +9,7 @@ must only panic explicitly
 
 import ./acronyms as known_acronyms { Acronyms, are_good_acronyms }
 import ./characters { letters_and_digits }
+import ./namer
 import ./proofs/joining { chunks_have_the_letters }
 import ./speller { Speller }
 import ./style as styles
@@ -19,6 +20,8 @@ pub type Capitalization = styles.Capitalization
 pub type StyleError = styles.StyleError
 pub type AcronymError = known_acronyms.AcronymError
 pub type DigitRule = words.DigitRule
+pub type Namer = namer.Namer
+pub type NamerError = namer.NamerError
 
 pub const camel: Style = Style { separator: "", first: :lower, later: :capitalized }
 pub const pascal: Style = Style { separator: "", first: :capitalized, later: :capitalized }
@@ -72,6 +75,8 @@ pub fn Converter.convert(self, name: Str) -> Text {
 
   Text.from_chars(@speller.spell(name.char_list()))
 }
+
+internal fn Converter.has_separator(self) -> Bool { not @speller.style.separator.is_empty() }
 
 // Two or more different names, in sorted order, that all convert to `converted`.
 pub data Collision { converted: Text, names: List<Text> }

@@ -1,0 +1,79 @@
+import ./name_case { camel, kebab, pascal, snake, title }
+
+test "a name that's reserved, or doesn't begin with a letter, gains the filler" {
+  names: List<Text> = ["User ID", "class", "2024 Sales", "%", "2fa_enabled"]
+  known: List<Text> = ["ID", "2FA"]
+  expect Namer(Converter(snake, known), reserved: ["class"]).identifiers(names)
+    == ["user_id", "class_field", "field_2024_sales", "field", "field_2fa_enabled"]
+  expect Namer(Converter(camel, known), reserved: ["class"]).identifiers(names)
+    == ["userID", "classField", "field2024Sales", "field", "field2FAEnabled"]
+  expect Namer(Converter(pascal, known), reserved: ["class"]).identifiers(names)
+    == ["UserID", "Class", "Field2024Sales", "Field", "Field2FAEnabled"]
+}
+
+test "any of Unicode's letters may begin an identifier, but no numeral or mark" {
+  namer = Namer(Converter(snake))
+  expect namer.identifiers(["名", "ʻa", "º", "Ж"]) == ["名", "ʻa", "º", "ж"]
+  expect namer.identifiers(["²", "\u{301}a", "Ⅷ", "〇", "٣"])
+    == ["field_²", "field_\u{301}a", "field_Ⅷ", "field_〇", "field_٣"]
+}
+
+test "a name that's already its first choice keeps it, and the others go by their bytes" {
+  namer = Namer(Converter(snake))
+  names: List<Text> = ["Total (%)", "Total", "total", "Total ($)", "Total 2"]
+  expected: List<Text> = ["total_5", "total_3", "total", "total_4", "total_2"]
+  expect namer.identifiers(names) == expected
+  expect namer.identifiers(names.reversed()) == expected.reversed()
+  expect namer.identifiers([]) == []
+}
+
+test "repeats are numbered in the batch's order" {
+  namer = Namer(Converter(title), filler: "column")
+  expected: List<Text> = ["Column", "Notes", "Column 3", "Column 2", "Notes 2"]
+  expect namer.identifiers(["", "Notes", "#", "", "Notes"]) == expected
+  expect namer.identifiers(expected) == expected
+}
+
+test "a name that needed the filler is served last" {
+  expect Namer(Converter(snake), reserved: ["class"]).identifiers(["class", "classField"])
+    == ["class_field_2", "class_field"]
+}
+
+test "a reserved word is passed over, even if it has a filler or a number" {
+  namer = Namer(Converter(snake), reserved: ["class", "class_field", "a_2"])
+  expect namer.identifiers(["class"]) == ["class_field_2"]
+  expect namer.identifiers(["a", "a"]) == ["a", "a_3"]
+}
+
+test "reserved words aren't converted" {
+  expect Namer(Converter(snake), reserved: ["userName"]).identifiers(["userName"]) == ["user_name"]
+}
+
+test "with no separator, the filler parts a last digit from the number" {
+  namer = Namer(Converter(camel))
+  expect namer.identifiers(["_id", "id", "line1", "line_1"])
+    == ["id2", "id", "line1", "line1Field2"]
+  expect namer.identifiers(["a٣", "a٣", "m²", "m²"]) == ["a٣", "a٣Field2", "m²", "m²2"]
+  expect Namer(Converter(snake)).identifiers(["line1", "Line1"]) == ["line1", "line1_2"]
+}
+
+test "a number runs into a filler that ends in a digit" {
+  expect Namer(Converter(camel), filler: "col1").identifiers(["line1", "line1"])
+    == ["line1", "line1Col12"]
+}
+
+test "characters that a target may not allow stay" {
+  expect Namer(Converter(snake)).identifiers(["Area (m²)"]) == ["area_m²"]
+  expect Namer(Converter(kebab)).identifiers(["Unit Price"]) == ["unit-price"]
+}
+
+test "a filler is refused unless its conversion begins with a letter" {
+  filler: Text = each("9x", "%", "", "²", "\u{301}a", "\u{3164}")
+  expect Namer(Converter(snake), filler: filler) fails NamerError.bad_filler(filler)
+  expect Namer(Converter(snake), filler: "_My Column").identifiers(["1"]) == ["my_column_1"]
+}
+
+test "a refusal of the settings names the culprit" {
+  expect "{NamerError.bad_filler("9x")}"
+    == `the filler "9x" doesn't begin with a letter once it's converted`
+}
