@@ -23,15 +23,20 @@ type Entry = (Text, Size)
 
 type Request { entry: Entry, choice: Choice }
 
-// The identifiers that have been given. `taken` has the reserved words too.
+// The identifiers that have been given. `taken` has their keys, and the reserved words' too.
 type Register { given: Map<Entry, Text> = Map(), taken: Set<Text> }
 
 // Reserved words are compared as they're given. The filler is joined to a name that's reserved, or
-// doesn't begin with a letter.
-pub fn Namer.new(take converter: Converter, reserved: [Text] = [], filler: Str = "field") -> Namer
-    fails NamerError {
+// doesn't begin with a letter. With `ignore_case`, spellings that differ only in case count as the
+// same, among identifiers and against reserved words.
+pub fn Namer.new(
+  take converter: Converter,
+  reserved: [Text] = [],
+  filler: Str = "field",
+  ignore_case: Bool = false,
+) -> Namer fails NamerError {
   if not begins_with_letter(converter.convert(filler)) { fail :bad_filler(filler) }
-  Namer { chooser: Chooser { converter, filler, reserved: Set.of(reserved) } }
+  Namer { chooser: Chooser(converter, reserved, filler, ignore_case) }
 }
 
 // Returns a different identifier for each entry, in the batch's order. A name that's repeated is
@@ -54,7 +59,7 @@ fn entries_of(names: [Text]) -> List<Entry> {
 }
 
 fn Namer.serve(self, sorted: [Entry]) -> Register {
-  var register = Register { taken: @chooser.reserved }
+  var register = Register { taken: @chooser.reserved_keys }
   waiting = @give_first_choices(edit register, @requests(sorted))
   @give_numbers(edit register, waiting)
   register
@@ -78,10 +83,10 @@ fn Namer.give_first_choices(self, edit register: Register, requests: [Request]) 
 }
 
 fn Namer.give_numbers(self, edit register: Register, waiting: [Request]) {
-  // Nothing is ever freed, so each search goes on from where the last one like it stopped.
+  // Nothing is ever freed, so each search goes on from where the last one in its series stopped.
   var last_numbers = Map<Text, Int>()
   for request in waiting {
-    edit last = last_numbers.get_or_insert(request.choice.spelling, 1)
+    edit last = last_numbers.get_or_insert(@chooser.series(request.choice.spelling), 1)
     last = @give_number_after(edit register, request, last)
   }
 }
@@ -98,7 +103,7 @@ fn Namer.give_number_after(self, edit register: Register, request: Request, last
 
 // Returns false if the spelling is reserved or isn't free.
 fn Namer.give(self, edit register: Register, entry: Entry, spelling: Str) -> Bool {
-  if not register.taken.add(spelling) { return false }
+  if not register.taken.add(@chooser.key(spelling)) { return false }
   register.given[entry] = spelling
   true
 }

@@ -1,4 +1,4 @@
-import ./name_case { camel, kebab, pascal, snake, title }
+import ./name_case { camel, kebab, pascal, snake, title, upper_snake }
 
 test "a name that's reserved, or doesn't begin with a letter, gains the filler" {
   names: List<Text> = ["User ID", "class", "2024 Sales", "%", "2fa_enabled"]
@@ -65,6 +65,36 @@ test "a number runs into a filler that ends in a digit" {
 test "characters that a target may not allow stay" {
   expect Namer(Converter(snake)).identifiers(["Area (m²)"]) == ["area_m²"]
   expect Namer(Converter(kebab)).identifiers(["Unit Price"]) == ["unit-price"]
+}
+
+test "case can be ignored, among identifiers and against reserved words" {
+  names: List<Text> = ["user_name", "username", "select"]
+  expect Namer(Converter(pascal), reserved: ["SELECT"]).identifiers(names)
+    == ["UserName", "Username", "Select"]
+  expect Namer(Converter(pascal), reserved: ["SELECT"], ignore_case: true).identifiers(names)
+    == ["UserName", "Username2", "SelectField"]
+}
+
+test "first choices that differ in case share their numbers only if case is ignored" {
+  names: List<Text> = ["UserName", "Username", "UserName", "Username"]
+  expect Namer(Converter(pascal)).identifiers(names)
+    == ["UserName", "Username", "UserName2", "Username2"]
+  expect Namer(Converter(pascal), ignore_case: true).identifiers(names)
+    == ["UserName", "Username3", "UserName2", "Username4"]
+}
+
+test "they don't share them if a number brings out an acronym in just one" {
+  converter = Converter(upper_snake, ["1", "K"], :inside_word)
+  kelvins = "\u{212a}\u{212a}"
+  names: List<Text> = ["A1S1S_1_KK", "A1S1S_1_KK", "A1S1S_1_{kelvins}"]
+  expect Namer(converter, ignore_case: true).identifiers(names)
+    == ["A1S1S_1_KK", "A_1S_1S_1_K_K_2", "A_1S_1S_1_{kelvins}_2"]
+}
+
+test "the case that's ignored is the case that a conversion can change" {
+  namer = Namer(Converter(snake), reserved: ["Σ", "İ", "SS", "aⅧ", "É"], ignore_case: true)
+  expect namer.identifiers(["ς", "σ", "i", "ı"]) == ["ς_field", "σ_field_2", "i_field", "ı_field_2"]
+  expect namer.identifiers(["ß", "aⅷ", "e\u{301}"]) == ["ß", "aⅷ", "e\u{301}"]
 }
 
 test "a filler is refused unless its conversion begins with a letter" {
