@@ -29,11 +29,19 @@ fn key_of(spelling: Str, ignore_case: Bool) -> Text {
   Text.from_chars(spelling.char_list().map(without_case))
 }
 
+pub fn Chooser.is_usable(self, spelling: Str) -> Bool {
+  begins_with_letter(spelling)
+    and not @is_reserved(spelling)
+    and @converter.convert(spelling) == spelling
+}
+
+fn Chooser.is_reserved(self, spelling: Str) -> Bool { @reserved_keys.has(@key(spelling)) }
+
 pub fn Chooser.first_choice(self, name: Str) -> Choice {
   converted = @converter.convert(name)
   if not begins_with_letter(converted) {
     Choice { spelling: @join(@filler, converted), rank: :filled }
-  } else if @reserved_keys.has(@key(converted)) {
+  } else if @is_reserved(converted) {
     Choice { spelling: @join(converted, @filler), rank: :filled }
   } else {
     Choice { spelling: converted, rank: if converted == name { :unchanged } else { :converted } }

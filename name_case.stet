@@ -22,6 +22,7 @@ pub type AcronymError = known_acronyms.AcronymError
 pub type DigitRule = words.DigitRule
 pub type Namer = namer.Namer
 pub type NamerError = namer.NamerError
+pub type Pin = namer.Pin
 
 pub const camel: Style = Style { separator: "", first: :lower, later: :capitalized }
 pub const pascal: Style = Style { separator: "", first: :capitalized, later: :capitalized }

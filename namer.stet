@@ -3,20 +3,30 @@
 import ./choices { Choice, Chooser, begins_with_letter }
 import ./name_case { Converter }
 
-pub type NamerError = bad_filler(Text)
+// An exact name, and the identifier that it must get.
+pub data Pin { name: Text, identifier: Text }
+
+Pin is Shown {
+  fn text(self) -> Text { "\"{@name}\" to \"{@identifier}\"" }
+}
+
+pub type NamerError = bad_filler(Text) | unusable_pin(Pin) | same_identifier(Pin, Pin)
 
 NamerError is Shown {
   fn text(self) -> Text {
     match self {
       :bad_filler(filler) =>
         "the filler \"{filler}\" doesn't begin with a letter once it's converted"
+      :unusable_pin(pin) =>
+        "can't pin {pin}, which must begin with a letter, convert to itself and not be reserved"
+      :same_identifier(one, other) => "the pins of {one} and {other} have the same identifier"
     }
   }
 }
 
 // Makes identifiers in a converter's style. Each is usable: it begins with a letter, isn't
 // reserved, and converts to itself.
-pub type Namer { chooser: Chooser }
+pub type Namer { chooser: Chooser, pinned: Register }
 
 // A name, and how many times it came before. Unlike a position, this survives reordering a batch.
 type Entry = (Text, Size)
@@ -28,15 +38,34 @@ type Register { given: Map<Entry, Text> = Map(), taken: Set<Text> }
 
 // Reserved words are compared as they're given. The filler is joined to a name that's reserved, or
 // doesn't begin with a letter. With `ignore_case`, spellings that differ only in case count as the
-// same, among identifiers and against reserved words.
+// same, among identifiers and against reserved words. A name's pins go to its entries, both in the
+// order given, and a pin with no entry still holds its identifier.
 pub fn Namer.new(
   take converter: Converter,
   reserved: [Text] = [],
   filler: Str = "field",
   ignore_case: Bool = false,
+  pins: [Pin] = [],
 ) -> Namer fails NamerError {
   if not begins_with_letter(converter.convert(filler)) { fail :bad_filler(filler) }
-  Namer { chooser: Chooser(converter, reserved, filler, ignore_case) }
+  chooser = Chooser(converter, reserved, filler, ignore_case)
+  pinned = register_pins(pins, chooser)
+  Namer { chooser, pinned }
+}
+
+fn register_pins(pins: [Pin], chooser: Chooser) -> Register fails NamerError {
+  entries = entries_of(pins.map(pin => pin.name))
+  var register = Register { taken: chooser.reserved_keys }
+  for at, pin in pins {
+    if not chooser.is_usable(pin.identifier) { fail :unusable_pin(pin) }
+    if not register.give(entries[at], pin.identifier, chooser) {
+      key = chooser.key(pin.identifier)
+      holder = pins[..at].first_where(other => chooser.key(other.identifier) == key)
+      fail :same_identifier(holder else panic("only a pin can have taken it"), pin)
+    }
+  }
+
+  register
 }
 
 // Returns a different identifier for each entry, in the batch's order. A name that's repeated is
@@ -59,15 +88,16 @@ fn entries_of(names: [Text]) -> List<Entry> {
 }
 
 fn Namer.serve(self, sorted: [Entry]) -> Register {
-  var register = Register { taken: @chooser.reserved_keys }
+  var register = copy @pinned
   waiting = @give_first_choices(edit register, @requests(sorted))
   @give_numbers(edit register, waiting)
   register
 }
 
-// Returns the entries in the order in which they're served. Those of one rank keep their order.
+// Returns the unpinned entries in the order that they're served. Those of a rank keep their order.
 fn Namer.requests(self, sorted: [Entry]) -> List<Request> {
-  var requests = sorted.map(entry => Request { entry, choice: @chooser.first_choice(entry.0) })
+  unpinned = sorted.filter(entry => not @pinned.given.has(entry))
+  var requests = unpinned.map(entry => Request { entry, choice: @chooser.first_choice(entry.0) })
   requests.sort_by(request => Int(request.choice.rank))
   requests
 }
@@ -76,7 +106,7 @@ fn Namer.requests(self, sorted: [Entry]) -> List<Request> {
 fn Namer.give_first_choices(self, edit register: Register, requests: [Request]) -> List<Request> {
   var waiting = List<Request>()
   for request in requests {
-    if not @give(edit register, request.entry, request.choice.spelling) { waiting.push(request) }
+    if not register.give(request.entry, request.choice.spelling, @chooser) { waiting.push(request) }
   }
 
   waiting
@@ -97,13 +127,13 @@ fn Namer.give_number_after(self, edit register: Register, request: Request, last
   loop {
     number += 1
     spelling = @chooser.numbered(request.choice.spelling, number)
-    if @give(edit register, request.entry, spelling) { return number }
+    if register.give(request.entry, spelling, @chooser) { return number }
   }
 }
 
 // Returns false if the spelling is reserved or isn't free.
-fn Namer.give(self, edit register: Register, entry: Entry, spelling: Str) -> Bool {
-  if not register.taken.add(@chooser.key(spelling)) { return false }
-  register.given[entry] = spelling
+fn Register.give(edit self, entry: Entry, spelling: Str, chooser: Chooser) -> Bool {
+  if not @taken.add(chooser.key(spelling)) { return false }
+  @given[entry] = spelling
   true
 }

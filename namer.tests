@@ -97,6 +97,61 @@ test "the case that's ignored is the case that a conversion can change" {
   expect namer.identifiers(["ß", "aⅷ", "e\u{301}"]) == ["ß", "aⅷ", "e\u{301}"]
 }
 
+fn pin(name: Str, identifier: Str) -> Pin { Pin { name, identifier } }
+
+test "a pinned entry gets its pin, and a pin with no entry still holds its identifier" {
+  pins = [pin("+1", "plus_one"), pin("_id", "id"), pin("Old Name", "name")]
+  expect Namer(Converter(snake), pins: pins).identifiers(["+1", "-1", "_id", "id", "Name"])
+    == ["plus_one", "field_1", "id", "id_2", "name_2"]
+}
+
+test "a name's pins go to its entries in order" {
+  namer = Namer(Converter(snake), pins: [pin("Qty", "ordered"), pin("Qty", "shipped")])
+  expect namer.identifiers(["Qty", "Qty", "Qty"]) == ["ordered", "shipped", "qty"]
+  expect namer.identifiers(["shipped", "Qty"]) == ["shipped_2", "ordered"]
+}
+
+test "a pin's name is exact, even if case is ignored" {
+  namer = Namer(Converter(snake), ignore_case: true, pins: [pin("Qty", "ordered")])
+  expect namer.identifiers(["QTY", "Qty "]) == ["qty", "qty_2"]
+}
+
+test "a new name may take another's identifier, unless that's pinned" {
+  expect Namer(Converter(snake)).identifiers(["Total", "total"]) == ["total_2", "total"]
+  expect Namer(Converter(snake), pins: [pin("Total", "total")]).identifiers(["Total", "total"])
+    == ["total", "total_2"]
+}
+
+test "a pin is refused unless its identifier is usable" {
+  bad = pin("a", each("userName", "class", "2024", ""))
+  expect Namer(Converter(snake), reserved: ["class"], pins: [
+    pin("b", "b"),
+    bad,
+  ]) fails NamerError.unusable_pin(bad)
+}
+
+test "two pins with the same identifier are refused, even for one name" {
+  (one, other) = (pin("a", "x"), pin(each("b", "a"), "x"))
+  expect Namer(Converter(snake), pins: [
+    pin("c", "y"),
+    one,
+    pin("d", "z"),
+    other,
+  ]) fails NamerError.same_identifier(one, other)
+}
+
+test "a pin that differs in case from another, or a reserved word, is refused if that's ignored" {
+  (one, other) = (pin("a", "UserName"), pin("b", "Username"))
+  expect Namer(Converter(pascal), reserved: ["USERNAME"], pins: [one, other]) succeeds
+  expect Namer(Converter(pascal), ignore_case: true, pins: [
+    one,
+    other,
+  ]) fails NamerError.same_identifier(one, other)
+  expect Namer(Converter(pascal), reserved: ["USERNAME"], ignore_case: true, pins: [
+    one,
+  ]) fails NamerError.unusable_pin(one)
+}
+
 test "a filler is refused unless its conversion begins with a letter" {
   filler: Text = each("9x", "%", "", "²", "\u{301}a", "\u{3164}")
   expect Namer(Converter(snake), filler: filler) fails NamerError.bad_filler(filler)
@@ -106,4 +161,8 @@ test "a filler is refused unless its conversion begins with a letter" {
 test "a refusal of the settings names the culprit" {
   expect "{NamerError.bad_filler("9x")}"
     == `the filler "9x" doesn't begin with a letter once it's converted`
+  expect "{NamerError.unusable_pin(pin("a", "2b"))}"
+    == `can't pin "a" to "2b", which must begin with a letter, convert to itself and not be reserved`
+  expect "{NamerError.same_identifier(pin("a", "x"), pin("b", "x"))}"
+    == `the pins of "a" to "x" and "b" to "x" have the same identifier`
 }
