@@ -1,0 +1,174 @@
+// Tries the rules for identifiers on crowded batches, through the package's public interface.
+
+import name_case { Capitalization, Converter, DigitRule, Namer, NamerError, Pin, Style }
+import random
+import ./namer_model { Settings }
+
+// There are few, so that names often meet each other's first choices, fillers and numbers.
+table Piece | spelling: Str {
+  a         | "a"
+  big_a     | "A"
+  f         | "f"
+  big_f     | "F"
+  two       | "2"
+  three     | " 3"
+  gap       | "_"
+  sign      | "²"
+  caseless  | "名"
+  accent    | "\u{301}"
+}
+
+table Filler | spelling: Str {
+  letter     | "f"
+  word       | "_Fa"
+  letters    | "a f"
+  numbered   | "f2"
+  caseless   | "名"
+}
+
+// A filler or a number can complete each of these.
+table Acronym | spelling: Str {
+  a           | "A"
+  af          | "AF"
+  fa          | "fA"
+  a2          | "A2"
+  af3         | "AF3"
+  two_f       | "2F"
+  two         | "2"
+}
+
+type Name = List<Piece> where it.size <= 3
+type Batch = List<Name> where it.size <= 16
+type FewNames = List<Name> where it.size <= 4
+type FewPins = List<(Name, Name)> where it.size <= 4
+
+data Drawn {
+  has_separator: Bool,
+  first: Capitalization,
+  later: Capitalization,
+  acronyms: Set<Acronym>,
+  digits: DigitRule,
+  reserved: FewNames,
+  filler: Filler,
+  ignore_case: Bool,
+} where has_separator or first is not :upper or later is not :lower
+
+fn text_of(name: [Piece]) -> Text { name.map(piece => piece.spelling).join("") }
+
+// Half of the names come twice.
+fn names_of(batch: [Name]) -> List<Text> {
+  names = batch.map(name => text_of(name))
+  names + names[..names.size / 2]
+}
+
+fn pins_of(pairs: [(Name, Name)], converter: Converter) -> List<Pin> {
+  pairs.map(pair => Pin { name: text_of(pair.0), identifier: converter.convert(text_of(pair.1)) })
+}
+
+fn Drawn.settings(self) -> Settings {
+  style = Style { separator: if @has_separator { "_" } else { "" }, first: @first, later: @later }
+  Settings {
+    converter: Converter(style, @acronyms.map(acronym => "{acronym.spelling}"), @digits),
+    has_separator: @has_separator,
+    reserved: @reserved.map(word => text_of(word)),
+    filler: @filler.spelling,
+    ignore_case: @ignore_case,
+    pins: [],
+  }
+}
+
+// Leaves out the pins that would be refused.
+fn Drawn.with_pins(self, pairs: [(Name, Name)]) -> Settings {
+  var settings = @settings()
+  for pin in pins_of(pairs, settings.converter) {
+    settings.pins.push(pin)
+    if not settings.are_accepted() { _ = settings.pins.pop() }
+  }
+
+  settings
+}
+
+fn namer_of(settings: Settings) -> Namer {
+  Namer(settings.converter, settings.reserved, settings.filler, settings.ignore_case, settings.pins)
+}
+
+test "a batch gets the identifiers that the model says" (
+  drawn: Drawn,
+  pins: FewPins,
+  batch: Batch,
+) {
+  set_time_limit(120s)
+  settings = drawn.with_pins(pins)
+  names = names_of(batch)
+  expect namer_of(settings).identifiers(names) == settings.identifiers(names)
+}
+
+test "settings are refused just when the model says" (drawn: Drawn, pins: FewPins, filler: Name?) {
+  var settings = drawn.settings()
+  settings.pins = pins_of(pins, settings.converter)
+  if filler is some(pieces) { settings.filler = text_of(pieces) }
+  if settings.are_accepted() {
+    expect namer_of(settings) succeeds
+  } else {
+    expect namer_of(settings) fails NamerError(_)
+  }
+}
+
+test "every entry gets a usable identifier of its own, or its pin" (
+  drawn: Drawn,
+  pins: FewPins,
+  batch: Batch,
+  wild: Text,
+) {
+  set_time_limit(120s)
+  settings = drawn.with_pins(pins)
+  names = names_of(batch) + [wild, wild]
+  identifiers = namer_of(settings).identifiers(names)
+  expect identifiers.size == names.size
+  for identifier in identifiers {
+    expect settings.is_usable(identifier)
+    expect identifiers.count(other => settings.are_same(other, identifier)) == 1
+  }
+
+  for at, pin in settings.pinned(names) { expect identifiers[at] == pin }
+}
+
+// Returns each name's identifiers, in the order of its entries.
+fn by_name(namer: Namer, names: [Text]) -> Map<Text, List<Text>> {
+  var lists = Map<Text, List<Text>>()
+  for at, identifier in namer.identifiers(names) {
+    lists.get_or_insert(names[at], []).push(identifier)
+  }
+
+  lists
+}
+
+test "a name gets the same identifiers in any order of its batch" (
+  drawn: Drawn,
+  pins: FewPins,
+  batch: Batch,
+  seed: u64,
+) {
+  namer = namer_of(drawn.with_pins(pins))
+  var shuffled = names_of(batch), rng = random.new(seed)
+  rng.shuffle(edit shuffled)
+  expect by_name(namer, shuffled) == by_name(namer, names_of(batch))
+}
+
+test "with no pins, a batch's identifiers come back unchanged" (drawn: Drawn, batch: Batch) {
+  namer = namer_of(drawn.settings())
+  identifiers = namer.identifiers(names_of(batch))
+  expect namer.identifiers(identifiers) == identifiers
+}
+
+test "pinning last time's identifiers keeps them when a batch grows" (
+  drawn: Drawn,
+  batch: Batch,
+  more: Batch,
+) {
+  var settings = drawn.settings()
+  names = names_of(batch)
+  last_time = namer_of(settings).identifiers(names)
+  for at, name in names { settings.pins.push(Pin { name, identifier: last_time[at] }) }
+  expect namer_of(settings).identifiers(names + names_of(more))[..names.size] == last_time
+}
