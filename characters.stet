@@ -45,6 +45,15 @@ pub fn is_mark(char: Char) -> Bool {
   unicode.category(char) is :nonspacing_mark | :spacing_mark and not is_silent(char)
 }
 
+// This is `unicode.is_letter`, put in a way that lets a proof relate it to `kind_of`.
+pub fn is_letter(char: Char) -> Bool {
+  match unicode.category(char) {
+    :uppercase_letter | :lowercase_letter | :titlecase_letter => true
+    :modifier_letter | :other_letter => true
+    else => false
+  }
+}
+
 // Returns a letter as it's written in a word that's all in capitals.
 pub fn to_upper(char: Char) -> Char {
   claim kind_of(result) == kind_of(to_capital(char)) and not is_half_capital(result)

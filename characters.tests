@@ -81,3 +81,10 @@ test "every letter that Unicode pairs with one of the other case has case" {
     }
   }
 }
+
+test "a letter is whatever Unicode calls one" {
+  for code in 0..=0x10ffff {
+    char = Char.of(u32(code)) else continue
+    expect is_letter(char) == unicode.is_letter(char)
+  }
+}

@@ -1,10 +1,17 @@
 // Says which spellings a name may have as its identifier, whatever else is in its batch.
 
-import unicode
-import ./characters { kind_of, without_case }
-import ./name_case { Converter }
+part proofs/choices
 
-pub data Chooser { converter: Converter, filler: Text, ignore_case: Bool, reserved_keys: Set<Text> }
+import ./characters { essence, is_letter, is_letter_or_digit, kind_of, without_case }
+import ./name_case { Converter, conversion_is_bare }
+
+pub type Chooser {
+  converter: Converter,
+  filler: Text,
+  ignore_case: Bool,
+  pub readonly reserved_keys: Set<Text>,
+}
+  claim has_letter_first(@filler.chars.remaining())
 
 // Where several names have the same first choice, the earliest of these keeps it.
 pub type Rank = unchanged | converted | filled
@@ -17,6 +24,9 @@ pub fn Chooser.new(
   filler: Str,
   ignore_case: Bool,
 ) -> Chooser {
+  proved require begins_with_letter(converter.convert(filler))
+
+  proof converting_keeps_first_letter(converter, filler)
   reserved_keys = Set.of(reserved.map(word => key_of(word, ignore_case)))
   Chooser { converter, filler, ignore_case, reserved_keys }
 }
@@ -30,14 +40,20 @@ fn key_of(spelling: Str, ignore_case: Bool) -> Text {
 }
 
 pub fn Chooser.is_usable(self, spelling: Str) -> Bool {
-  begins_with_letter(spelling)
-    and not @is_reserved(spelling)
-    and @converter.convert(spelling) == spelling
+  @is_usable_unless_reserved(spelling) and not @is_reserved(spelling)
+}
+
+pub fn Chooser.is_usable_unless_reserved(self, spelling: Str) -> Bool {
+  begins_with_letter(spelling) and @converter.convert(spelling) == spelling
 }
 
 fn Chooser.is_reserved(self, spelling: Str) -> Bool { @reserved_keys.has(@key(spelling)) }
 
 pub fn Chooser.first_choice(self, name: Str) -> Choice {
+  claim @is_usable_unless_reserved(result.spelling)
+  claim if @is_usable(name) { result.spelling == name }
+
+  proof converting_keeps_first_letter(@converter, name)
   converted = @converter.convert(name)
   if not begins_with_letter(converted) {
     Choice { spelling: @join(@filler, converted), rank: :filled }
@@ -48,7 +64,12 @@ pub fn Chooser.first_choice(self, name: Str) -> Choice {
   }
 }
 
-pub fn Chooser.numbered(self, choice: Str, number: Int) -> Text { @join(@stem(choice), "{number}") }
+pub fn Chooser.numbered(self, choice: Str, number: Int) -> Text {
+  claim if @is_usable_unless_reserved(choice) { @is_usable_unless_reserved(result) }
+
+  proof converting_keeps_first_letter(@converter, choice)
+  @join(@stem(choice), "{number}")
+}
 
 // First choices of one series compete for the same numbers. Having the same key isn't enough, since
 // a number may bring out an acronym in just one of them.
@@ -59,18 +80,44 @@ pub fn Chooser.series(self, choice: Str) -> Text {
 
 // Returns what a number is joined to. The filler keeps line1 from becoming line12.
 fn Chooser.stem(self, choice: Str) -> Text {
+  claim if has_letter_first(choice.chars.remaining()) { has_letter_first(result.chars.remaining()) }
+
   if @converter.has_separator() or not ends_in_digit(choice) { return choice }
   spaced(choice, @filler)
 }
 
-fn Chooser.join(self, first: Str, second: Str) -> Text { @converter.convert(spaced(first, second)) }
+fn Chooser.join(self, first: Str, second: Str) -> Text {
+  claim if has_letter_first(first.chars.remaining()) { @is_usable_unless_reserved(result) }
 
-fn spaced(first: Str, second: Str) -> Text { "{first} {second}" }
+  whole = spaced(first, second)
+  proof converting_keeps_first_letter(@converter, whole)
+  @converter.convert(whole)
+}
+
+fn spaced(first: Str, second: Str) -> Text {
+  claim essence(result.chars.remaining())
+    == essence(first.chars.remaining()) + essence(second.chars.remaining())
+
+  whole = "{first} {second}"
+  proof spacing_keeps_essence(whole, first, second)
+  whole
+}
 
 pub fn begins_with_letter(spelling: Str) -> Bool {
-  spelling.chars.first() is some(first) and unicode.is_letter(first)
+  spec chars = spelling.chars.remaining()
+
+  claim result == (chars.size > 0 and is_letter(chars[0]))
+
+  spelling.chars.first() is some(first) and is_letter(first)
 }
 
 fn ends_in_digit(spelling: Str) -> Bool {
   spelling.chars.last() is some(last) and kind_of(last) is :digit
+}
+
+// The claims are written in terms of these definitions, which are never compiled.
+
+// Whether a name begins with a letter once its punctuation is dropped.
+spec fn has_letter_first(name: [Char]) -> Bool {
+  essence(name).size > 0 and is_letter(essence(name)[0])
 }

@@ -8,9 +8,9 @@ pub module
 must only panic explicitly
 
 import ./acronyms as known_acronyms { Acronyms, are_good_acronyms }
-import ./characters { letters_and_digits }
+import ./characters { essence, is_letter_or_digit, letters_and_digits }
 import ./namer
-import ./proofs/joining { chunks_have_the_letters }
+import ./proofs/joining { chunks_have_the_letters, joining_keeps_first }
 import ./speller { Speller }
 import ./style as styles
 import ./words { chars_of }
@@ -180,6 +180,19 @@ internal fn sorted_without_repeats(names: [Text]) -> List<Text> {
   var sorted = names.sorted()
   sorted.dedup()
   sorted
+}
+
+// What a namer relies on. A conversion never begins with punctuation.
+internal proof fn conversion_is_bare(converter: Converter, name: Str) {
+  spec chars = converter.convert(name).char_list()
+
+  claim converter.convert(converter.convert(name)) == converter.convert(name)
+  claim essence(chars) == essence(name.char_list())
+  claim chars.is_empty() or is_letter_or_digit(chars[0])
+
+  separator = converter.speller.style.separator.chars.remaining()
+  joining_keeps_first(converter.speller.split(chars), separator)
+  joining_keeps_first(converter.speller.split_plainly(chars), separator)
 }
 
 // The claims above are written in terms of these definitions, which are never compiled.

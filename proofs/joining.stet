@@ -79,3 +79,10 @@ pub proof fn joining_keeps_gaps(letters: [Letter], name: [Char], style: Style) {
   joining_reads_back(letters, style.separator.chars.remaining())
   prove style.separator.is_empty() == (style.separator.chars.remaining().size == 0)
 }
+
+pub proof fn joining_keeps_first(letters: [Letter], separator: [Char]) {
+  claim joined(letters, separator).is_empty() == letters.is_empty()
+  claim letters.is_empty() or joined(letters, separator)[0] == letters[0].char
+
+  if letters.size > 0 { joining_keeps_first(letters[..letters.size - 1], separator) }
+}

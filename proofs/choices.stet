@@ -1,0 +1,39 @@
+// Shows that a spelling still begins with a letter after a filler or a number is joined to it.
+
+part of choices
+
+proof fn converting_keeps_first_letter(converter: Converter, name: Str) {
+  spec converted = converter.convert(name)
+
+  claim converter.convert(converted) == converted
+  claim essence(converted.chars.remaining()) == essence(name.chars.remaining())
+  claim begins_with_letter(converted) == has_letter_first(name.chars.remaining())
+
+  conversion_is_bare(converter, name)
+  first_letter_is_kept(converted.chars.remaining())
+}
+
+proof fn first_letter_is_kept(name: [Char]) {
+  claim if name.is_empty() { not has_letter_first(name) }
+  claim if name.size > 0 and is_letter_or_digit(name[0]) {
+    has_letter_first(name) == is_letter(name[0])
+  }
+
+  if name.size > 0 {
+    prove name == [name[0]] + name[1..]
+    case_keeps_letters(name[0])
+  }
+}
+
+proof fn case_keeps_letters(char: Char) { claim is_letter(without_case(char)) == is_letter(char) }
+
+proof fn spacing_keeps_essence(whole: Str, first: Str, second: Str) {
+  require whole.bytes == first.bytes + [' '] + second.bytes
+  claim essence(whole.chars.remaining())
+    == essence(first.chars.remaining()) + essence(second.chars.remaining())
+
+  utf8_chars_join(first, [' '])
+  utf8_chars_join(first.bytes + [' '], second)
+  prove whole.chars.remaining() == first.chars.remaining() + [' '] + second.chars.remaining()
+  prove not is_letter_or_digit(' ')
+}
