@@ -25,6 +25,7 @@ pub fn Chooser.new(
   ignore_case: Bool,
 ) -> Chooser {
   proved require begins_with_letter(converter.convert(filler))
+  claim result.is_set_to(converter, reserved, filler, ignore_case)
 
   proof converting_keeps_first_letter(converter, filler)
   reserved_keys = Set.of(reserved.map(word => key_of(word, ignore_case)))
@@ -35,19 +36,27 @@ pub fn Chooser.new(
 pub fn Chooser.key(self, spelling: Str) -> Text { key_of(spelling, @ignore_case) }
 
 fn key_of(spelling: Str, ignore_case: Bool) -> Text {
+  spec chars = spelling.chars.remaining()
+
+  claim result.chars.remaining() == if ignore_case { chars.map(without_case) } else { chars }
+
   if not ignore_case { return spelling }
-  Text.from_chars(spelling.char_list().map(without_case))
+  uncased = spelling.char_list().map(without_case)
+  proof text_has_its_chars(uncased)
+  Text.from_chars(uncased)
 }
 
 pub fn Chooser.is_usable(self, spelling: Str) -> Bool {
-  @is_usable_unless_reserved(spelling) and not @is_reserved(spelling)
+  claim result == (@is_usable_unless_reserved(spelling) and not @is_reserved(spelling)) by {
+    converting_keeps_first_letter(@converter, spelling)
+  }
+
+  begins_with_letter(spelling)
+    and not @is_reserved(spelling)
+    and @converter.convert(spelling) == spelling
 }
 
-pub fn Chooser.is_usable_unless_reserved(self, spelling: Str) -> Bool {
-  begins_with_letter(spelling) and @converter.convert(spelling) == spelling
-}
-
-fn Chooser.is_reserved(self, spelling: Str) -> Bool { @reserved_keys.has(@key(spelling)) }
+pub fn Chooser.is_reserved(self, spelling: Str) -> Bool { @reserved_keys.has(@key(spelling)) }
 
 pub fn Chooser.first_choice(self, name: Str) -> Choice {
   claim @is_usable_unless_reserved(result.spelling)
@@ -67,7 +76,6 @@ pub fn Chooser.first_choice(self, name: Str) -> Choice {
 pub fn Chooser.numbered(self, choice: Str, number: Int) -> Text {
   claim if @is_usable_unless_reserved(choice) { @is_usable_unless_reserved(result) }
 
-  proof converting_keeps_first_letter(@converter, choice)
   @join(@stem(choice), "{number}")
 }
 
@@ -116,6 +124,33 @@ fn ends_in_digit(spelling: Str) -> Bool {
 }
 
 // The claims are written in terms of these definitions, which are never compiled.
+
+pub spec fn Chooser.is_set_to(
+  self,
+  converter: Converter,
+  reserved: [Text],
+  filler: Str,
+  ignore_case: Bool,
+) -> Bool {
+  identical(@converter, converter)
+    and @filler == filler
+    and @ignore_case == ignore_case
+    and (every word in reserved { @reserved_keys.has(key_of(word, ignore_case)) })
+    and every key in @reserved_keys {
+      any word in reserved { key == key_of(word, ignore_case) }
+    }
+}
+
+// A proof can't assume that there would be memory for a conversion that the code never makes.
+pub spec fn Chooser.is_usable_unless_reserved(self, spelling: Str) -> Bool {
+  begins_with_letter(spelling)
+    and has_letter_first(spelling.chars.remaining())
+    and converts_to_itself(@converter, spelling)
+}
+
+spec fn converts_to_itself(converter: Converter, spelling: Str) -> Bool {
+  if converter.convert(spelling) returns converted { converted == spelling }
+}
 
 // Whether a name begins with a letter once its punctuation is dropped.
 spec fn has_letter_first(name: [Char]) -> Bool {

@@ -27,6 +27,7 @@ NamerError is Shown {
 // Makes identifiers in a converter's style. Each is usable: it begins with a letter, isn't
 // reserved, and converts to itself.
 pub type Namer { chooser: Chooser, pinned: Register }
+  claim @pinned.is_sound(@chooser)
 
 // A name, and how many times it came before. Unlike a position, this survives reordering a batch.
 type Entry = (Text, Size)
@@ -47,6 +48,17 @@ pub fn Namer.new(
   ignore_case: Bool = false,
   pins: [Pin] = [],
 ) -> Namer fails NamerError {
+  claim never panics
+  claim terminates
+  claim succeeds
+    == (begins_with_letter(converter.convert(filler))
+      and are_good_pins(pins, Chooser(converter, reserved, filler, ignore_case)))
+  claim if succeeds {
+    result.chooser.is_set_to(converter, reserved, filler, ignore_case)
+  }
+
+  claim if succeeds { result.pinned.has_just(pins) }
+
   if not begins_with_letter(converter.convert(filler)) { fail :bad_filler(filler) }
   chooser = Chooser(converter, reserved, filler, ignore_case)
   pinned = register_pins(pins, chooser)
@@ -54,9 +66,20 @@ pub fn Namer.new(
 }
 
 fn register_pins(pins: [Pin], chooser: Chooser) -> Register fails NamerError {
+  claim succeeds == are_good_pins(pins, chooser)
+  claim if succeeds { result.is_sound(chooser) and result.has_just(pins) }
+
   entries = entries_of(pins.map(pin => pin.name))
   var register = Register { taken: chooser.reserved_keys }
   for at, pin in pins {
+    invariant register.is_sound(chooser) and are_good_pins(pins[..at], chooser)
+    invariant register.given.size == at
+    invariant every i in 0..at { register.given.get(entries[i]) == pins[i].identifier }
+    invariant every i in at..pins.size { not register.given.has(entries[i]) }
+    invariant every key in register.taken {
+      chooser.reserved_keys.has(key) or any i in 0..at { chooser.key(pins[i].identifier) == key }
+    }
+
     if not chooser.is_usable(pin.identifier) { fail :unusable_pin(pin) }
     if not register.give(entries[at], pin.identifier, chooser) {
       key = chooser.key(pin.identifier)
@@ -71,14 +94,40 @@ fn register_pins(pins: [Pin], chooser: Chooser) -> Register fails NamerError {
 // Returns a different identifier for each entry, in the batch's order. A name that's repeated is
 // several entries.
 pub fn Namer.identifiers(self, names: [Text]) -> List<Text> {
+  claim result.size == names.size
+  claim every identifier in result { @chooser.is_usable(identifier) }
+  claim every j in 0..result.size {
+    every i in 0..j {
+      result[i] != result[j] and @chooser.key(result[i]) != @chooser.key(result[j])
+    }
+  }
+
+  claim every at, entry in entries_of(names) {
+    if @pinned.given.get(entry) is some(pin) { result[at] == pin }
+  }
+
+  // No other entry takes a pin's identifier, even if the pin's own entry is gone.
+  claim every at, entry in entries_of(names) {
+    every owner, pin in @pinned.given {
+      owner == entry or @chooser.key(result[at]) != @chooser.key(pin)
+    }
+  }
+
   entries = entries_of(names)
   register = @serve(entries.sorted())
   entries.map(entry => register.given.get(entry) else panic("every entry is served"))
 }
 
 fn entries_of(names: [Text]) -> List<Entry> {
+  claim are_entries_of(result, names)
+  claim result.all_distinct(entry => entry)
+
   var entries = List<Entry>(), counts = Map<Text, Size>()
-  for name in names {
+  for at, name in names {
+    invariant are_entries_of(entries, names[..at]) and entries.all_distinct(entry => entry)
+    invariant every other: Text { (counts.get(other) else 0) == names[..at].count_of(other) }
+    invariant every entry in entries { entry.1 < (counts.get(entry.0) else 0) }
+
     count = counts.get(name) else 0
     entries.push((name, count))
     counts[name] = count + 1
@@ -88,6 +137,9 @@ fn entries_of(names: [Text]) -> List<Entry> {
 }
 
 fn Namer.serve(self, sorted: [Entry]) -> Register {
+  claim @is_kept_by(result)
+  claim every entry in sorted { result.given.has(entry) }
+
   var register = copy @pinned
   waiting = @give_first_choices(edit register, @requests(sorted))
   @give_numbers(edit register, waiting)
@@ -96,6 +148,11 @@ fn Namer.serve(self, sorted: [Entry]) -> Register {
 
 // Returns the unpinned entries in the order that they're served. Those of a rank keep their order.
 fn Namer.requests(self, sorted: [Entry]) -> List<Request> {
+  claim every request in result { @is_request(request) }
+  claim every entry in sorted {
+    @pinned.given.has(entry) or any request in result { request.entry == entry }
+  }
+
   unpinned = sorted.filter(entry => not @pinned.given.has(entry))
   var requests = unpinned.map(entry => Request { entry, choice: @chooser.first_choice(entry.0) })
   requests.sort_by(request => Int(request.choice.rank))
@@ -104,8 +161,17 @@ fn Namer.requests(self, sorted: [Entry]) -> List<Request> {
 
 // Returns the requests that are still waiting.
 fn Namer.give_first_choices(self, edit register: Register, requests: [Request]) -> List<Request> {
+  proved require @is_kept_by(register) and every request in requests { @is_request(request) }
+  claim @is_kept_by(register) and every request in result { @is_request(request) }
+  claim every request in requests { register.given.has(request.entry) or result.has(request) }
+
   var waiting = List<Request>()
-  for request in requests {
+  for at, request in requests {
+    invariant @is_kept_by(register) and every other in waiting { @is_request(other) }
+    invariant every other in requests[..at] {
+      register.given.has(other.entry) or waiting.has(other)
+    }
+
     if not register.give(request.entry, request.choice.spelling, @chooser) { waiting.push(request) }
   }
 
@@ -113,9 +179,18 @@ fn Namer.give_first_choices(self, edit register: Register, requests: [Request]) 
 }
 
 fn Namer.give_numbers(self, edit register: Register, waiting: [Request]) {
+  proved require @is_kept_by(register) and every request in waiting { @is_request(request) }
+  claim @is_kept_by(register)
+  claim every entry, _ in old register.given { register.given.has(entry) }
+  claim every request in waiting { register.given.has(request.entry) }
+
   // Nothing is ever freed, so each search goes on from where the last one in its series stopped.
   var last_numbers = Map<Text, Int>()
-  for request in waiting {
+  for at, request in waiting {
+    invariant @is_kept_by(register)
+    invariant every entry, _ in old register.given { register.given.has(entry) }
+    invariant every other in waiting[..at] { register.given.has(other.entry) }
+
     edit last = last_numbers.get_or_insert(@chooser.series(request.choice.spelling), 1)
     last = @give_number_after(edit register, request, last)
   }
@@ -123,8 +198,14 @@ fn Namer.give_numbers(self, edit register: Register, waiting: [Request]) {
 
 // Returns the number that was given.
 fn Namer.give_number_after(self, edit register: Register, request: Request, last: Int) -> Int {
+  proved require @is_kept_by(register) and @is_request(request)
+  claim @is_kept_by(register) and register.given.has(request.entry)
+  claim every entry, _ in old register.given { register.given.has(entry) }
+
   var number = last
   loop {
+    invariant identical(register, old register)
+
     number += 1
     spelling = @chooser.numbered(request.choice.spelling, number)
     if register.give(request.entry, spelling, @chooser) { return number }
@@ -133,7 +214,64 @@ fn Namer.give_number_after(self, edit register: Register, request: Request, last
 
 // Returns false if the spelling is reserved or isn't free.
 fn Register.give(edit self, entry: Entry, spelling: Str, chooser: Chooser) -> Bool {
+  proved require @is_sound(chooser) and chooser.is_usable_unless_reserved(spelling)
+  claim @is_sound(chooser)
+  claim result == not (old @taken).has(chooser.key(spelling))
+  claim if result { @given.get(entry) == spelling } else { identical(self, old self) }
+  claim every other: Entry {
+    other == entry or @given.get(other) == (old @given).get(other)
+  }
+
   if not @taken.add(chooser.key(spelling)) { return false }
   @given[entry] = spelling
   true
+}
+
+// The claims are written in terms of these definitions, which are never compiled.
+
+spec fn are_entries_of(entries: [Entry], names: [Text]) -> Bool {
+  entries.size == names.size and every at, name in names {
+    entries[at].0 == name and entries[at].1 == names[..at].count_of(name)
+  }
+}
+
+pub spec fn are_good_pins(pins: [Pin], chooser: Chooser) -> Bool {
+  every j, pin in pins {
+    chooser.is_usable(pin.identifier) and every i in 0..j {
+      chooser.key(pins[i].identifier) != chooser.key(pin.identifier)
+    }
+  }
+}
+
+// A name's first pin is given to its first entry, and so on, and nothing else is given.
+pub spec fn Register.has_just(self, pins: [Pin]) -> Bool {
+  @given.size == pins.size and every at, entry in entries_of(pins.map(pin => pin.name)) {
+    @given.get(entry) == pins[at].identifier
+  }
+}
+
+// The identifiers are usable and different, and neither they nor reserved words can be given again.
+spec fn Register.is_sound(self, chooser: Chooser) -> Bool {
+  (every key in chooser.reserved_keys { @taken.has(key) })
+    and (every _, identifier in @given {
+      chooser.is_usable_unless_reserved(identifier)
+        and not chooser.is_reserved(identifier)
+        and @taken.has(chooser.key(identifier))
+    })
+    and every entry, identifier in @given {
+      every other, its in @given {
+        other == entry or chooser.key(its) != chooser.key(identifier)
+      }
+    }
+}
+
+// The register is sound, and still has every pin.
+spec fn Namer.is_kept_by(self, register: Register) -> Bool {
+  register.is_sound(@chooser)
+    and every entry, pin in @pinned.given { register.given.get(entry) == pin }
+}
+
+spec fn Namer.is_request(self, request: Request) -> Bool {
+  not @pinned.given.has(request.entry)
+    and @chooser.is_usable_unless_reserved(request.choice.spelling)
 }

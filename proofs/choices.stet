@@ -5,12 +5,18 @@ part of choices
 proof fn converting_keeps_first_letter(converter: Converter, name: Str) {
   spec converted = converter.convert(name)
 
-  claim converter.convert(converted) == converted
+  claim converts_to_itself(converter, converted)
   claim essence(converted.chars.remaining()) == essence(name.chars.remaining())
   claim begins_with_letter(converted) == has_letter_first(name.chars.remaining())
 
   conversion_is_bare(converter, name)
   first_letter_is_kept(converted.chars.remaining())
+}
+
+proof fn text_has_its_chars(chars: [Char]) {
+  claim Text.from_chars(chars).chars.remaining() == chars
+
+  prove Text.from_chars(chars).char_list() == chars
 }
 
 proof fn first_letter_is_kept(name: [Char]) {
