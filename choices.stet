@@ -75,8 +75,17 @@ pub fn Chooser.first_choice(self, name: Str) -> Choice {
 
 pub fn Chooser.numbered(self, choice: Str, number: Int) -> Text {
   claim if @is_usable_unless_reserved(choice) { @is_usable_unless_reserved(result) }
+  claim if number >= 0 { @number_in(@key(result), choice) == number }
 
-  @join(@stem(choice), "{number}")
+  (stem, digits) = (@stem(choice), "{number}")
+  spelling = @join(stem, digits)
+  proof if number >= 0 { digits_read_back(digits, number) }
+  proof dropping_case_keeps_essence(spelling.chars.remaining())
+  prove essence(@key(spelling).chars.remaining())
+    == essence(stem.chars.remaining()) + essence(digits.chars.remaining())
+  prove essence(@key(spelling).chars.remaining())[@stem_size(choice)..]
+    == essence(digits.chars.remaining())
+  spelling
 }
 
 // First choices of one series compete for the same numbers. Having the same key isn't enough, since
@@ -89,6 +98,7 @@ pub fn Chooser.series(self, choice: Str) -> Text {
 // Returns what a number is joined to. The filler keeps line1 from becoming line12.
 fn Chooser.stem(self, choice: Str) -> Text {
   claim if has_letter_first(choice.chars.remaining()) { has_letter_first(result.chars.remaining()) }
+  claim essence(result.chars.remaining()).size == @stem_size(choice)
 
   if @converter.has_separator() or not ends_in_digit(choice) { return choice }
   spaced(choice, @filler)
@@ -96,6 +106,8 @@ fn Chooser.stem(self, choice: Str) -> Text {
 
 fn Chooser.join(self, first: Str, second: Str) -> Text {
   claim if has_letter_first(first.chars.remaining()) { @is_usable_unless_reserved(result) }
+  claim essence(result.chars.remaining())
+    == essence(first.chars.remaining()) + essence(second.chars.remaining())
 
   whole = spaced(first, second)
   proof converting_keeps_first_letter(@converter, whole)
@@ -155,4 +167,23 @@ spec fn converts_to_itself(converter: Converter, spelling: Str) -> Bool {
 // Whether a name begins with a letter once its punctuation is dropped.
 spec fn has_letter_first(name: [Char]) -> Bool {
   essence(name).size > 0 and is_letter(essence(name)[0])
+}
+
+// Reads the number back from a numbered spelling's key, which shows that no two numbers share one.
+pub spec fn Chooser.number_in(self, key: Str, choice: Str) -> Int {
+  opaque
+  chars = essence(key.chars.remaining())
+  if chars.size < @stem_size(choice) { 0 } else { value_of(chars[@stem_size(choice)..]) }
+}
+
+spec fn Chooser.stem_size(self, choice: Str) -> Int {
+  claim result >= 0
+
+  size = essence(choice.chars.remaining()).size
+  if @converter.has_separator() or not ends_in_digit(choice) { return size }
+  size + essence(@filler.chars.remaining()).size
+}
+
+spec fn value_of(digits: [Char]) -> Int {
+  value_of_digits(digits.map(digit => u8.wrap(u32(digit))), 10)
 }

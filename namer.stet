@@ -94,6 +94,7 @@ fn register_pins(pins: [Pin], chooser: Chooser) -> Register fails NamerError {
 // Returns a different identifier for each entry, in the batch's order. A name that's repeated is
 // several entries.
 pub fn Namer.identifiers(self, names: [Text]) -> List<Text> {
+  claim terminates
   claim result.size == names.size
   claim every identifier in result { @chooser.is_usable(identifier) }
   claim every j in 0..result.size {
@@ -187,7 +188,7 @@ fn Namer.give_numbers(self, edit register: Register, waiting: [Request]) {
   // Nothing is ever freed, so each search goes on from where the last one in its series stopped.
   var last_numbers = Map<Text, Int>()
   for at, request in waiting {
-    invariant @is_kept_by(register)
+    invariant @is_kept_by(register) and every _, number in last_numbers { number >= 0 }
     invariant every entry, _ in old register.given { register.given.has(entry) }
     invariant every other in waiting[..at] { register.given.has(other.entry) }
 
@@ -198,13 +199,17 @@ fn Namer.give_numbers(self, edit register: Register, waiting: [Request]) {
 
 // Returns the number that was given.
 fn Namer.give_number_after(self, edit register: Register, request: Request, last: Int) -> Int {
-  proved require @is_kept_by(register) and @is_request(request)
+  proved require @is_kept_by(register) and @is_request(request) and last >= 0
+  claim terminates
+  claim result > last
   claim @is_kept_by(register) and register.given.has(request.entry)
   claim every entry, _ in old register.given { register.given.has(entry) }
 
   var number = last
   loop {
-    invariant identical(register, old register)
+    invariant identical(register, old register) and number >= 0
+    decreases register.taken.keys()
+      .count(key => @chooser.number_in(key, request.choice.spelling) > number)
 
     number += 1
     spelling = @chooser.numbered(request.choice.spelling, number)
