@@ -47,20 +47,18 @@ fn key_of(spelling: Str, ignore_case: Bool) -> Text {
 }
 
 pub fn Chooser.is_usable(self, spelling: Str) -> Bool {
-  claim result == (@is_usable_unless_reserved(spelling) and not @is_reserved(spelling)) by {
-    converting_keeps_first_letter(@converter, spelling)
-  }
+  claim result == @allows(spelling) by { converting_keeps_first_letter(@converter, spelling) }
 
   begins_with_letter(spelling)
     and not @is_reserved(spelling)
     and @converter.convert(spelling) == spelling
 }
 
-pub fn Chooser.is_reserved(self, spelling: Str) -> Bool { @reserved_keys.has(@key(spelling)) }
+fn Chooser.is_reserved(self, spelling: Str) -> Bool { @reserved_keys.has(@key(spelling)) }
 
 pub fn Chooser.first_choice(self, name: Str) -> Choice {
   claim @is_usable_unless_reserved(result.spelling)
-  claim if @is_usable(name) { result.spelling == name }
+  claim if @allows(name) { result.spelling == name }
 
   proof converting_keeps_first_letter(@converter, name)
   converted = @converter.convert(name)
@@ -153,13 +151,18 @@ pub spec fn Chooser.is_set_to(
     }
 }
 
-// A proof can't assume that there would be memory for a conversion that the code never makes.
+// This is what `is_usable` tests.
+pub spec fn Chooser.allows(self, spelling: Str) -> Bool {
+  @is_usable_unless_reserved(spelling) and not @reserved_keys.has(@key(spelling))
+}
+
 pub spec fn Chooser.is_usable_unless_reserved(self, spelling: Str) -> Bool {
   begins_with_letter(spelling)
     and has_letter_first(spelling.chars.remaining())
     and converts_to_itself(@converter, spelling)
 }
 
+// A proof can't assume that there would be memory for a conversion that the code never makes.
 spec fn converts_to_itself(converter: Converter, spelling: Str) -> Bool {
   if converter.convert(spelling) returns converted { converted == spelling }
 }

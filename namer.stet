@@ -1,5 +1,7 @@
 // Gives each entry of a batch a usable identifier of its own.
 
+part proofs/namer
+
 import ./choices { Choice, Chooser, begins_with_letter }
 import ./name_case { Converter }
 
@@ -28,6 +30,7 @@ NamerError is Shown {
 // reserved, and converts to itself.
 pub type Namer { chooser: Chooser, pinned: Register }
   claim @pinned.is_sound(@chooser)
+  claim if @pinned.given.is_empty() { identical(@pinned.taken, @chooser.reserved_keys) }
 
 // A name, and how many times it came before. Unlike a position, this survives reordering a batch.
 type Entry = (Text, Size)
@@ -68,6 +71,7 @@ pub fn Namer.new(
 fn register_pins(pins: [Pin], chooser: Chooser) -> Register fails NamerError {
   claim succeeds == are_good_pins(pins, chooser)
   claim if succeeds { result.is_sound(chooser) and result.has_just(pins) }
+  claim if succeeds and pins.is_empty() { identical(result.taken, chooser.reserved_keys) }
 
   entries = entries_of(pins.map(pin => pin.name))
   var register = Register { taken: chooser.reserved_keys }
@@ -96,7 +100,7 @@ fn register_pins(pins: [Pin], chooser: Chooser) -> Register fails NamerError {
 pub fn Namer.identifiers(self, names: [Text]) -> List<Text> {
   claim terminates
   claim result.size == names.size
-  claim every identifier in result { @chooser.is_usable(identifier) }
+  claim every identifier in result { @chooser.allows(identifier) }
   claim every j in 0..result.size {
     every i in 0..j {
       result[i] != result[j] and @chooser.key(result[i]) != @chooser.key(result[j])
@@ -114,6 +118,17 @@ pub fn Namer.identifiers(self, names: [Text]) -> List<Text> {
     }
   }
 
+  claim if @pinned.given.is_empty()
+      and (every name in names { @chooser.allows(name) })
+      and names.all_distinct(name => @chooser.key(name)) {
+    result == names
+  }
+
+  // An identifier depends on its entry and the sorted batch, and not on any position.
+  claim every at, entry in entries_of(names) {
+    @serve(entries_of(names).sorted()).given.get(entry) == result[at]
+  }
+
   entries = entries_of(names)
   register = @serve(entries.sorted())
   entries.map(entry => register.given.get(entry) else panic("every entry is served"))
@@ -122,12 +137,15 @@ pub fn Namer.identifiers(self, names: [Text]) -> List<Text> {
 fn entries_of(names: [Text]) -> List<Entry> {
   claim are_entries_of(result, names)
   claim result.all_distinct(entry => entry)
+  claim every entry: Entry { result.has(entry) == (entry.1 < names.count_of(entry.0)) }
 
   var entries = List<Entry>(), counts = Map<Text, Size>()
   for at, name in names {
     invariant are_entries_of(entries, names[..at]) and entries.all_distinct(entry => entry)
     invariant every other: Text { (counts.get(other) else 0) == names[..at].count_of(other) }
-    invariant every entry in entries { entry.1 < (counts.get(entry.0) else 0) }
+    invariant every entry: Entry {
+      entries.has(entry) == (entry.1 < (counts.get(entry.0) else 0))
+    }
 
     count = counts.get(name) else 0
     entries.push((name, count))
@@ -140,6 +158,9 @@ fn entries_of(names: [Text]) -> List<Entry> {
 fn Namer.serve(self, sorted: [Entry]) -> Register {
   claim @is_kept_by(result)
   claim every entry in sorted { result.given.has(entry) }
+  claim if @need_no_change(sorted) {
+    every entry in sorted { result.given.get(entry) == entry.0 }
+  }
 
   var register = copy @pinned
   waiting = @give_first_choices(edit register, @requests(sorted))
@@ -154,6 +175,8 @@ fn Namer.requests(self, sorted: [Entry]) -> List<Request> {
     @pinned.given.has(entry) or any request in result { request.entry == entry }
   }
 
+  claim if @need_no_change(sorted) { @are_uncontested(result, @pinned) }
+
   unpinned = sorted.filter(entry => not @pinned.given.has(entry))
   var requests = unpinned.map(entry => Request { entry, choice: @chooser.first_choice(entry.0) })
   requests.sort_by(request => Int(request.choice.rank))
@@ -165,12 +188,24 @@ fn Namer.give_first_choices(self, edit register: Register, requests: [Request]) 
   proved require @is_kept_by(register) and every request in requests { @is_request(request) }
   claim @is_kept_by(register) and every request in result { @is_request(request) }
   claim every request in requests { register.given.has(request.entry) or result.has(request) }
+  claim if @are_uncontested(requests, old register) {
+    result.is_empty()
+      and every request in requests { register.given.get(request.entry) == request.entry.0 }
+  }
 
   var waiting = List<Request>()
   for at, request in requests {
     invariant @is_kept_by(register) and every other in waiting { @is_request(other) }
     invariant every other in requests[..at] {
       register.given.has(other.entry) or waiting.has(other)
+    }
+
+    invariant if @are_uncontested(requests, old register) {
+      waiting.is_empty()
+        and (every i in 0..at { register.given.get(requests[i].entry) == requests[i].entry.0 })
+        and every i in at..requests.size {
+          not register.taken.has(@chooser.key(requests[i].entry.0))
+        }
     }
 
     if not register.give(request.entry, request.choice.spelling, @chooser) { waiting.push(request) }
@@ -184,6 +219,7 @@ fn Namer.give_numbers(self, edit register: Register, waiting: [Request]) {
   claim @is_kept_by(register)
   claim every entry, _ in old register.given { register.given.has(entry) }
   claim every request in waiting { register.given.has(request.entry) }
+  claim if waiting.is_empty() { identical(register, old register) }
 
   // Nothing is ever freed, so each search goes on from where the last one in its series stopped.
   var last_numbers = Map<Text, Int>()
@@ -259,9 +295,7 @@ pub spec fn Register.has_just(self, pins: [Pin]) -> Bool {
 spec fn Register.is_sound(self, chooser: Chooser) -> Bool {
   (every key in chooser.reserved_keys { @taken.has(key) })
     and (every _, identifier in @given {
-      chooser.is_usable_unless_reserved(identifier)
-        and not chooser.is_reserved(identifier)
-        and @taken.has(chooser.key(identifier))
+      chooser.allows(identifier) and @taken.has(chooser.key(identifier))
     })
     and every entry, identifier in @given {
       every other, its in @given {
@@ -280,3 +314,20 @@ spec fn Namer.is_request(self, request: Request) -> Bool {
   not @pinned.given.has(request.entry)
     and @chooser.is_usable_unless_reserved(request.choice.spelling)
 }
+
+// There are no pins, and the names are usable and different already.
+spec fn Namer.need_no_change(self, entries: [Entry]) -> Bool {
+  @pinned.given.is_empty()
+    and (every entry in entries { @chooser.allows(entry.0) })
+    and entries.all_distinct(entry => @chooser.key(entry.0))
+}
+
+// Each name is its own first choice, which is free and is no other's.
+spec fn Namer.are_uncontested(self, requests: [Request], register: Register) -> Bool {
+  requests.all_distinct(request => @chooser.key(request.entry.0)) and every request in requests {
+    request.choice.spelling == request.entry.0
+      and not register.taken.has(@chooser.key(request.entry.0))
+  }
+}
+
+pub spec fn Namer.has_no_pins(self) -> Bool { @pinned.given.is_empty() }

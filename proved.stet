@@ -1,7 +1,8 @@
 // The rules that compare several calls. This file is only here for its proofs.
 
 import ./characters { essence }
-import ./name_case { Converter, sorted_without_repeats }
+import ./name_case { Converter, Namer, sorted_without_repeats }
+import ./namer { reordering_keeps_entries }
 
 pub proof fn converting_twice_is_converting_once(converter: Converter, name: Str) {
   claim converter.convert(converter.convert(name)) == converter.convert(name)
@@ -22,4 +23,24 @@ pub proof fn order_of_a_batch_is_ignored(converter: Converter, names: [Text], ot
     sorted_without_repeats(others),
     (a, b) => a < b,
   )
+}
+
+// In any order of a batch, a name's first entry gets the same identifier, and so does each repeat.
+pub proof fn reordering_keeps_identifiers(
+  namer: Namer,
+  names: [Text],
+  others: [Text],
+  i: Size,
+  j: Size,
+) {
+  require is_permutation(names, others) and i < names.size and j < others.size
+  require names[i] == others[j] and names[..i].count_of(names[i]) == others[..j].count_of(others[j])
+  claim namer.identifiers(names)[i] == namer.identifiers(others)[j]
+
+  reordering_keeps_entries(names, others)
+}
+
+pub proof fn identifiers_come_back_unchanged(namer: Namer, names: [Text]) {
+  require namer.has_no_pins()
+  claim namer.identifiers(namer.identifiers(names)) == namer.identifiers(names)
 }
