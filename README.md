@@ -1,6 +1,6 @@
 # name_case
 
-A Stet package that splits names into words and converts them among camel, snake, kebab, title and custom styles. Converting twice gives the same result as converting once, and a batch reports the names that would collide.
+A Stet package that splits names into words and converts them among camel, snake, kebab, title and custom styles. Converting twice gives the same result as converting once, and a batch can either report the names that would collide or get an identifier for each.
 
 Add it to a program with `stet add PATH_TO_THIS_FOLDER local/name_case`.
 
@@ -59,6 +59,39 @@ An acronym holds together whatever the digit rule says, and so does its plural, 
 
 With no separator, an acronym may still run together with a neighbouring number or single letter. With `S3`, `s3_2` in Pascal case is `S32`, and `a_s3` is `As3`.
 
+## Identifiers
+A `Namer` gives each entry of a batch a usable identifier of its own, in the batch's order. A repeated name is several entries, and no batch fails. A spelling is **usable** if it begins with one of Unicode's letters, isn't reserved, and converts to exactly itself.
+
+```stet
+import local/name_case { Converter, Namer, Pin }
+
+fn main() {
+  pins = [Pin { name: "+1", identifier: "plus_one" }]
+  namer = Namer(Converter(name_case.snake), reserved: ["class"], pins: pins)
+  fields = namer.identifiers(["2024 Sales", "class", "%", "Notes", "Notes", "+1"])
+  Console.print(fields.join(" "))  // field_2024_sales class_field field notes notes_2 plus_one
+}
+```
+
+| Setting | Default | What it does |
+|-|-|-|
+| `reserved` | None | No identifier is one of these words. They're compared as given, and aren't converted. |
+| `filler` | `field` | It's joined to a name whose conversion isn't usable. |
+| `ignore_case` | `false` | Spellings that differ only in case count as the same, among identifiers and against reserved words. |
+| `pins` | None | Each is an exact name, and the identifier that it must get. |
+
+`Namer(…)` fails with a `NamerError` that names the culprit if the filler's conversion doesn't begin with a letter, a pin's identifier isn't usable, or two pins have the same identifier.
+
+Identifiers are given in four steps. Parts are joined by putting a space between them and converting the whole.
+1. **Pins.** A name's pins go to its entries, both in the order given. A pin with no entry still holds its identifier, so a new field never takes a removed one's.
+2. **First choices.** An unpinned entry's first choice is its conversion. The filler is joined before that if it doesn't begin with a letter, or else after it if it's reserved.
+3. **Who keeps it.** Names that are already spelled as their first choice are served first, then others that needed no filler, then the rest. Within each kind they go by their bytes, and repeats go in the batch's order. Each takes its first choice if that's usable and free.
+4. **Numbers.** In the same order, each of the others takes its first choice joined to the smallest number from 2 up that makes it usable and free. With no separator, the filler parts a last digit from the number, as in `line1Field2`.
+
+There are two limits:
+- The package doesn't know which characters your target allows, so `area_m²` and kebab case's hyphens stay.
+- Without pins, adding a name to a batch may change another's identifier. `Total` alone gets `total`, but beside `total` it gets `total_2`. To keep last time's identifiers, pin them.
+
 ## What's proved
 These hold for every name, every accepted style, any acronyms and any digit rule.
 - Making a converter, `convert`, `words`, `collisions` and `convert_all` always end, and never panic, given enough memory.
@@ -71,6 +104,11 @@ These hold for every name, every accepted style, any acronyms and any digit rule
 - A converter is refused exactly when its style is one of the two kinds above, an acronym isn't one word of letters and digits, or two acronyms differ only in case.
 - `collisions` has one group for each spelling that two or more different names share, with exactly those names. The names in a group are sorted, and the groups are sorted by their first names. The report is the same in whatever order the names are given.
 - `convert_all` fails with that report if it isn't empty, and otherwise returns each name's conversion.
+- Making a namer always ends and never panics, given enough memory. It's refused in exactly the three cases above.
+- `identifiers` always ends. Every entry gets a usable identifier, and no two get the same one, or ones that differ only in case if that's ignored.
+- A pinned entry gets its pin, and no other entry gets that identifier, even if the pin has no entry.
+- Reordering a batch changes neither which identifiers a name gets, nor their order among its repeats.
+- With no pins, a batch's identifiers come back unchanged when they're given as a batch.
 
 ## What's checked on every call
 Whether a spelling reads back with the acronyms. If none does, a plain spelling is used, which is proved to.
@@ -82,9 +120,11 @@ Whether a spelling reads back with the acronyms. If none does, a plain spelling 
 - That an accent mark on a letter outside an acronym, or an ending after an apostrophe, moves no word break. The tests draw the names and the marks.
 - That an acronym is found and does get its spelling. The proofs would allow it to be written as an ordinary word.
 - That time grows in step with a name's length. The proofs count the splits, and no other work.
+- Which identifier an unpinned entry gets, by steps 2 to 4. The proofs would allow a needless filler, or too large a number. The tests compare drawn batches and settings with a separate model.
+- That `identifiers` doesn't panic, and that a batch of 100,000 entries takes seconds.
 - Which error a refusal has, the wording of the messages, and what the six built-in styles are.
 
 Splitting and converting are also compared with a separate model in tests/. Without acronyms, that includes some Greek and Cyrillic letters, accent marks and apostrophes.
 
 ## Speed
-A typical name takes about 15 microseconds, and twice that in a batch. Time grows in step with a name's length, in every style.
+A typical name takes about 15 microseconds, and twice that in a batch. Time grows in step with a name's length, in every style. Identifiers for 100,000 short names take under a second, even if all are blank.

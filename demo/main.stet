@@ -1,6 +1,6 @@
 // Uses the package as a code generator and a spreadsheet importer would.
 
-import name_case { Converter, Style }
+import name_case { Converter, Namer, Pin, Style }
 
 fn generate_fields() {
   converter = Converter(name_case.pascal, acronyms: ["HTTP", "ID", "OAuth", "URL", "XML"])
@@ -20,8 +20,16 @@ fn import_headings(headings: [Text]) {
   Console.print("Imported {columns.join(", ")}")
 }
 
+fn name_columns() {
+  pins = [Pin { name: "+1", identifier: "plus_one" }]
+  namer = Namer(Converter(name_case.snake), reserved: ["class"], pins: pins)
+  fields = namer.identifiers(["2024 Sales", "class", "%", "Notes", "Notes", "+1"])
+  Console.print(fields.join(" "))
+}
+
 fn main() {
   generate_fields()
   import_headings(["Customer's Name", "1st Quarter", "Größe (cm)"])
   import_headings(["Price ($)", "Quantity", "Price (€)"])
+  name_columns()
 }

@@ -1,6 +1,6 @@
 import system { FakeLog, FakeStdout }
 
-test "the demo converts fields, and refuses headings that collide" {
+test "the demo converts fields, refuses headings that collide, and names every column" {
   var stdout = FakeStdout.new()
   code = with Console = edit stdout, Log = FakeLog.new() { main() }
   expect code == 0
@@ -12,5 +12,6 @@ test "the demo converts fields, and refuses headings that collide" {
     "point_x_y -> PointXy",
     "Imported customers.name, 1st.quarter, größe.cm",
     `Can't import: "Price ($)" and "Price (€)" would become "price"`,
+    "field_2024_sales class_field field notes notes_2 plus_one",
   ]
 }
