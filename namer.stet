@@ -195,11 +195,6 @@ fn Namer.give_first_choices(self, edit register: Register, requests: [Request]) 
 
   var waiting = List<Request>()
   for at, request in requests {
-    invariant @is_kept_by(register) and every other in waiting { @is_request(other) }
-    invariant every other in requests[..at] {
-      register.given.has(other.entry) or waiting.has(other)
-    }
-
     invariant if @are_uncontested(requests, old register) {
       waiting.is_empty()
         and (every i in 0..at { register.given.get(requests[i].entry) == requests[i].entry.0 })

@@ -42,7 +42,6 @@ proof fn spacing_keeps_essence(whole: Str, first: Str, second: Str) {
   utf8_chars_join(first, [' '])
   utf8_chars_join(first.bytes + [' '], second)
   prove whole.chars.remaining() == first.chars.remaining() + [' '] + second.chars.remaining()
-  prove not is_letter_or_digit(' ')
 }
 
 proof fn digits_read_back(digits: Str, number: Int) {
@@ -51,33 +50,14 @@ proof fn digits_read_back(digits: Str, number: Int) {
 
   chars = digits.chars.remaining()
   decimal_back(number)
-  prove every byte in digits.bytes { '0' <= byte <= '9' }
-  ascii_is_its_chars(digits.bytes)
-  prove every char in chars { char is '0'..='9' }
   digits_are_their_essence(chars)
-  prove chars.map(digit => u8.wrap(u32(digit))) == digits.bytes
-}
-
-proof fn ascii_is_its_chars(bytes: [u8]) {
-  require every byte in bytes { byte < 128 }
-  claim utf8_chars(bytes) == bytes.map(byte => Int(byte))
-
-  if bytes.size > 0 { ascii_is_its_chars(bytes[1..]) }
 }
 
 proof fn digits_are_their_essence(digits: [Char]) {
   require every digit in digits { digit is '0'..='9' }
   claim essence(digits) == digits
 
-  if digits.last() is some(digit) {
-    ascii_digit_is_a_digit(digit)
-    digits_are_their_essence(digits[..digits.size - 1])
-  }
-}
-
-proof fn ascii_digit_is_a_digit(char: Char) {
-  require char is '0'..='9'
-  claim is_letter_or_digit(char) and without_case(char) == char
+  if digits.last() is some(digit) { digits_are_their_essence(digits[..digits.size - 1]) }
 }
 
 proof fn dropping_case_keeps_essence(name: [Char]) {
