@@ -127,4 +127,4 @@ Whether a spelling reads back with the acronyms. If none does, a plain spelling 
 Splitting and converting are also compared with a separate model in tests/. Without acronyms, that includes some Greek and Cyrillic letters, accent marks and apostrophes.
 
 ## Speed
-A typical name takes about 15 microseconds, and twice that in a batch. Time grows in step with a name's length, in every style. Identifiers for 100,000 short names take under a second, even if all are blank.
+A typical name takes about 15 microseconds, and twice that in a batch. Time grows in step with a name's length, in every style. Identifiers for 100,000 short names take about a second, even if all are blank.
