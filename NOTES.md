@@ -1,7 +1,10 @@
 # Notes
 
 ## Open questions
-- Should a filler that ends in a digit be refused where there's no separator? We accept it, though a number then runs into it: in camel case with the filler `col1`, a second `line1` is `line1Col12`. It's still usable, and no other entry has it.
+The ticket's way of shortening an identifier can break rule 9. We keep rule 9, and depart from the ticket only there. Are these the answers that you want?
+- What if the shortened identifier is taken or reserved? It gets the smallest free number from 2 up, and loses more of its end if the number needs room. With a limit of 30, a second `Estimated Delivery Date of Box` is `estimated_delivery_date_of_2`. Where several shorten to one free spelling, the first in the usual order of serving keeps it.
+- What if it doesn't convert to itself? It's converted, and loses more if that makes it too long. So `Http…XUrl` becomes `HTTP…X` once `Url` is gone.
+- What if a style's separator is so long that no number fits, even after one letter? We accept the settings, and the identifier is just a number from 2 up, with `a` to `j` for its digits: `c`, `d` and so on. If acronyms would part those letters so that they don't fit, Hebrew ones are used, which nothing parts.
 
 ## What must always hold
 1. Converting a name a second time changes nothing.
@@ -15,6 +18,8 @@
 9. Every entry of my batch gets a usable identifier, no two get the same one, and a pinned entry gets its pin.
 10. Reordering my batch never changes which identifiers a name gets.
 11. With no pins, giving a batch's identifiers back as a batch, with the same settings, returns them unchanged.
+12. No identifier is longer than my limit.
+13. An entry whose identifier would fit anyway gets the same one as it does with no limit.
 
 ## Other rules
 - A style that only loses word breaks, such as `flatcase`, is stable and so is accepted.
@@ -45,5 +50,6 @@
 - Where identifiers ignore case, it's the case that a conversion can change, one letter at a time. So `σ`, `ς` and `Σ` are the same, as are `i`, `ı`, `I` and `İ`. But `ß` isn't `SS`, the sign `Ⅷ` isn't `ⅷ`, and text still isn't normalized.
 - A pin's name is matched exactly, even where case is ignored. The same pin given twice is two pins with one identifier, and is refused.
 - The filler is joined as it was given, and not as it converts alone.
+- A filler that ends in a digit is accepted in every style, though a number may run into it. In camel case with the filler `col1`, a second `line1` is `line1Col12`.
 - The digit that brings a filler before a number may be of any script, such as `٣`. A sign such as `²`, or a mark on a digit, brings none.
-- If several settings are bad, the error names the filler, or else the first pin that's unusable or repeats an identifier.
+- If several settings are bad, the error names the filler, or else the first pin that's unusable or repeats an identifier, or else the limit, or else the first pin that's too long.
