@@ -5,6 +5,8 @@ part proofs/namer
 import ./choices { Choice, Chooser, begins_with_letter }
 import ./name_case { Converter }
 
+const smallest_limit = 30
+
 // An exact name, and the identifier that it must get.
 pub data Pin { name: Text, identifier: Text }
 
@@ -12,7 +14,12 @@ Pin is Shown {
   fn text(self) -> Text { "\"{@name}\" to \"{@identifier}\"" }
 }
 
-pub type NamerError = bad_filler(Text) | unusable_pin(Pin) | same_identifier(Pin, Pin)
+pub type NamerError =
+  | bad_filler(Text)
+  | unusable_pin(Pin)
+  | same_identifier(Pin, Pin)
+  | limit_too_small(Int)
+  | pin_too_long(Pin, Int)
 
 NamerError is Shown {
   fn text(self) -> Text {
@@ -22,13 +29,16 @@ NamerError is Shown {
       :unusable_pin(pin) =>
         "can't pin {pin}, which must begin with a letter, convert to itself and not be reserved"
       :same_identifier(one, other) => "the pins of {one} and {other} have the same identifier"
+      :limit_too_small(limit) => "the limit of {limit} is under {smallest_limit} bytes"
+      :pin_too_long(pin, limit) =>
+        "can't pin {pin}, which is longer than the limit of {limit} bytes"
     }
   }
 }
 
 // Makes identifiers in a converter's style. Each is usable: it begins with a letter, isn't
 // reserved, and converts to itself.
-pub type Namer { chooser: Chooser, pinned: Register }
+pub type Namer { chooser: Chooser, pinned: Register, limit: Int? }
   claim @pinned.is_sound(@chooser)
   claim if @pinned.given.is_empty() { identical(@pinned.taken, @chooser.reserved_keys) }
 
@@ -43,29 +53,40 @@ type Register { given: Map<Entry, Text> = Map(), taken: Set<Text> }
 // Reserved words are compared as they're given. The filler is joined to a name that's reserved, or
 // doesn't begin with a letter. With `ignore_case`, spellings that differ only in case count as the
 // same, among identifiers and against reserved words. A name's pins go to its entries, both in the
-// order given, and a pin with no entry still holds its identifier.
+// order given, and a pin with no entry still holds its identifier. The limit is on an identifier's
+// length, in bytes of UTF-8, and must be at least 30.
 pub fn Namer.new(
   take converter: Converter,
   reserved: [Text] = [],
   filler: Str = "field",
   ignore_case: Bool = false,
   pins: [Pin] = [],
+  limit: Int? = none,
 ) -> Namer fails NamerError {
   claim never panics
   claim terminates
   claim succeeds
     == (begins_with_letter(converter.convert(filler))
-      and are_good_pins(pins, Chooser(converter, reserved, filler, ignore_case)))
+      and are_good_pins(pins, Chooser(converter, reserved, filler, ignore_case))
+      and is_good_limit(limit, pins))
   claim if succeeds {
     result.chooser.is_set_to(converter, reserved, filler, ignore_case)
   }
 
-  claim if succeeds { result.pinned.has_just(pins) }
+  claim if succeeds { result.pinned.has_just(pins) and result.limit == limit }
 
   if not begins_with_letter(converter.convert(filler)) { fail :bad_filler(filler) }
   chooser = Chooser(converter, reserved, filler, ignore_case)
   pinned = register_pins(pins, chooser)
-  Namer { chooser, pinned }
+  if limit is some(bytes) { check_limit(bytes, pins) }
+  Namer { chooser, pinned, limit }
+}
+
+fn check_limit(limit: Int, pins: [Pin]) fails NamerError {
+  if limit < smallest_limit { fail :limit_too_small(limit) }
+  for pin in pins {
+    if pin.identifier.size > limit { fail :pin_too_long(pin, limit) }
+  }
 }
 
 fn register_pins(pins: [Pin], chooser: Chooser) -> Register fails NamerError {
@@ -276,6 +297,12 @@ pub spec fn are_good_pins(pins: [Pin], chooser: Chooser) -> Bool {
     chooser.is_usable(pin.identifier) and every i in 0..j {
       chooser.key(pins[i].identifier) != chooser.key(pin.identifier)
     }
+  }
+}
+
+pub spec fn is_good_limit(limit: Int?, pins: [Pin]) -> Bool {
+  if limit is some(bytes) {
+    bytes >= 30 and every pin in pins { pin.identifier.size <= bytes }
   }
 }
 

@@ -166,3 +166,26 @@ test "a refusal of the settings names the culprit" {
   expect "{NamerError.same_identifier(pin("a", "x"), pin("b", "x"))}"
     == `the pins of "a" to "x" and "b" to "x" have the same identifier`
 }
+
+test "a limit under 30 is refused" {
+  limit = each(29, 0, -1, Int.min_value())
+  expect Namer(Converter(snake), limit: limit) fails NamerError.limit_too_small(limit)
+  expect Namer(Converter(snake), limit: each(30, Int.max_value())) succeeds
+}
+
+test "a pin is refused if its identifier is longer than the limit, but its name may be" {
+  long = pin("When would you like this item to be delivered?", "requested_delivery_date_of_item")
+  pins = [pin("a", "a"), long]
+  expect Namer(Converter(snake), pins: pins, limit: 30) fails NamerError.pin_too_long(long, 30)
+  expect Namer(Converter(snake), pins: pins, limit: 31).identifiers([long.name])
+    == [long.identifier]
+
+  wide = pin("a", "ж".repeat(16))
+  expect Namer(Converter(snake), pins: [wide], limit: 31) fails NamerError.pin_too_long(wide, 31)
+}
+
+test "a refusal for the limit names the culprit" {
+  expect "{NamerError.limit_too_small(29)}" == "the limit of 29 is under 30 bytes"
+  expect "{NamerError.pin_too_long(pin("a", "requested_delivery_date_of_item"), 30)}"
+    == `can't pin "a" to "requested_delivery_date_of_item", which is longer than the limit of 30 bytes`
+}
