@@ -91,6 +91,37 @@ pub fn Chooser.series(self, choice: Str) -> Text {
   @key(@numbered(choice, 2))
 }
 
+// A cut may not convert to itself, as when it loses a word that kept acronyms from their spelling.
+// So it's converted, which can make it longer.
+pub fn Chooser.shortened(self, identifier: Str, limit: Int) -> Text {
+  for cut in @cuts(identifier, limit) {
+    spelling = @converter.convert(cut)
+    if spelling.size <= limit { return spelling }
+  }
+
+  panic("a single letter fits any limit")
+}
+
+// A cut is what's left as a spelling loses words from its end, and then its first word's
+// characters. Returns those that fit, longest first. The whole spelling counts as one.
+pub fn Chooser.cuts(self, spelling: Str, limit: Int) -> List<Str> {
+  var cuts = List<Str>(), end = 0
+  for at, word in @converter.words(spelling) {
+    if at == 0 {
+      for char in word.chars {
+        end += char.utf8_size()
+        if end <= limit { cuts.push(spelling[..end]) }
+      }
+    } else {
+      gap = spelling[end..].find_bytes(word) else panic("a spelling has its words as they are")
+      end += gap + word.size
+      if end <= limit { cuts.push(spelling[..end]) }
+    }
+  }
+
+  cuts.reversed()
+}
+
 // Returns what a number is joined to. The filler keeps line1 from becoming line12.
 fn Chooser.stem(self, choice: Str) -> Text {
   claim if has_letter_first(choice.chars.remaining()) { has_letter_first(result.chars.remaining()) }
