@@ -1,6 +1,6 @@
 // Gives each entry of a batch a usable identifier of its own.
 
-part proofs/namer
+part shortening, proofs/namer
 
 import ./choices { Choice, Chooser, begins_with_letter }
 import ./name_case { Converter }
@@ -183,9 +183,11 @@ fn Namer.serve(self, sorted: [Entry]) -> Register {
     every entry in sorted { result.given.get(entry) == entry.0 }
   }
 
+  requests = @requests(sorted)
   var register = copy @pinned
-  waiting = @give_first_choices(edit register, @requests(sorted))
+  waiting = @give_first_choices(edit register, requests)
   @give_numbers(edit register, waiting)
+  if @limit is some(limit) { @shorten(edit register, requests, limit) }
   register
 }
 
@@ -237,7 +239,7 @@ fn Namer.give_numbers(self, edit register: Register, waiting: [Request]) {
   claim every request in waiting { register.given.has(request.entry) }
   claim if waiting.is_empty() { identical(register, old register) }
 
-  // Nothing is ever freed, so each search goes on from where the last one in its series stopped.
+  // Nothing is freed here, so each search goes on from where the last one in its series stopped.
   var last_numbers = Map<Text, Int>()
   for at, request in waiting {
     invariant @is_kept_by(register) and every _, number in last_numbers { number >= 0 }
@@ -282,6 +284,11 @@ fn Register.give(edit self, entry: Entry, spelling: Str, chooser: Chooser) -> Bo
   if not @taken.add(chooser.key(spelling)) { return false }
   @given[entry] = spelling
   true
+}
+
+fn Register.take_back(edit self, entry: Entry, chooser: Chooser) {
+  identifier = @given.swap_remove(entry) else return
+  _ = @taken.swap_remove(chooser.key(identifier))
 }
 
 // The claims are written in terms of these definitions, which are never compiled.

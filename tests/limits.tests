@@ -1,0 +1,114 @@
+// Examples of a limit on identifiers, through the package's public interface.
+
+import name_case { Converter, Namer, Pin, camel, pascal, snake }
+
+const box = "Estimated Delivery Date of Box"  // This has 30 bytes.
+
+test "an identifier that's too long loses whole words, and there's no limit by default" {
+  question = "Please tell us anything else that you would like us to know about your stay"
+  expect Namer(Converter(snake), limit: 63).identifiers([question, "Age"])
+    == ["please_tell_us_anything_else_that_you_would_like_us_to_know", "age"]
+  expect Namer(Converter(snake)).identifiers([question, "Age"])
+    == ["please_tell_us_anything_else_that_you_would_like_us_to_know_about_your_stay", "age"]
+}
+
+test "an identifier of exactly the limit's length fits" {
+  names: List<Text> = [box, "Scheduled Delivery Date of Box Two", "Requested Delivery Date of Item"]
+  expect Namer(Converter(snake), limit: 30).identifiers(names) == [
+    "estimated_delivery_date_of_box", "scheduled_delivery_date_of_box",
+    "requested_delivery_date_of",
+  ]
+}
+
+test "its words are found with the converter's acronyms" {
+  names: List<Text> = [
+    "maximum_allowed_size_of_each_http_request", "maximum_permitted_size_of_every_http_request",
+  ]
+  expect Namer(Converter(camel, ["HTTP"]), limit: 30).identifiers(names)
+    == ["maximumAllowedSizeOfEachHTTP", "maximumPermittedSizeOfEvery"]
+}
+
+test "its words are found with the converter's digit rule" {
+  names: List<Text> = ["Latest Uploaded Archive sha256sum"]
+  expect Namer(Converter(camel, digits: :with_next), limit: 30).identifiers(["My {names[0]}"])
+    == ["myLatestUploadedArchiveSha"]
+  expect Namer(Converter(snake), limit: 30).identifiers(names) == ["latest_uploaded_archive_sha256"]
+  expect Namer(Converter(snake, digits: :inside_word), limit: 30).identifiers(names)
+    == ["latest_uploaded_archive"]
+}
+
+test "the limit counts bytes" {
+  expect Namer(Converter(snake), limit: 63)
+      .identifiers(["Насколько вы удовлетворены качеством обслуживания?"])
+    == ["насколько_вы_удовлетворены"]
+}
+
+test "a first word that's too long loses whole characters" {
+  names: List<Text> = [
+    "Donaudampfschifffahrtsgesellschaft Name",
+    "今回のご宿泊における客室の清潔さ",
+  ]
+  expect Namer(Converter(snake), limit: 32).identifiers(names)
+    == ["donaudampfschifffahrtsgesellscha", "今回のご宿泊における"]
+}
+
+test "the filler counts toward the limit" {
+  names: List<Text> = ["2024 Sales in the Northern Region", "Notes", "Notes"]
+  expect Namer(Converter(snake), limit: 30).identifiers(names)
+    == ["field_2024_sales_in_the", "notes", "notes_2"]
+}
+
+test "a shortened identifier never takes one that fits, even one with a number" {
+  names: List<Text> = ["notes_donaudampfschifffahrtsgesellschaft", "Notes", "Notes"]
+  expect Namer(Converter(snake), limit: 30).identifiers(names) == ["notes_3", "notes", "notes_2"]
+}
+
+test "a shortened identifier is never reserved or a pin's" {
+  names: List<Text> = ["Class Donaudampfschifffahrtsgesellschaft"]
+  pins = [Pin { name: "Gone", identifier: "class" }]
+  expect Namer(Converter(snake), reserved: ["class"], limit: 30).identifiers(names) == ["class_2"]
+  expect Namer(Converter(snake), pins: pins, limit: 30).identifiers(names) == ["class_2"]
+  expect Namer(Converter(pascal), ["CLASS"], ignore_case: true, limit: 30).identifiers(names)
+    == ["Class2"]
+}
+
+test "a number never takes another entry's shortened spelling" {
+  names: List<Text> = ["{box} B", "{box} A", "Estimated Delivery Date of 2 Boxes"]
+  expect Namer(Converter(snake), limit: 30).identifiers(names) == [
+    "estimated_delivery_date_of_3", "estimated_delivery_date_of_box",
+    "estimated_delivery_date_of_2",
+  ]
+}
+
+test "an identifier that was too long holds no spelling, even if case is ignored" {
+  names: List<Text> = ["ı".repeat(20), "i".repeat(20) + " " + "x".repeat(20)]
+  expect Namer(Converter(snake), ignore_case: true, limit: 30).identifiers(names)
+    == ["ı".repeat(15), "i".repeat(20)]
+}
+
+test "a number is given room by losing words, or else characters" {
+  namer = Namer(Converter(snake), limit: 30)
+  expect namer.identifiers([box, box])
+    == ["estimated_delivery_date_of_box", "estimated_delivery_date_of_2"]
+  expect namer.identifiers(List<Text>.filled(11, "Estimated Delivery Date of X Boxes"))[8..] == [
+    "estimated_delivery_date_of_x_9", "estimated_delivery_date_of_10",
+    "estimated_delivery_date_of_11",
+  ]
+  expect namer.identifiers(List<Text>.filled(10, "Donaudampfschifffahrtsgesellschaft"))[8..]
+    == ["donaudampfschifffahrtsgesell_9", "donaudampfschifffahrtsgesel_10"]
+}
+
+test "with no separator, the filler before a number is given room too" {
+  names = List<Text>.filled(2, "Customer Billing Address Line 1")
+  expect Namer(Converter(camel), filler: "no", limit: 30)
+      .identifiers(names.map(name => "{name} Extra"))
+    == ["customerBillingAddressLine1", "customerBillingAddressLine1No2"]
+  expect Namer(Converter(camel), limit: 30).identifiers(names)
+    == ["customerBillingAddressLine1", "customerBillingAddress2"]
+}
+
+test "the filler may be longer than the limit" {
+  namer = Namer(Converter(camel), filler: "f".repeat(40), limit: 30)
+  expect namer.identifiers(["", "", "a1", "a1"])
+    == ["f".repeat(30), "f".repeat(29) + "2", "a1", "a2"]
+}
