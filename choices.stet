@@ -5,6 +5,8 @@ part proofs/choices
 import ./characters { essence, is_letter, is_letter_or_digit, kind_of, without_case }
 import ./name_case { Converter, conversion_is_bare }
 
+const hebrew_bet: Char = '\u{5d1}'
+
 pub type Chooser {
   converter: Converter,
   filler: Text,
@@ -120,6 +122,27 @@ pub fn Chooser.cuts(self, spelling: Str, limit: Int) -> List<Str> {
   }
 
   cuts.reversed()
+}
+
+// Writes a number as one word of letters, which needs no separator. Acronyms can part a word in
+// capitals, but nothing parts one in a script with no case, such as Hebrew.
+pub fn Chooser.lettered(self, number: Int, limit: Int) -> Text {
+  for zero in ['a', hebrew_bet] {
+    spelling = @converter.convert(in_letters(number, zero))
+    if spelling.size <= limit { return spelling }
+  }
+
+  panic("no batch is large enough to need a number of 16 digits")
+}
+
+// Writes each digit as one of the ten letters that begin at `zero`.
+fn in_letters(number: Int, zero: Char) -> Text {
+  letters = "{number}".char_list().map(digit => letter_for(digit, zero))
+  Text.from_chars(letters)
+}
+
+fn letter_for(digit: Char, zero: Char) -> Char {
+  Char.of(u32(zero) + u32(digit) - u32('0')) else panic("nine letters follow that one")
 }
 
 // Returns what a number is joined to. The filler keeps line1 from becoming line12.

@@ -12,10 +12,10 @@ fn Namer.shorten(self, edit register: Register, requests: [Request], limit: Int)
   shortened = @take_back_long(edit register, requests, limit)
   waiting = @give_first_choices(edit register, shortened)
 
-  var searches = Searches()
+  var searches = Searches(), last_lettered = 1
   for request in waiting {
     if not @give_fitting_number(edit register, edit searches, request, limit) {
-      panic("the separator leaves no room for a number")
+      last_lettered = @give_letters_after(edit register, request, last_lettered, limit)
     }
   }
 }
@@ -80,5 +80,22 @@ fn Search.find_free(
 
     @number += 1
     if not register.taken.has(chooser.key(spelling)) { return spelling }
+  }
+}
+
+// The last resort, for a separator that leaves no room for a number. Returns the number that was
+// given.
+fn Namer.give_letters_after(
+  self,
+  edit register: Register,
+  request: Request,
+  last: Int,
+  limit: Int,
+) -> Int {
+  var number = last
+  loop {
+    number += 1
+    spelling = @chooser.lettered(number, limit)
+    if register.give(request.entry, spelling, @chooser) { return number }
   }
 }

@@ -1,6 +1,6 @@
 // Examples of a limit on identifiers, through the package's public interface.
 
-import name_case { Converter, Namer, Pin, camel, pascal, snake }
+import name_case { Converter, Namer, Pin, Style, camel, pascal, snake }
 
 const box = "Estimated Delivery Date of Box"  // This has 30 bytes.
 
@@ -111,4 +111,21 @@ test "the filler may be longer than the limit" {
   namer = Namer(Converter(camel), filler: "f".repeat(40), limit: 30)
   expect namer.identifiers(["", "", "a1", "a1"])
     == ["f".repeat(30), "f".repeat(29) + "2", "a1", "a2"]
+}
+
+test "if a separator leaves no room for a number, the number is written in letters" {
+  names: List<Text> = ["Unit Price", "Unit Cost", "Unit", "d"]
+  roomy = Style { ..snake, separator: "_".repeat(28) }
+  expect Namer(Converter(roomy), limit: 30).identifiers(names)
+    == ["u{roomy.separator}3", "u{roomy.separator}2", "unit", "d"]
+
+  crowded = Style { ..snake, separator: "_".repeat(each(29, 100)) }
+  expect Namer(Converter(crowded), limit: 30).identifiers(names) == ["e", "c", "unit", "d"]
+}
+
+test "letters with no case are used if acronyms would part the others" {
+  style = Style { separator: "_".repeat(29), first: :upper, later: :upper }
+  names = List<Text>.filled(12, "Unit")
+  expect Namer(Converter(style, ["A", "B"]), limit: 30).identifiers(names)[8..]
+    == ["J", "\u{5d2}\u{5d1}", "\u{5d2}\u{5d2}", "BC"]
 }
