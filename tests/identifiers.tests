@@ -65,8 +65,13 @@ fn pins_of(pairs: [(Name, Name)], converter: Converter) -> List<Pin> {
   pairs.map(pair => Pin { name: text_of(pair.0), identifier: converter.convert(text_of(pair.1)) })
 }
 
-fn Drawn.settings(self) -> Settings {
-  style = Style { separator: if @has_separator { "_" } else { "" }, first: @first, later: @later }
+fn Drawn.settings(self, separator: Str = "_") -> Settings {
+  style = Style {
+    separator: if @has_separator { separator } else { "" },
+    first: @first,
+    later: @later,
+  }
+
   Settings {
     converter: Converter(style, @acronyms.map(acronym => "{acronym.spelling}"), @digits),
     has_separator: @has_separator,
@@ -89,7 +94,10 @@ fn Drawn.with_pins(self, pairs: [(Name, Name)]) -> Settings {
 }
 
 fn namer_of(settings: Settings) -> Namer {
-  Namer(settings.converter, settings.reserved, settings.filler, settings.ignore_case, settings.pins)
+  Namer(
+    settings.converter, settings.reserved, settings.filler, settings.ignore_case, settings.pins,
+    settings.limit,
+  )
 }
 
 test "a batch gets the identifiers that the model says" (
@@ -171,4 +179,92 @@ test "pinning last time's identifiers keeps them when a batch grows" (
   last_time = namer_of(settings).identifiers(names)
   for at, name in names { settings.pins.push(Pin { name, identifier: last_time[at] }) }
   expect namer_of(settings).identifiers(names + names_of(more))[..names.size] == last_time
+}
+
+// These bring a name close to the limit. The last has letters whose size changes with their case.
+table Opening | spelling: Str {
+  words       | "Estimated Delivery Date of "
+  word        | "Donaudampfschifffahrtsgesell"
+  digits      | "a123456789012345678901234567"
+  letters     | "a f a2 fA 2f af3 a a f f a2 "
+  caseless    | "今回のご宿泊におけ"
+  accents     | "e\u{301}e\u{301}e\u{301}e\u{301}e\u{301}e\u{301}e\u{301}e\u{301}e\u{301}"
+  resized     | "ȺⱥȺ ıİ ẞß Ⱥ ⱥ"
+}
+
+table Separator | spelling: Str {
+  short         | "_"
+  wide          | " — "
+  long          | "____________________________"
+  longest       | "________________________________________"
+}
+
+type Limit = Int where 30 <= it <= 34
+
+data Limited { drawn: Drawn, separator: Separator, opening: Opening, limit: Limit }
+
+fn Limited.lengthened(self, name: Str) -> Text { "{@opening.spelling}{name}" }
+
+// One name comes often enough for its number to gain a digit.
+fn Limited.names(self, batch: [Name]) -> List<Text> {
+  names = names_of(batch)
+  (names + List<Text>.filled(batch.size, "a")).map(name => @lengthened(name)) + names.first_items(2)
+}
+
+// Leaves out the pins that would be refused.
+fn Limited.settings(self, pairs: [(Name, Name)]) -> Settings {
+  var settings = Settings { ..@drawn.settings(@separator.spelling), limit: @limit }
+  settings.reserved += settings.reserved.map(word => settings.converter.convert(@lengthened(word)))
+  for (name, spelling) in pairs {
+    identifier = settings.converter.convert(@lengthened(text_of(spelling)))
+    settings.pins.push(Pin { name: @lengthened(text_of(name)), identifier })
+    if not settings.are_accepted() {
+      expect namer_of(settings) fails NamerError(_)
+      _ = settings.pins.pop()
+    }
+  }
+
+  settings
+}
+
+test "with a limit, a batch gets the identifiers that the model says" (
+  limited: Limited,
+  pins: FewPins,
+  batch: Batch,
+) {
+  set_time_limit(120s)
+  settings = limited.settings(pins)
+  names = limited.names(batch)
+  expect namer_of(settings).identifiers(names) == settings.identifiers(names)
+}
+
+test "with a limit, identifiers fit, are usable and differ, and only long ones change" (
+  limited: Limited,
+  pins: FewPins,
+  batch: Batch,
+  wild: Text,
+) {
+  set_time_limit(120s)
+  settings = limited.settings(pins)
+  names = limited.names(batch) + [wild, wild]
+  identifiers = namer_of(settings).identifiers(names)
+  unlimited = namer_of(Settings { ..settings, limit: none }).identifiers(names)
+  expect identifiers.size == names.size
+  for at, identifier in identifiers {
+    expect identifier.size <= limited.limit and settings.is_usable(identifier)
+    expect identifiers.count(other => settings.are_same(other, identifier)) == 1
+    if unlimited[at].size <= limited.limit { expect identifier == unlimited[at] }
+  }
+}
+
+test "with a limit, order doesn't matter, and identifiers come back unchanged" (
+  limited: Limited,
+  batch: Batch,
+) {
+  set_time_limit(120s)
+  namer = namer_of(limited.settings([]))
+  names = limited.names(batch)
+  expect by_name(namer, names.reversed()) == by_name(namer, names)
+  identifiers = namer.identifiers(names)
+  expect namer.identifiers(identifiers) == identifiers
 }

@@ -1,4 +1,4 @@
-// A slow, plain way to give identifiers, in the four steps of README.md. It uses the real
+// A slow, plain way to give identifiers, in the five steps of README.md. It uses the real
 // converter, but shares no code with the real namer.
 
 import name_case { Converter, Pin }
@@ -12,6 +12,7 @@ pub data Settings {
   filler: Text,
   ignore_case: Bool,
   pins: List<Pin>,
+  limit: Int? = none,
 }
 
 pub fn Settings.are_same(self, one: Str, other: Str) -> Bool {
@@ -26,9 +27,15 @@ pub fn Settings.is_usable(self, spelling: Str) -> Bool {
     and @converter.convert(spelling) == spelling
 }
 
+pub fn Settings.fits(self, spelling: Str) -> Bool {
+  if @limit is some(limit) { spelling.bytes.size <= limit } else { true }
+}
+
 pub fn Settings.are_accepted(self) -> Bool {
+  if @limit is some(limit) and limit < 30 { return false }
   begins_with_letter(@converter.convert(@filler)) and @pins.all(pin => {
     @is_usable(pin.identifier)
+      and @fits(pin.identifier)
       and @pins.count(other => @are_same(other.identifier, pin.identifier)) == 1
   })
 }
@@ -53,6 +60,55 @@ fn Settings.numbered(self, choice: Text, number: Int) -> Text {
   }
 
   @join([choice, "{number}"])
+}
+
+fn is_word_char(char: Char) -> Bool { unicode.is_letter(char) or model.is_word_char(char) }
+
+// Takes off the last word and any separator before it, or else the last character.
+fn shorter(spelling: Str, words: [Text]) -> Text {
+  var chars = spelling.char_list()
+  letters = chars.count(is_word_char)
+  ends = List.filled_by(words.size, at => words[..=at].join("").char_count())
+  kept = ends.last_where(end => end < letters) else (letters - 1)
+  while chars.count(is_word_char) > kept
+      or (chars.last() is some(last) and not is_word_char(last)) {
+    _ = chars.pop()
+  }
+
+  Text.from_chars(chars)
+}
+
+fn Settings.shortened(self, identifier: Str) -> Text {
+  words = @converter.words(identifier)
+  var cut: Text = identifier
+  while not (@fits(cut) and @fits(@converter.convert(cut))) { cut = shorter(cut, words) }
+  @converter.convert(cut)
+}
+
+fn Settings.renumbered(self, shortened: Str, given: Map<Int, Text>) -> Text {
+  words = @converter.words(shortened)
+  var cut: Text = shortened, number = 2
+  while not cut.is_empty() {
+    spelling = @numbered(cut, number)
+    if not @fits(spelling) {
+      cut = shorter(cut, words)
+    } else if @can_take(spelling, given) {
+      return spelling
+    } else {
+      number += 1
+    }
+  }
+
+  number = 2
+  while not @can_take(@lettered(number), given) { number += 1 }
+  @lettered(number)
+}
+
+fn Settings.lettered(self, number: Int) -> Text {
+  var latin = "{number}", hebrew = "{number}"
+  for digit, letter in "abcdefghij".char_list() { latin = latin.replace("{digit}", "{letter}") }
+  for digit, letter in "בגדהוזחטיך".char_list() { hebrew = hebrew.replace("{digit}", "{letter}") }
+  if @fits(@converter.convert(latin)) { @converter.convert(latin) } else { hebrew }
 }
 
 fn Settings.can_take(self, spelling: Str, given: Map<Int, Text>) -> Bool {
@@ -88,6 +144,18 @@ pub fn Settings.identifiers(self, names: [Text]) -> List<Text> {
     var number = 2
     while not @can_take(@numbered(choice, number), given) { number += 1 }
     given[at] = @numbered(choice, number)
+  }
+
+  unlimited = positions.map(at => given.get(at) else panic("an entry was left out"))
+  long = order.filter(at => not @fits(unlimited[at]))
+  given.retain((at, _) => not long.has(at))
+  for at in long {
+    shortened = @shortened(unlimited[at])
+    if @can_take(shortened, given) { given[at] = shortened }
+  }
+
+  for at in long.filter(at => not given.has(at)) {
+    given[at] = @renumbered(@shortened(unlimited[at]), given)
   }
 
   positions.map(at => given.get(at) else panic("an entry was left out"))
