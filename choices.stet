@@ -86,6 +86,12 @@ pub fn Chooser.numbered(self, choice: Str, number: Int) -> Text {
   spelling
 }
 
+// If this is false, no number fits. It's much quicker than joining one to find out.
+pub fn Chooser.may_have_room(self, choice: Str, limit: Int) -> Bool {
+  stem = @stem(choice)
+  stem.size < limit or stem.char_list().count(char => kind_of(char).is_kept()) < limit
+}
+
 // First choices of one series compete for the same numbers. Having the same key isn't enough, since
 // a number may bring out an acronym in just one of them.
 pub fn Chooser.series(self, choice: Str) -> Text {

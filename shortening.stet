@@ -50,6 +50,8 @@ fn Namer.give_fitting_number(
 ) -> Bool {
   var first = 2
   for cut in @chooser.cuts(request.choice.spelling, limit) {
+    if not @chooser.may_have_room(cut, limit) { continue }
+
     edit search =
       searches.get_or_insert((@chooser.series(cut), cut.size, first), Search { number: first })
     if search.find_free(cut, limit, register, @chooser) is some(spelling) {

@@ -1,11 +1,11 @@
 // Gives identifiers to batches of 100,000 entries. A search that began again at 2 for each entry
 // would take hours on most of these.
 
-import name_case { Converter, Namer, Pin, camel, snake }
+import name_case { Converter, Namer, Pin, Style, camel, snake }
 
-const size = 100_000
+pub const size = 100_000
 
-fn check_batch(label: Str, namer: Namer, names: [Text], last: Str) {
+pub fn check_batch(label: Str, namer: Namer, names: [Text], last: Str) {
   start = Clock.monotonic()
   identifiers = namer.identifiers(names)
   elapsed = Clock.monotonic() - start
@@ -16,7 +16,25 @@ fn check_batch(label: Str, namer: Namer, names: [Text], last: Str) {
 }
 
 // These differ only in case, are each in snake case already, and are sorted by their numbers.
-fn sigmas(number: Int) -> Text { number.to_radix(2, 17).replace("0", "ς").replace("1", "σ") }
+pub fn sigmas(number: Int) -> Text { number.to_radix(2, 17).replace("0", "ς").replace("1", "σ") }
+
+fn check_limits() {
+  columns = Namer(Converter(snake), limit: 63)
+  question = "Please tell us anything else that you would like us to know about your stay"
+  last = "please_tell_us_anything_else_that_you_would_like_us_to_100000"
+  check_batch("long repeats", columns, List<Text>.filled(size, question), last)
+  check_batch(
+    "long endings",
+    columns,
+    List.filled_by(size, at => "{question} {at.zero_pad(5)}"),
+    last,
+  )
+
+  // Each pair has its own spelling, but all pairs lose what tells them apart to make room for a
+  // number.
+  pairs = List.filled_by(size, at => "Estimated Delivery Dates {(at / 2).zero_pad(5)}")
+  check_batch("pairs", Namer(Converter(snake), limit: 30), pairs, "estimated_delivery_dates_90001")
+}
 
 fn main() {
   plain = Namer(Converter(snake))
@@ -31,4 +49,6 @@ fn main() {
   reserved = List.filled_by(size / 2, at => "field_{2 * at + 2}")
   pins = List.filled_by(size / 2, at => Pin { name: "", identifier: "field_{2 * at + 3}" })
   check_batch("pinned", Namer(Converter(snake), reserved, pins: pins), blanks, "field_150000")
+
+  check_limits()
 }
