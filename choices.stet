@@ -5,8 +5,6 @@ part proofs/choices
 import ./characters { essence, is_letter, is_letter_or_digit, kind_of, without_case }
 import ./name_case { Converter, conversion_is_bare }
 
-const hebrew_bet: Char = '\u{5d1}'
-
 pub type Chooser {
   converter: Converter,
   filler: Text,
@@ -19,6 +17,12 @@ pub type Chooser {
 pub type Rank = unchanged | converted | filled
 
 pub data Choice { spelling: Text, rank: Rank }
+
+// The ten letters that begin at `zero` can stand for digits.
+table Alphabet | zero: Char {
+  latin        | 'a'
+  hebrew       | '\u{5d1}'
+}
 
 pub fn Chooser.new(
   take converter: Converter,
@@ -74,7 +78,7 @@ pub fn Chooser.first_choice(self, name: Str) -> Choice {
 }
 
 pub fn Chooser.numbered(self, choice: Str, number: Int) -> Text {
-  claim if @is_usable_unless_reserved(choice) { @is_usable_unless_reserved(result) }
+  claim if has_letter_first(choice.chars.remaining()) { @is_usable_unless_reserved(result) }
   claim if number >= 0 { @number_in(@key(result), choice) == number }
 
   (stem, digits) = (@stem(choice), "{number}")
@@ -102,7 +106,11 @@ pub fn Chooser.series(self, choice: Str) -> Text {
 // A cut may not convert to itself, as when it loses a word that kept acronyms from their spelling.
 // So it's converted, which can make it longer.
 pub fn Chooser.shortened(self, identifier: Str, limit: Int) -> Text {
+  claim result.size <= limit
+  claim if @is_usable_unless_reserved(identifier) { @is_usable_unless_reserved(result) }
+
   for cut in @cuts(identifier, limit) {
+    proof converting_keeps_first_letter(@converter, cut)
     spelling = @converter.convert(cut)
     if spelling.size <= limit { return spelling }
   }
@@ -113,42 +121,77 @@ pub fn Chooser.shortened(self, identifier: Str, limit: Int) -> Text {
 // A cut is what's left as a spelling loses words from its end, and then its first word's
 // characters. Returns those that fit, longest first. The whole spelling counts as one.
 pub fn Chooser.cuts(self, spelling: Str, limit: Int) -> List<Str> {
-  var cuts = List<Str>(), end = 0
+  claim if @is_usable_unless_reserved(spelling) {
+    every cut in result { has_letter_first(cut.chars.remaining()) }
+  }
+
+  var ends = List<Int>(), end = 0
   for at, word in @converter.words(spelling) {
+    invariant end >= 0 and every size in ends { size > 0 }
+
     if at == 0 {
       for char in word.chars {
+        invariant end >= 0 and every size in ends { size > 0 }
+
         end += char.utf8_size()
-        if end <= limit { cuts.push(spelling[..end]) }
+        ends.push(end)
       }
     } else {
-      gap = spelling[end..].find_bytes(word) else panic("a spelling has its words as they are")
+      gap = spelling.slice(end, spelling.size)?.find_bytes(word)
+        else panic("a spelling has its words as they are")
       end += gap + word.size
-      if end <= limit { cuts.push(spelling[..end]) }
+      ends.push(end)
     }
   }
 
-  cuts.reversed()
+  ends.filter(size => size <= limit).reversed().map(size => cut_at(spelling, size))
+}
+
+fn cut_at(spelling: Str, end: Int) -> Str {
+  claim if end > 0 and has_bare_letter_first(spelling) {
+    has_letter_first(result.chars.remaining())
+  }
+
+  cut = spelling.slice(0, end) else panic("a cut ends between characters")
+  proof utf8_chars_cut(spelling, end)
+  proof first_letter_is_kept(cut.chars.remaining())
+  cut
 }
 
 // Writes a number as one word of letters, which needs no separator. Acronyms can part a word in
 // capitals, but nothing parts one in a script with no case, such as Hebrew.
 pub fn Chooser.lettered(self, number: Int, limit: Int) -> Text {
-  for zero in ['a', hebrew_bet] {
-    spelling = @converter.convert(in_letters(number, zero))
+  proved require number >= 0
+  claim result.size <= limit and @is_usable_unless_reserved(result)
+  claim number_in_letters(@key(result)) == number
+
+  for alphabet in Alphabet.all {
+    letters = alphabet.write(number)
+    spelling = @converter.convert(letters)
+    proof converting_keeps_first_letter(@converter, letters)
+    proof dropping_case_keeps_essence(spelling.chars.remaining())
     if spelling.size <= limit { return spelling }
   }
 
   panic("no batch is large enough to need a number of 16 digits")
 }
 
-// Writes each digit as one of the ten letters that begin at `zero`.
-fn in_letters(number: Int, zero: Char) -> Text {
-  letters = "{number}".char_list().map(digit => letter_for(digit, zero))
+fn Alphabet.write(self, number: Int) -> Text {
+  proved require number >= 0
+  claim has_letter_first(result.chars.remaining())
+  claim value_of_letters(essence(result.chars.remaining())) == number
+
+  digits = "{number}"
+  letters = digits.bytes.map(digit => @letter_for(digit))
+  proof letters_read_back(letters, digits, number)
+  proof text_has_its_chars(letters)
   Text.from_chars(letters)
 }
 
-fn letter_for(digit: Char, zero: Char) -> Char {
-  Char.of(u32(zero) + u32(digit) - u32('0')) else panic("nine letters follow that one")
+fn Alphabet.letter_for(self, digit: u8) -> Char {
+  claim if digit.is_digit() { stands_for(result, digit) }
+
+  Char.of(u32(@zero) + digit - '0') else panic("nine letters follow the one for zero")
 }
 
 // Returns what a number is joined to. The filler keeps line1 from becoming line12.
@@ -215,7 +258,7 @@ pub spec fn Chooser.allows(self, spelling: Str) -> Bool {
 }
 
 pub spec fn Chooser.is_usable_unless_reserved(self, spelling: Str) -> Bool {
-  begins_with_letter(spelling)
+  has_bare_letter_first(spelling)
     and has_letter_first(spelling.chars.remaining())
     and converts_to_itself(@converter, spelling)
 }
@@ -225,8 +268,13 @@ spec fn converts_to_itself(converter: Converter, spelling: Str) -> Bool {
   if converter.convert(spelling) returns converted { converted == spelling }
 }
 
+// Whether the very first character is a letter, and one that a conversion keeps.
+spec fn has_bare_letter_first(spelling: Str) -> Bool {
+  begins_with_letter(spelling) and is_letter_or_digit(spelling.chars.remaining()[0])
+}
+
 // Whether a name begins with a letter once its punctuation is dropped.
-spec fn has_letter_first(name: [Char]) -> Bool {
+pub spec fn has_letter_first(name: [Char]) -> Bool {
   essence(name).size > 0 and is_letter(essence(name)[0])
 }
 
@@ -243,6 +291,23 @@ spec fn Chooser.stem_size(self, choice: Str) -> Int {
   size = essence(choice.chars.remaining()).size
   if @converter.has_separator() or not ends_in_digit(choice) { return size }
   size + essence(@filler.chars.remaining()).size
+}
+
+// This does the same for a number that's written in letters.
+pub spec fn number_in_letters(key: Str) -> Int {
+  opaque
+  value_of_letters(essence(key.chars.remaining()))
+}
+
+spec fn value_of_letters(uncased: [Char]) -> Int {
+  value_of_digits(uncased.map(letter => digit_for(letter)), 10)
+}
+
+// In either alphabet, the code of the letter for zero ends in a hexadecimal 1.
+spec fn digit_for(uncased: Char) -> u8 { u8.wrap(48 + (Int(uncased) + 15) % 16) }
+
+spec fn stands_for(letter: Char, digit: u8) -> Bool {
+  is_letter(letter) and is_letter_or_digit(letter) and digit_for(without_case(letter)) == digit
 }
 
 spec fn value_of(digits: [Char]) -> Int {

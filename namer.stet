@@ -2,7 +2,7 @@
 
 part shortening, proofs/namer
 
-import ./choices { Choice, Chooser, begins_with_letter }
+import ./choices { Choice, Chooser, begins_with_letter, has_letter_first, number_in_letters }
 import ./name_case { Converter }
 
 const smallest_limit = 30
@@ -40,6 +40,9 @@ NamerError is Shown {
 // reserved, and converts to itself.
 pub type Namer { chooser: Chooser, pinned: Register, limit: Int? }
   claim @pinned.is_sound(@chooser)
+  claim if @limit is some(limit) {
+    limit >= smallest_limit and every _, pin in @pinned.given { pin.size <= limit }
+  }
   claim if @pinned.given.is_empty() { identical(@pinned.taken, @chooser.reserved_keys) }
 
 // A name, and how many times it came before. Unlike a position, this survives reordering a batch.
@@ -92,6 +95,12 @@ fn check_limit(limit: Int, pins: [Pin]) fails NamerError {
 fn register_pins(pins: [Pin], chooser: Chooser) -> Register fails NamerError {
   claim succeeds == are_good_pins(pins, chooser)
   claim if succeeds { result.is_sound(chooser) and result.has_just(pins) }
+  claim if succeeds {
+    every _, identifier in result.given {
+      any pin in pins { pin.identifier == identifier }
+    }
+  }
+
   claim if succeeds and pins.is_empty() { identical(result.taken, chooser.reserved_keys) }
 
   entries = entries_of(pins.map(pin => pin.name))
@@ -99,6 +108,10 @@ fn register_pins(pins: [Pin], chooser: Chooser) -> Register fails NamerError {
   for at, pin in pins {
     invariant register.is_sound(chooser) and are_good_pins(pins[..at], chooser)
     invariant register.given.size == at
+    invariant every _, identifier in register.given {
+      any i in 0..at { pins[i].identifier == identifier }
+    }
+
     invariant every i in 0..at { register.given.get(entries[i]) == pins[i].identifier }
     invariant every i in at..pins.size { not register.given.has(entries[i]) }
     invariant every key in register.taken {
@@ -122,6 +135,10 @@ pub fn Namer.identifiers(self, names: [Text]) -> List<Text> {
   claim terminates
   claim result.size == names.size
   claim every identifier in result { @chooser.allows(identifier) }
+  claim if @limit is some(limit) {
+    every identifier in result { identifier.size <= limit }
+  }
+
   claim every j in 0..result.size {
     every i in 0..j {
       result[i] != result[j] and @chooser.key(result[i]) != @chooser.key(result[j])
@@ -140,12 +157,13 @@ pub fn Namer.identifiers(self, names: [Text]) -> List<Text> {
   }
 
   claim if @pinned.given.is_empty()
-      and (every name in names { @chooser.allows(name) })
+      and (every name in names { @chooser.allows(name) and @fits(name) })
       and names.all_distinct(name => @chooser.key(name)) {
     result == names
   }
 
   // An identifier depends on its entry and the sorted batch, and not on any position.
+  claim @serve(entries_of(names).sorted()) returns _
   claim every at, entry in entries_of(names) {
     @serve(entries_of(names).sorted()).given.get(entry) == result[at]
   }
@@ -178,16 +196,31 @@ fn entries_of(names: [Text]) -> List<Entry> {
 
 fn Namer.serve(self, sorted: [Entry]) -> Register {
   claim @is_kept_by(result)
-  claim every entry in sorted { result.given.has(entry) }
+  claim every entry in sorted {
+    result.given.get(entry) is some(identifier) and @fits(identifier)
+  }
+
   claim if @need_no_change(sorted) {
     every entry in sorted { result.given.get(entry) == entry.0 }
   }
 
   requests = @requests(sorted)
+  var register = @give_in_full(requests)
+  if @limit is some(limit) { @shorten(edit register, requests, limit) }
+  register
+}
+
+// Gives the identifiers that there would be with no limit.
+fn Namer.give_in_full(self, requests: [Request]) -> Register {
+  proved require every request in requests { @is_request(request) }
+  claim @is_kept_by(result) and every request in requests { result.given.has(request.entry) }
+  claim if @are_uncontested(requests, @pinned) {
+    every request in requests { result.given.get(request.entry) == request.entry.0 }
+  }
+
   var register = copy @pinned
   waiting = @give_first_choices(edit register, requests)
   @give_numbers(edit register, waiting)
-  if @limit is some(limit) { @shorten(edit register, requests, limit) }
   register
 }
 
@@ -211,6 +244,8 @@ fn Namer.give_first_choices(self, edit register: Register, requests: [Request]) 
   proved require @is_kept_by(register) and every request in requests { @is_request(request) }
   claim @is_kept_by(register) and every request in result { @is_request(request) }
   claim every request in requests { register.given.has(request.entry) or result.has(request) }
+  claim every request in result { requests.has(request) }
+  claim every entry: Entry { register.is_old_or_chosen(entry, old register, requests) }
   claim if @are_uncontested(requests, old register) {
     result.is_empty()
       and every request in requests { register.given.get(request.entry) == request.entry.0 }
@@ -218,6 +253,8 @@ fn Namer.give_first_choices(self, edit register: Register, requests: [Request]) 
 
   var waiting = List<Request>()
   for at, request in requests {
+    invariant every other in waiting { requests.has(other) }
+    invariant every entry: Entry { register.is_old_or_chosen(entry, old register, requests) }
     invariant if @are_uncontested(requests, old register) {
       waiting.is_empty()
         and (every i in 0..at { register.given.get(requests[i].entry) == requests[i].entry.0 })
@@ -262,12 +299,20 @@ fn Namer.give_number_after(self, edit register: Register, request: Request, last
   var number = last
   loop {
     invariant identical(register, old register) and number >= 0
-    decreases register.taken.keys()
+    decreases (old register).taken.keys()
       .count(key => @chooser.number_in(key, request.choice.spelling) > number)
 
     number += 1
     spelling = @chooser.numbered(request.choice.spelling, number)
     if register.give(request.entry, spelling, @chooser) { return number }
+    prove @chooser.number_in(@chooser.key(spelling), request.choice.spelling) == number
+    proof fewer_are_left(
+      (old register).taken.keys(),
+      @chooser.key(spelling),
+      request.choice.spelling,
+      @chooser,
+      number,
+    )
   }
 }
 
@@ -287,6 +332,12 @@ fn Register.give(edit self, entry: Entry, spelling: Str, chooser: Chooser) -> Bo
 }
 
 fn Register.take_back(edit self, entry: Entry, chooser: Chooser) {
+  proved require @is_sound(chooser)
+  claim @is_sound(chooser) and not @given.has(entry)
+  claim every other: Entry {
+    other == entry or @given.get(other) == (old @given).get(other)
+  }
+
   identifier = @given.swap_remove(entry) else return
   _ = @taken.swap_remove(chooser.key(identifier))
 }
@@ -333,6 +384,18 @@ spec fn Register.is_sound(self, chooser: Chooser) -> Bool {
     }
 }
 
+// The entry has what it had before, or else what one of its requests chose.
+spec fn Register.is_old_or_chosen(
+  self,
+  entry: Entry,
+  before: Register,
+  requests: [Request],
+) -> Bool {
+  @given.get(entry) == before.given.get(entry) or any request in requests {
+    request.entry == entry and @given.get(entry) == request.choice.spelling
+  }
+}
+
 // The register is sound, and still has every pin.
 spec fn Namer.is_kept_by(self, register: Register) -> Bool {
   register.is_sound(@chooser)
@@ -344,10 +407,10 @@ spec fn Namer.is_request(self, request: Request) -> Bool {
     and @chooser.is_usable_unless_reserved(request.choice.spelling)
 }
 
-// There are no pins, and the names are usable and different already.
+// There are no pins, and the names are usable, short enough and different already.
 spec fn Namer.need_no_change(self, entries: [Entry]) -> Bool {
   @pinned.given.is_empty()
-    and (every entry in entries { @chooser.allows(entry.0) })
+    and (every entry in entries { @chooser.allows(entry.0) and @fits(entry.0) })
     and entries.all_distinct(entry => @chooser.key(entry.0))
 }
 
@@ -360,3 +423,7 @@ spec fn Namer.are_uncontested(self, requests: [Request], register: Register) -> 
 }
 
 pub spec fn Namer.has_no_pins(self) -> Bool { @pinned.given.is_empty() }
+
+pub spec fn Namer.fits(self, spelling: Str) -> Bool {
+  if @limit is some(limit) { spelling.size <= limit }
+}

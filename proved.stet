@@ -35,12 +35,16 @@ pub proof fn reordering_keeps_identifiers(
 ) {
   require is_permutation(names, others) and i < names.size and j < others.size
   require names[i] == others[j] and names[..i].count_of(names[i]) == others[..j].count_of(others[j])
-  claim namer.identifiers(names)[i] == namer.identifiers(others)[j]
+  claim if namer.identifiers(names) returns one and namer.identifiers(others) returns other {
+    one[i] == other[j]
+  }
 
   reordering_keeps_entries(names, others)
 }
 
 pub proof fn identifiers_come_back_unchanged(namer: Namer, names: [Text]) {
   require namer.has_no_pins()
-  claim namer.identifiers(namer.identifiers(names)) == namer.identifiers(names)
+  claim if namer.identifiers(names) returns once and namer.identifiers(once) returns twice {
+    twice == once
+  }
 }

@@ -9,6 +9,7 @@ proof fn converting_keeps_first_letter(converter: Converter, name: Str) {
   claim converts_to_itself(converter, converted)
   claim essence(converted.chars.remaining()) == essence(name.chars.remaining())
   claim begins_with_letter(converted) == has_letter_first(name.chars.remaining())
+  claim begins_with_letter(converted) == has_bare_letter_first(converted)
 
   conversion_is_bare(converter, name)
   first_letter_is_kept(converted.chars.remaining())
@@ -51,6 +52,18 @@ proof fn digits_read_back(digits: Str, number: Int) {
   chars = digits.chars.remaining()
   decimal_back(number)
   digits_are_their_essence(chars)
+}
+
+proof fn letters_read_back(letters: [Char], digits: Str, number: Int) {
+  require number >= 0 and digits.bytes == signed_decimal(number)
+  require letters.size == digits.size
+  require every at, letter in letters { stands_for(letter, digits.bytes[at]) }
+  claim has_letter_first(letters) and value_of_letters(essence(letters)) == number
+
+  decimal_back(number)
+  first_letter_is_kept(letters)
+  prove essence(letters) == letters.map(char => without_case(char))
+  prove essence(letters).map(letter => digit_for(letter)) == digits.bytes
 }
 
 proof fn digits_are_their_essence(digits: [Char]) {
