@@ -168,6 +168,13 @@ pub fn Namer.identifiers(self, names: [Text]) -> List<Text> {
     @serve(entries_of(names).sorted()).given.get(entry) == result[at]
   }
 
+  // An identifier that fits is the one that there would be with no limit.
+  claim @give_in_full(@requests(entries_of(names).sorted())) returns _
+  claim every at, entry in entries_of(names) {
+    @give_in_full(@requests(entries_of(names).sorted())).given.get(entry) is some(identifier)
+      and if @fits(identifier) { result[at] == identifier }
+  }
+
   entries = entries_of(names)
   register = @serve(entries.sorted())
   entries.map(entry => register.given.get(entry) else panic("every entry is served"))
@@ -202,6 +209,12 @@ fn Namer.serve(self, sorted: [Entry]) -> Register {
 
   claim if @need_no_change(sorted) {
     every entry in sorted { result.given.get(entry) == entry.0 }
+  }
+
+  claim @give_in_full(@requests(sorted)) returns _
+  claim every entry in sorted {
+    @give_in_full(@requests(sorted)).given.get(entry) is some(identifier)
+      and if @fits(identifier) { result.given.get(entry) == identifier }
   }
 
   requests = @requests(sorted)
@@ -426,4 +439,8 @@ pub spec fn Namer.has_no_pins(self) -> Bool { @pinned.given.is_empty() }
 
 pub spec fn Namer.fits(self, spelling: Str) -> Bool {
   if @limit is some(limit) { spelling.size <= limit }
+}
+
+pub spec fn Namer.differs_only_in_limit(self, other: Namer) -> Bool {
+  identical(@chooser, other.chooser) and identical(@pinned, other.pinned)
 }

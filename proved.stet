@@ -1,8 +1,8 @@
 // The rules that compare several calls. This file is only here for its proofs.
 
 import ./characters { essence }
-import ./name_case { Converter, Namer, sorted_without_repeats }
-import ./namer { reordering_keeps_entries }
+import ./name_case { Converter, Namer, Pin, sorted_without_repeats }
+import ./namer { limit_keeps_what_fits, reordering_keeps_entries }
 
 pub proof fn converting_twice_is_converting_once(converter: Converter, name: Str) {
   claim converter.convert(converter.convert(name)) == converter.convert(name)
@@ -46,5 +46,29 @@ pub proof fn identifiers_come_back_unchanged(namer: Namer, names: [Text]) {
   require namer.has_no_pins()
   claim if namer.identifiers(names) returns once and namer.identifiers(once) returns twice {
     twice == once
+  }
+}
+
+pub proof fn an_identifier_that_fits_is_unchanged(
+  converter: Converter,
+  reserved: [Text],
+  filler: Str,
+  ignore_case: Bool,
+  pins: [Pin],
+  limit: Int,
+  names: [Text],
+  at: Size,
+) {
+  require at < names.size
+  claim if Namer(converter, reserved, filler, ignore_case, pins) returns plain
+      and Namer(converter, reserved, filler, ignore_case, pins, limit) returns limited
+      and plain.identifiers(names) returns full
+      and limited.identifiers(names) returns short {
+    if full[at].size <= limit { short[at] == full[at] }
+  }
+
+  if Namer(converter, reserved, filler, ignore_case, pins) returns plain
+      and Namer(converter, reserved, filler, ignore_case, pins, limit) returns limited {
+    limit_keeps_what_fits(plain, limited, names, at)
   }
 }

@@ -1,4 +1,5 @@
-// Shows that a batch has the same entries in any order, and that a search for a number ends.
+// Shows that a batch has the same entries in any order, that a search for a number ends, and that a
+// limit changes only the identifiers that are too long.
 
 part of namer
 
@@ -16,4 +17,11 @@ proof fn fewer_are_left(keys: [Text], passed: Text, choice: Str, chooser: Choose
   require keys.has(passed) and chooser.number_in(passed, choice) == number
   claim keys.count(key => chooser.number_in(key, choice) > number)
     < keys.count(key => chooser.number_in(key, choice) > number - 1)
+}
+
+pub proof fn limit_keeps_what_fits(plain: Namer, limited: Namer, names: [Text], at: Size) {
+  require plain.differs_only_in_limit(limited) and plain.limit is none and at < names.size
+  claim if plain.identifiers(names) returns full and limited.identifiers(names) returns short {
+    if limited.fits(full[at]) { short[at] == full[at] }
+  }
 }
