@@ -79,16 +79,30 @@ fn main() {
 | `filler` | `field` | It's joined to a name whose conversion isn't usable. |
 | `ignore_case` | `false` | Spellings that differ only in case count as the same, among identifiers and against reserved words. |
 | `pins` | None | Each is an exact name, and the identifier that it must get. |
+| `limit` | None | No identifier is longer than this many bytes of UTF-8. |
 
-`Namer(…)` fails with a `NamerError` that names the culprit if the filler's conversion doesn't begin with a letter, a pin's identifier isn't usable, or two pins have the same identifier.
+`Namer(…)` fails with a `NamerError` that names the culprit if the filler's conversion doesn't begin with a letter, a pin's identifier isn't usable, two pins have the same identifier, the limit is under 30, or a pin's identifier is longer than the limit.
 
-Identifiers are given in four steps. Parts are joined by putting a space between them and converting the whole.
+Identifiers are given in five steps. Parts are joined by putting a space between them and converting the whole.
 1. **Pins.** A name's pins go to its entries, both in the order given. A pin with no entry still holds its identifier, so a new field never takes a removed one's.
 2. **First choices.** An unpinned entry's first choice is its conversion. The filler is joined before that if it doesn't begin with a letter, or else after it if it's reserved.
 3. **Who keeps it.** Names that are already spelled as their first choice are served first, then others that needed no filler, then the rest. Within each kind they go by their bytes, and repeats go in the batch's order. Each takes its first choice if that's usable and free.
 4. **Numbers.** In the same order, each of the others takes its first choice joined to the smallest number from 2 up that makes it usable and free. With no separator, the filler parts a last digit from the number, as in `line1Field2`.
+5. **Shortening.** An identifier that's longer than the limit loses whole words from its end until it fits. If its first word alone is too long, that loses whole characters, and a separate accent mark counts as one. Identifiers that fit stay as they are.
 
-There are two limits:
+```stet
+import local/name_case { Converter, Namer }
+
+fn main() {
+  namer = Namer(Converter(name_case.snake), limit: 30)
+  columns = namer.identifiers(["Requested Delivery Date of Item", "Requested Delivery Date of Order", "Age"])
+  Console.print(columns.join(" "))  // requested_delivery_date_of requested_delivery_date_of_2 age
+}
+```
+
+A shortened identifier is still usable, and is no other entry's. So it's converted again, and if it's then taken or reserved, it gets a number as in step 4, and loses more of its end if the number needs room. If a style's separator is so long that no number fits even after one letter, the identifier is just a number that's written in letters, such as `c` for 2.
+
+There are two things to watch for:
 - The package doesn't know which characters your target allows, so `area_m²` and kebab case's hyphens stay.
 - Without pins, adding a name to a batch may change another's identifier. `Total` alone gets `total`, but beside `total` it gets `total_2`. To keep last time's identifiers, pin them.
 
@@ -104,14 +118,16 @@ These hold for every name, every accepted style, any acronyms and any digit rule
 - A converter is refused exactly when its style is one of the two kinds above, an acronym isn't one word of letters and digits, or two acronyms differ only in case.
 - `collisions` has one group for each spelling that two or more different names share, with exactly those names. The names in a group are sorted, and the groups are sorted by their first names. The report is the same in whatever order the names are given.
 - `convert_all` fails with that report if it isn't empty, and otherwise returns each name's conversion.
-- Making a namer always ends and never panics, given enough memory. It's refused in exactly the three cases above.
+- Making a namer always ends and never panics, given enough memory. It's refused in exactly the five cases above.
 - `identifiers` always ends. Every entry gets a usable identifier, and no two get the same one, or ones that differ only in case if that's ignored.
 - A pinned entry gets its pin, and no other entry gets that identifier, even if the pin has no entry.
 - Reordering a batch changes neither which identifiers a name gets, nor their order among its repeats.
 - With no pins, a batch's identifiers come back unchanged when they're given as a batch.
+- An entry whose identifier would fit the limit anyway gets the same one as it does with no limit.
 
 ## What's checked on every call
-Whether a spelling reads back with the acronyms. If none does, a plain spelling is used, which is proved to.
+- Whether a spelling reads back with the acronyms. If none does, a plain spelling is used, which is proved to.
+- That no identifier is longer than the limit. Each spelling is measured before it's given, and it's proved that none that's too long is returned. That there's always one that fits is only tested, and `identifiers` would panic if there weren't.
 
 ## What's only tested
 - Which letters are capital or small, which two are cases of one letter, and which dropped characters end a word. The proofs take those from the code, and the tests compare them with Unicode's tables for every character.
@@ -121,10 +137,11 @@ Whether a spelling reads back with the acronyms. If none does, a plain spelling 
 - That an acronym is found and does get its spelling. The proofs would allow it to be written as an ordinary word.
 - That time grows in step with a name's length. The proofs count the splits, and no other work.
 - Which identifier an unpinned entry gets, by steps 2 to 4. The proofs would allow a needless filler, or too large a number. The tests compare drawn batches and settings with a separate model.
+- What an identifier that's too long becomes, by step 5. The proofs would allow it to lose too much, or to get a needless number. It's compared with the same model.
 - That `identifiers` doesn't panic, and that a batch of 100,000 entries takes seconds.
 - Which error a refusal has, the wording of the messages, and what the six built-in styles are.
 
 Splitting and converting are also compared with a separate model in tests/. Without acronyms, that includes some Greek and Cyrillic letters, accent marks and apostrophes.
 
 ## Speed
-A typical name takes about 15 microseconds, and twice that in a batch. Time grows in step with a name's length, in every style. Identifiers for 100,000 short names take about a second, even if all are blank.
+A typical name takes about 15 microseconds, and twice that in a batch. Time grows in step with a name's length, in every style. Identifiers for 100,000 short names take about a second, even if all are blank. For 100,000 names of 75 bytes that all need shortening and a number, they take about six.

@@ -27,9 +27,20 @@ fn name_columns() {
   Console.print(fields.join(" "))
 }
 
+fn shorten_columns() {
+  namer = Namer(Converter(name_case.snake), limit: 30)
+  columns = namer.identifiers([
+    "Requested Delivery Date of Item",
+    "Requested Delivery Date of Order",
+    "Age",
+  ])
+  Console.print(columns.join(" "))
+}
+
 fn main() {
   generate_fields()
   import_headings(["Customer's Name", "1st Quarter", "Größe (cm)"])
   import_headings(["Price ($)", "Quantity", "Price (€)"])
   name_columns()
+  shorten_columns()
 }

@@ -13,5 +13,6 @@ test "the demo converts fields, refuses headings that collide, and names every c
     "Imported customers.name, 1st.quarter, größe.cm",
     `Can't import: "Price ($)" and "Price (€)" would become "price"`,
     "field_2024_sales class_field field notes notes_2 plus_one",
+    "requested_delivery_date_of requested_delivery_date_of_2 age",
   ]
 }
