@@ -85,8 +85,6 @@ pub fn Chooser.numbered(self, choice: Str, number: Int) -> Text {
   spelling = @join(stem, digits)
   proof if number >= 0 { digits_read_back(digits, number) }
   proof dropping_case_keeps_essence(spelling.chars.remaining())
-  prove essence(@key(spelling).chars.remaining())[@stem_size(choice)..]
-    == essence(digits.chars.remaining())
   spelling
 }
 

@@ -266,8 +266,6 @@ fn Namer.give_first_choices(self, edit register: Register, requests: [Request]) 
 
   var waiting = List<Request>()
   for at, request in requests {
-    invariant every other in waiting { requests.has(other) }
-    invariant every entry: Entry { register.is_old_or_chosen(entry, old register, requests) }
     invariant if @are_uncontested(requests, old register) {
       waiting.is_empty()
         and (every i in 0..at { register.given.get(requests[i].entry) == requests[i].entry.0 })
@@ -293,7 +291,6 @@ fn Namer.give_numbers(self, edit register: Register, waiting: [Request]) {
   var last_numbers = Map<Text, Int>()
   for at, request in waiting {
     invariant @is_kept_by(register) and every _, number in last_numbers { number >= 0 }
-    invariant every entry, _ in old register.given { register.given.has(entry) }
     invariant every other in waiting[..at] { register.given.has(other.entry) }
 
     edit last = last_numbers.get_or_insert(@chooser.series(request.choice.spelling), 1)

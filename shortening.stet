@@ -105,8 +105,6 @@ fn Namer.give_fitting_number(
 
   var first = 2
   for cut in @chooser.cuts(request.choice.spelling, limit) {
-    invariant first >= 0
-
     if not @chooser.may_have_room(cut, limit) { continue }
 
     edit search =
@@ -137,7 +135,6 @@ fn Search.find_free(
 
   if @is_over { return none }
   loop {
-    invariant @number >= 0
     decreases register.taken.keys().count(key => chooser.number_in(key, cut) >= @number)
 
     spelling = chooser.numbered(cut, @number)

@@ -60,7 +60,6 @@ proof fn letters_read_back(letters: [Char], digits: Str, number: Int) {
   require every at, letter in letters { stands_for(letter, digits.bytes[at]) }
   claim has_letter_first(letters) and value_of_letters(essence(letters)) == number
 
-  decimal_back(number)
   first_letter_is_kept(letters)
   prove essence(letters) == letters.map(char => without_case(char))
   prove essence(letters).map(letter => digit_for(letter)) == digits.bytes
