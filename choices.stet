@@ -104,8 +104,8 @@ pub fn Chooser.series(self, choice: Str) -> Text {
 // A cut may not convert to itself, as when it loses a word that kept acronyms from their spelling.
 // So it's converted, which can make it longer.
 pub fn Chooser.shortened(self, identifier: Str, limit: Int) -> Text {
-  claim result.size <= limit
-  claim if @is_usable_unless_reserved(identifier) { @is_usable_unless_reserved(result) }
+  proved require @is_usable_unless_reserved(identifier)
+  claim result.size <= limit and @is_usable_unless_reserved(result)
 
   for cut in @cuts(identifier, limit) {
     proof converting_keeps_first_letter(@converter, cut)
@@ -119,9 +119,8 @@ pub fn Chooser.shortened(self, identifier: Str, limit: Int) -> Text {
 // A cut is what's left as a spelling loses words from its end, and then its first word's
 // characters. Returns those that fit, longest first. The whole spelling counts as one.
 pub fn Chooser.cuts(self, spelling: Str, limit: Int) -> List<Str> {
-  claim if @is_usable_unless_reserved(spelling) {
-    every cut in result { has_letter_first(cut.chars.remaining()) }
-  }
+  proved require @is_usable_unless_reserved(spelling)
+  claim every cut in result { has_letter_first(cut.chars.remaining()) }
 
   var ends = List<Int>(), end = 0
   for at, word in @converter.words(spelling) {
