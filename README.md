@@ -107,27 +107,35 @@ There are two things to watch for:
 - Without pins, adding a name to a batch may change another's identifier. `Total` alone gets `total`, but beside `total` it gets `total_2`. To keep last time's identifiers, pin them.
 
 ## What's proved
-These hold for every name, every accepted style, any acronyms and any digit rule.
-- Making a converter, `convert`, `words`, `collisions` and `convert_all` always end, and never panic, given enough memory.
-- `convert` splits a name, or a draft of its result, at most 16 times, however long it is.
+These hold for every name, every accepted style, any acronyms and any digit rule, given enough memory.
+
+**Splitting and converting**
+- Making a converter, `convert`, `words`, `collisions` and `convert_all` always end, and never panic.
+- A converter is refused exactly when its style is one of the two kinds under [Styles](#styles), an acronym isn't one word of letters and digits, or two acronyms differ only in case.
 - Converting twice gives the same result as converting once.
 - A name keeps its letters and digits, in order, apart from their case, and gains none. Those are Unicode's letters, marks and numbers, other than invisible ones and enclosing marks.
-- The result is in the style. It's words with one separator between each two, and no other punctuation. Each word has the style's case or, where that's `:capitalized`, may be a listed acronym in its own spelling, followed by any digits. With no separator, such an acronym has a first capital. The words are those that are read in the result, either with the acronyms or without them.
+- The result is words with one separator between each two, and no other punctuation. These are the words that the result splits into, with or without the acronyms, and they may differ from the name's.
+- Each of those words has the style's case. Where that's `:capitalized`, it may instead be a listed acronym in its own spelling, followed by any digits. With no separator, such an acronym has a first capital.
 - If the style has a separator, there's one wherever the name had punctuation between two letters or digits.
+- However long a name is, `convert` splits it or its drafts at most 16 times.
 - `words` returns exactly the name's letters and digits, in order and in their own case, and no word is empty.
-- A converter is refused exactly when its style is one of the two kinds above, an acronym isn't one word of letters and digits, or two acronyms differ only in case.
 - `collisions` has one group for each spelling that two or more different names share, with exactly those names. The names in a group are sorted, and the groups are sorted by their first names. The report is the same in whatever order the names are given.
 - `convert_all` fails with that report if it isn't empty, and otherwise returns each name's conversion.
-- Making a namer always ends and never panics, given enough memory. It's refused in exactly the five cases above.
-- `identifiers` always ends. Every entry gets a usable identifier, and no two get the same one, or ones that differ only in case if that's ignored.
+
+**Identifiers**
+
+Making a namer always ends and never panics. It's refused in exactly the five cases under [Identifiers](#identifiers).
+
+`identifiers` never runs forever, but it's only tested that it doesn't panic. Whenever it returns, these are proved:
+- Every entry gets a usable identifier, and no two get the same one. If case is ignored, no two differ only in case.
 - A pinned entry gets its pin, and no other entry gets that identifier, even if the pin has no entry.
 - Reordering a batch changes neither which identifiers a name gets, nor their order among its repeats.
-- With no pins, a batch's identifiers come back unchanged when they're given as a batch.
+- With no pins, a batch's identifiers come back unchanged when they're given to the same namer as a batch.
 - An entry whose identifier would fit the limit anyway gets the same one as it does with no limit.
 
 ## What's checked on every call
-- Whether a spelling reads back with the acronyms. If none does, a plain spelling is used, which is proved to.
-- That no identifier is longer than the limit. Each spelling is measured before it's given, and it's proved that none that's too long is returned. That there's always one that fits is only tested, and `identifiers` would panic if there weren't.
+- That a result with its acronyms in their own spelling would convert to itself. If it wouldn't, they're written as ordinary words, so the call never fails.
+- That no identifier is longer than the limit. Each spelling is measured before it's given, and it's proved that a longer one is never returned. It's only tested that one that fits is always found. `identifiers` would panic if none were.
 
 ## What's only tested
 - Which letters are capital or small, which two are cases of one letter, and which dropped characters end a word. The proofs take those from the code, and the tests compare them with Unicode's tables for every character.
@@ -138,7 +146,7 @@ These hold for every name, every accepted style, any acronyms and any digit rule
 - That time grows in step with a name's length. The proofs count the splits, and no other work.
 - Which identifier an unpinned entry gets, by steps 2 to 4. The proofs would allow a needless filler, or too large a number. The tests compare drawn batches and settings with a separate model.
 - What an identifier that's too long becomes, by step 5. The proofs would allow it to lose too much, or to get a needless number. It's compared with the same model.
-- That `identifiers` doesn't panic, and that a batch of 100,000 entries takes seconds.
+- That a batch of 100,000 entries gets its identifiers in seconds.
 - Which error a refusal has, the wording of the messages, and what the six built-in styles are.
 
 Splitting and converting are also compared with a separate model in tests/. Without acronyms, that includes some Greek and Cyrillic letters, accent marks and apostrophes.
