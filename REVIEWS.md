@@ -7,7 +7,7 @@ No bug was found.
 All of it went through a separate program that imports the package.
 - About 86,000 drawn batches, with tangled acronyms, odd letters, custom styles, pins, reserved words, ignored case and limits of 30 to 40. They matched a model of the five steps, which used the real converter and left out numbers written in letters. Every identifier was usable, distinct and short enough. Answers held when a batch was reversed, given back, or pinned and then grown. Nothing panicked.
 - About 79,000 of Unicode's characters, each in a name that's over the limit, in three styles.
-- 180,000 names built from known words and 53 real acronyms, converted to each built-in style and back. They differed only where README.md or NOTES.md allows it, or where a name has two readings, as `HTTPS3` does. Drawn accent marks moved no break, and drawn batches had exactly the right collisions.
+- 180,000 names built from known words and 52 real acronyms, converted to each built-in style and back. They differed only where README.md or NOTES.md allows it, or where a name has two readings, as `HTTPS3` does. Drawn accent marks moved no break, and drawn batches had exactly the right collisions.
 - Batches of 100,000 entries that need shortening. They took 3 to 25 s, about four times as long as 25,000 did. The slowest had names of 300 bytes. Three names of 4 MB took 5 s.
 
 ### For the owner to decide
