@@ -129,3 +129,38 @@ test "letters with no case are used if acronyms would part the others" {
   expect Namer(Converter(style, ["A", "B"]), limit: 30).identifiers(names)[8..]
     == ["J", "\u{5d2}\u{5d1}", "\u{5d2}\u{5d2}", "BC"]
 }
+
+test "a shortened identifier keeps its own number" {
+  namer = Namer(Converter(snake), limit: 30)
+  expect namer.identifiers(List.filled_by(12, at => "{box} {at + 1}"))
+    == List.filled_by(12, at => "estimated_delivery_date_of_{at + 1}")
+  expect namer.identifiers([9, 10, 11].map(week => "Total sales revenue for week {week} (USD)"))
+    == [
+      "total_sales_revenue_for_week_9", "total_sales_revenue_for_10", "total_sales_revenue_for_11",
+    ]
+  expect Namer(Converter(camel), limit: 30).identifiers(["Total net sales revenue for the week 10"])
+    == ["totalNetSalesRevenueForWeek10"]
+}
+
+test "it keeps its own number beside one that it's given, before shortening or after" {
+  namer = Namer(Converter(snake), limit: 30)
+  expect namer.identifiers(List<Text>.filled(2, "Primary Billing Address Line 1"))
+    == ["primary_billing_address_line_1", "primary_billing_address_1_2"]
+  expect namer.identifiers(["{box} 10", "Estimated Delivery Date of Bag 10"])
+    == ["estimated_delivery_date_10_2", "estimated_delivery_date_of_10"]
+}
+
+test "numbers are lost from the end, once the other words are gone" {
+  expect Namer(Converter(snake), limit: 30).identifiers(["Sales in 2019 2020 2021 2022 2023 2024"])
+    == ["sales_2019_2020_2021_2022_2023"]
+}
+
+test "a word stays if its loss would run two numbers together" {
+  namer = Namer(Converter(camel, digits: :own_word), limit: 30)
+  expect namer.identifiers(["Total net sales revenue week 1 morning 2"])
+    == ["totalNetSalesRevenue1Morning2"]
+  expect namer.identifiers(["Total net sales revenue week 1 late morning 2"])
+    == ["totalNetSalesRevenueWeek1Late2"]
+  expect namer.identifiers(["Total net sales revenue week 1\u{305} morning ٣"])
+    == ["totalNetSales1\u{305}Morning٣"]
+}
