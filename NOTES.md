@@ -1,10 +1,7 @@
 # Notes
 
 ## Open questions
-The ticket's way of shortening an identifier can break rule 9. We keep rule 9, and depart from the ticket only there. Are these the answers that you want?
-- What if the shortened identifier is taken or reserved? It gets the smallest free number from 2 up, and loses more of its end if the number needs room. With a limit of 30, a second `Estimated Delivery Date of Box` is `estimated_delivery_date_of_2`. Where several shorten to one free spelling, the first in the usual order of serving keeps it.
-- What if it doesn't convert to itself? It's converted, and loses more if that makes it too long. So `Http…XUrl` becomes `HTTP…X` once `Url` is gone.
-- What if a style's separator is so long that no number fits, even after one letter? We accept the settings, and the identifier is just a number from 2 up, with `a` to `j` for its digits: `c`, `d` and so on. If acronyms would part those letters so that they don't fit, Hebrew ones are used, which nothing parts.
+None.
 
 ## What must always hold
 1. Converting a name a second time changes nothing.
@@ -20,6 +17,7 @@ The ticket's way of shortening an identifier can break rule 9. We keep rule 9, a
 11. With no pins, giving a batch's identifiers back as a batch, with the same settings, returns them unchanged.
 12. No identifier is longer than my limit.
 13. An entry whose identifier would fit anyway gets the same one as it does with no limit.
+14. Shortening keeps my name's numbers wherever losing other words, in README.md's order, makes room for them.
 
 ## Other rules
 - A style that only loses word breaks, such as `flatcase`, is stable and so is accepted.
@@ -53,3 +51,8 @@ The ticket's way of shortening an identifier can break rule 9. We keep rule 9, a
 - A filler that ends in a digit is accepted in every style, though a number may run into it. In camel case with the filler `col1`, a second `line1` is `line1Col12`.
 - The digit that brings a filler before a number may be of any script, such as `٣`. A sign such as `²`, or a mark on a digit, brings none.
 - If several settings are bad, the error names the filler, or else the first pin that's unusable or repeats an identifier, or else the limit, or else the first pin that's too long.
+- Where several identifiers shorten to one free spelling, the first in the usual order of serving keeps it.
+- A shortened identifier that doesn't convert to itself is converted, and loses more if that makes it too long. So `Http…XUrl` becomes `HTTP…X` once `Url` is gone.
+- For shortening, a digit may be of any script, but a sign such as `²` isn't one. Two numbers run together only where there's no separator, and of several words between them, the first stays.
+- A last word isn't kept to part a name's number from one that's added after shortening, since the filler does that.
+- A number that's written in letters has `a` to `j` for its digits. If acronyms would part those letters so that they don't fit, Hebrew ones are used, which nothing parts.

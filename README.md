@@ -88,7 +88,10 @@ Identifiers are given in five steps. Parts are joined by putting a space between
 2. **First choices.** An unpinned entry's first choice is its conversion. The filler is joined before that if it doesn't begin with a letter, or else after it if it's reserved.
 3. **Who keeps it.** Names that are already spelled as their first choice are served first, then others that needed no filler, then the rest. Within each kind they go by their bytes, and repeats go in the batch's order. Each takes its first choice if that's usable and free.
 4. **Numbers.** In the same order, each of the others takes its first choice joined to the smallest number from 2 up that makes it usable and free. With no separator, the filler parts a last digit from the number, as in `line1Field2`.
-5. **Shortening.** An identifier that's longer than the limit loses whole words from its end until it fits. If its first word alone is too long, that loses whole characters, and a separate accent mark counts as one. Identifiers that fit stay as they are.
+5. **Shortening.** An identifier that's longer than the limit loses parts in this order, until it fits. Identifiers that fit stay as they are.
+   - Words with no digit, from the last backward. The first word stays, and so does one whose loss would run two numbers together. So with a limit of 30, `Estimated Delivery Date of Box 10` is `estimated_delivery_date_of_10`. A number from step 4 counts like any other.
+   - The other words, from the end.
+   - The first word's characters, from the end. A separate accent mark counts as one.
 
 ```stet
 import local/name_case { Converter, Namer }
@@ -100,11 +103,12 @@ fn main() {
 }
 ```
 
-A shortened identifier is still usable, and is no other entry's. So it's converted again, and if it's then taken or reserved, it gets a number as in step 4, and loses more of its end if the number needs room. If a style's separator is so long that no number fits even after one letter, the identifier is just a number that's written in letters, such as `c` for 2.
+A shortened identifier is still usable, and is no other entry's. So it's converted again, and if it's then taken or reserved, it gets a number as in step 4, and loses more in the same order if the number needs room. If a style's separator is so long that no number fits even after one letter, the identifier is just a number that's written in letters, such as `c` for 2.
 
-There are two things to watch for:
+There are some things to watch for:
 - The package doesn't know which characters your target allows, so `area_m²` and kebab case's hyphens stay.
 - Without pins, adding a name to a batch may change another's identifier. `Total` alone gets `total`, but beside `total` it gets `total_2`. To keep last time's identifiers, pin them.
+- An added number can look like a name's own. A second `Line` gets `line_2`, though it isn't line 2.
 
 ## What's proved
 These hold for every name, every accepted style, any acronyms and any digit rule, given enough memory.
@@ -146,6 +150,7 @@ Making a namer always ends and never panics. It's refused in exactly the five ca
 - That time grows in step with a name's length. The proofs count the splits, and no other work.
 - Which identifier an unpinned entry gets, by steps 2 to 4. The proofs would allow a needless filler, or too large a number. The tests compare drawn batches and settings with a separate model.
 - What an identifier that's too long becomes, by step 5. The proofs would allow it to lose too much, or to get a needless number. It's compared with the same model.
+- That shortening keeps a name's numbers where there's room. The tests draw headings with numbers anywhere, alone and in batches.
 - That a batch of 100,000 entries gets its identifiers in seconds.
 - Which error a refusal has, the wording of the messages, and what the six built-in styles are.
 

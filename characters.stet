@@ -31,7 +31,7 @@ pub fn kind_of(char: Char) -> Kind {
   }
 }
 
-// These two are asked of every letter, and rule most out more quickly than `kind_of` does.
+// These three are asked of every letter, and rule most out more quickly than `kind_of` does.
 
 pub fn is_capital(char: Char) -> Bool {
   claim result == (kind_of(char) is :capital)
@@ -43,6 +43,12 @@ pub fn is_mark(char: Char) -> Bool {
   claim result == (kind_of(char) is :mark)
 
   unicode.category(char) is :nonspacing_mark | :spacing_mark and not is_silent(char)
+}
+
+pub fn is_digit(char: Char) -> Bool {
+  claim result == (kind_of(char) is :digit)
+
+  unicode.category(char) is :decimal_number
 }
 
 // This is `unicode.is_letter`, put in a way that lets a proof relate it to `kind_of`.

@@ -3,6 +3,7 @@
 part proofs/choices
 
 import ./characters { essence, is_letter, is_letter_or_digit, kind_of, without_case }
+import ./cuts { Cuts }
 import ./name_case { Converter, conversion_is_bare }
 
 pub type Chooser {
@@ -107,7 +108,10 @@ pub fn Chooser.shortened(self, identifier: Str, limit: Int) -> Text {
   proved require @is_usable_unless_reserved(identifier)
   claim result.size <= limit and @is_usable_unless_reserved(result)
 
-  for cut in @cuts(identifier, limit) {
+  fitting = @cuts(identifier, limit)
+  for at in reverse 0..fitting.count() {
+    cut = fitting.write(at)
+    proof first_letter_is_kept(cut.chars.remaining())
     proof converting_keeps_first_letter(@converter, cut)
     spelling = @converter.convert(cut)
     if spelling.size <= limit { return spelling }
@@ -116,44 +120,7 @@ pub fn Chooser.shortened(self, identifier: Str, limit: Int) -> Text {
   panic("a single letter fits any limit")
 }
 
-// A cut is what's left as a spelling loses words from its end, and then its first word's
-// characters. Returns those that fit, longest first. The whole spelling counts as one.
-pub fn Chooser.cuts(self, spelling: Str, limit: Int) -> List<Str> {
-  proved require @is_usable_unless_reserved(spelling)
-  claim every cut in result { has_letter_first(cut.chars.remaining()) }
-
-  var ends = List<Int>(), end = 0
-  for at, word in @converter.words(spelling) {
-    invariant end >= 0 and every size in ends { size > 0 }
-
-    if at == 0 {
-      for char in word.chars {
-        invariant end >= 0 and every size in ends { size > 0 }
-
-        end += char.utf8_size()
-        ends.push(end)
-      }
-    } else {
-      gap = spelling.slice(end, spelling.size)?.find_bytes(word)
-        else panic("a spelling has its words as they are")
-      end += gap + word.size
-      ends.push(end)
-    }
-  }
-
-  ends.filter(size => size <= limit).reversed().map(size => cut_at(spelling, size))
-}
-
-fn cut_at(spelling: Str, end: Int) -> Str {
-  claim if end > 0 and has_bare_letter_first(spelling) {
-    has_letter_first(result.chars.remaining())
-  }
-
-  cut = spelling.slice(0, end) else panic("a cut ends between characters")
-  proof utf8_chars_cut(spelling, end)
-  proof first_letter_is_kept(cut.chars.remaining())
-  cut
-}
+pub fn Chooser.cuts(self, spelling: Str, limit: Int) -> Cuts { Cuts(spelling, @converter, limit) }
 
 // Writes a number as one word of letters, which needs no separator. Acronyms can part a word in
 // capitals, but nothing parts one in a script with no case, such as Hebrew.

@@ -2,7 +2,9 @@
 
 part shortening, proofs/namer
 
-import ./choices { Choice, Chooser, begins_with_letter, has_letter_first, number_in_letters }
+import ./choices {
+  Choice, Chooser, begins_with_letter, first_letter_is_kept, has_letter_first, number_in_letters,
+}
 import ./name_case { Converter }
 
 const smallest_limit = 30

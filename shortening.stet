@@ -103,8 +103,11 @@ fn Namer.give_fitting_number(
     identical(register, old register)
   }
 
+  cuts = @chooser.cuts(request.choice.spelling, limit)
   var first = 2
-  for cut in @chooser.cuts(request.choice.spelling, limit) {
+  for at in reverse 0..cuts.count() {
+    cut = cuts.write(at)
+    proof first_letter_is_kept(cut.chars.remaining())
     if not @chooser.may_have_room(cut, limit) { continue }
 
     edit search =

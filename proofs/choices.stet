@@ -21,7 +21,7 @@ proof fn text_has_its_chars(chars: [Char]) {
   prove Text.from_chars(chars).char_list() == chars
 }
 
-proof fn first_letter_is_kept(name: [Char]) {
+pub proof fn first_letter_is_kept(name: [Char]) {
   claim if name.is_empty() { not has_letter_first(name) }
   claim if name.size > 0 and is_letter_or_digit(name[0]) {
     has_letter_first(name) == is_letter(name[0])

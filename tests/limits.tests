@@ -31,10 +31,10 @@ test "its words are found with the converter's acronyms" {
 test "its words are found with the converter's digit rule" {
   names: List<Text> = ["Latest Uploaded Archive sha256sum"]
   expect Namer(Converter(camel, digits: :with_next), limit: 30).identifiers(["My {names[0]}"])
-    == ["myLatestUploadedArchiveSha"]
+    == ["myLatestUploadedArchive256sum"]
   expect Namer(Converter(snake), limit: 30).identifiers(names) == ["latest_uploaded_archive_sha256"]
   expect Namer(Converter(snake, digits: :inside_word), limit: 30).identifiers(names)
-    == ["latest_uploaded_archive"]
+    == ["latest_uploaded_sha256sum"]
 }
 
 test "the limit counts bytes" {
@@ -101,10 +101,13 @@ test "a number is given room by losing words, or else characters" {
 test "with no separator, the filler before a number is given room too" {
   names = List<Text>.filled(2, "Customer Billing Address Line 1")
   expect Namer(Converter(camel), filler: "no", limit: 30)
-      .identifiers(names.map(name => "{name} Extra"))
+      .identifiers(["{names[0]} Extra", "{names[1]} Other"])
     == ["customerBillingAddressLine1", "customerBillingAddressLine1No2"]
+  expect Namer(Converter(camel), filler: "no", limit: 30)
+      .identifiers(names.map(name => "{name} Extra"))
+    == ["customerBillingAddressLine1", "customerBillingLine1Extra2"]
   expect Namer(Converter(camel), limit: 30).identifiers(names)
-    == ["customerBillingAddressLine1", "customerBillingAddress2"]
+    == ["customerBillingAddressLine1", "customerBillingLine1Field2"]
 }
 
 test "the filler may be longer than the limit" {

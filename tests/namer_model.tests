@@ -64,34 +64,48 @@ fn Settings.numbered(self, choice: Text, number: Int) -> Text {
 
 fn is_word_char(char: Char) -> Bool { unicode.is_letter(char) or model.is_word_char(char) }
 
-// Takes off the last word and any separator before it, or else the last character.
-fn shorter(spelling: Str, words: [Text]) -> Text {
-  var chars = spelling.char_list()
-  letters = chars.count(is_word_char)
-  ends = List.filled_by(words.size, at => words[..=at].join("").char_count())
-  kept = ends.last_where(end => end < letters) else (letters - 1)
-  while chars.count(is_word_char) > kept
-      or (chars.last() is some(last) and not is_word_char(last)) {
-    _ = chars.pop()
+// Returns a spelling's words, each with the separator before it.
+fn Settings.parts_of(self, spelling: Str) -> List<Text> {
+  words = @converter.words(spelling)
+  rest = spelling[words[0].size..]
+  separator = rest.first_chars(rest.char_list().find_where(is_word_char) else 0)
+  words[..1] + words[1..].map(word => separator + word)
+}
+
+fn count_numbers(parts: [Text]) -> Int {
+  unmarked = parts.join("").chars.filter(char => char != '\u{301}')
+  unmarked.split_where(char => not model.is_digit(char)).filter(run => run.size > 0).size
+}
+
+// Takes off the last word that the numbers can do without, or else the last word, or else the last
+// character.
+fn shorten(edit parts: List<Text>) {
+  for at in reverse 1..parts.size {
+    others = parts[..at] + parts[at + 1..]
+    if not parts[at].chars.any(model.is_digit) and count_numbers(others) == count_numbers(parts) {
+      parts = others
+      return
+    }
   }
 
-  Text.from_chars(chars)
+  if parts.size > 1 { _ = parts.pop() } else { _ = parts[0].pop() }
 }
 
 fn Settings.shortened(self, identifier: Str) -> Text {
-  words = @converter.words(identifier)
-  var cut: Text = identifier
-  while not (@fits(cut) and @fits(@converter.convert(cut))) { cut = shorter(cut, words) }
-  @converter.convert(cut)
+  var parts = @parts_of(identifier)
+  while not (@fits(parts.join("")) and @fits(@converter.convert(parts.join("")))) {
+    shorten(edit parts)
+  }
+
+  @converter.convert(parts.join(""))
 }
 
 fn Settings.renumbered(self, shortened: Str, given: Map<Int, Text>) -> Text {
-  words = @converter.words(shortened)
-  var cut: Text = shortened, number = 2
-  while not cut.is_empty() {
-    spelling = @numbered(cut, number)
+  var parts = @parts_of(shortened), number = 2
+  while not parts[0].is_empty() {
+    spelling = @numbered(parts.join(""), number)
     if not @fits(spelling) {
-      cut = shorter(cut, words)
+      shorten(edit parts)
     } else if @can_take(spelling, given) {
       return spelling
     } else {
