@@ -41,9 +41,9 @@ The built-in styles are `camel`, `pascal`, `snake`, `upper_snake`, `kebab` and `
 - **Punctuation,** which includes spaces and symbols, ends a word and is dropped, even at the ends of a name. Apostrophes and invisible characters are dropped without ending it. A name with nothing else becomes empty.
 - **A capital** starts a word after a small letter or before one, as in `userName` and `HTTPServer`. A small letter that follows across an apostrophe doesn't count, so `CEO's` is one word. A plural with no apostrophe, such as `SKUs`, needs its acronym listed, since it can't be told from `XMLIs`.
 - **A script with no case,** such as Chinese, Japanese, Korean, Thai or Arabic, is parted from a letter with case on either side, so `顧客ID` and `Tシャツ` are two words each. Signs such as `²`, `º` and the `ʻ` of `Hawaiʻi` make no break, and nor do letters with no partner, such as `ﬁ`.
-- **An accent** that's written as a separate mark is kept, and breaks are found by the letter that it's on, so `caféID` is two words either way. Text isn't normalized.
+- **An accent** that's written as a separate mark is kept, and breaks are found by the letter that it's on, so `caféID` is two words either way. Text isn't normalized, so names that look alike but are encoded differently don't collide, and can get identifiers that look alike.
 - **Case** is changed one letter at a time, in any alphabet, and `ß` pairs with `ẞ`. A letter with no one-letter partner stays as it is.
-- **Words that run together** are taken as they read. In camel case, `get_a_thing` is `getAThing`, but `point_x_y` settles as `pointXy`.
+- **Words that run together** are taken as they read. In camel case, `get_a_thing` is `getAThing`, but `point_x_y` settles as `pointXy`. Numbers run together too where there's no separator, so `Dose 1.5 mg` is `dose15Mg`.
 
 | `digits` | `sha256sum` in snake case |
 |-|-|
@@ -109,6 +109,7 @@ There are some things to watch for:
 - The package doesn't know which characters your target allows, so `area_m²` and kebab case's hyphens stay.
 - Without pins, adding a name to a batch may change another's identifier. `Total` alone gets `total`, but beside `total` it gets `total_2`. To keep last time's identifiers, pin them.
 - An added number can look like a name's own. A second `Line` gets `line_2`, though it isn't line 2.
+- Shortening can drop the whole of a question that's written without spaces, since that's one word. If it's too long, `1. 今回のご宿泊における客室の清潔さ` is just `field_1`.
 
 ## What's proved
 These hold for every name, every accepted style, any acronyms and any digit rule, given enough memory.

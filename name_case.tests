@@ -111,6 +111,10 @@ test "single letters stay apart where they read back, and otherwise become one w
   expect convert("u_s_a_map", title) == "U S A Map"
 }
 
+test "numbers run together where there's no separator" {
+  expect convert("Dose 1.5 mg", camel) == "dose15Mg"
+}
+
 test "the digit rule decides where separators go" {
   expect Converter(snake).convert("utf8String") == "utf8_string"
   expect Converter(snake, digits: :own_word).convert("utf8String") == "utf_8_string"
@@ -328,6 +332,10 @@ test "a batch with no collisions is converted in its own order" {
   expect Converter(snake).convert_all(["zipCode", "Age", "zipCode"])
     == ["zip_code", "age", "zip_code"]
   expect Converter(snake).convert_all([]) == []
+}
+
+test "names that look alike but are encoded differently don't collide" {
+  expect Converter(snake).collisions(["caf\u{e9}", "cafe\u{301}"]) == []
 }
 
 test "a batch fails with every group of names that collide" {

@@ -167,3 +167,8 @@ test "a word stays if its loss would run two numbers together" {
   expect namer.identifiers(["Total net sales revenue week 1\u{305} morning ٣"])
     == ["totalNetSales1\u{305}Morning٣"]
 }
+
+test "a question that's written without spaces is one word, and can be lost whole" {
+  expect Namer(Converter(snake), limit: 30).identifiers(["1. 今回のご宿泊における客室の清潔さ"])
+    == ["field_1"]
+}
