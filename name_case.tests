@@ -229,6 +229,37 @@ test "an acronym doesn't follow the digit rule" {
   expect Converter(pascal, ["K8s"]).convert("a_k8s") == "AK8s"
 }
 
+fn snake_all(names: [Text], listed: [Text], digits: DigitRule = :with_previous) -> List<Text> {
+  converter = Converter(snake, listed, digits)
+  names.map(name => converter.convert(name))
+}
+
+const beside_digits: [Text] = ["EC2", "S3", "IPv6", "SHA256", "OAuth"]
+const run_on: [Text] = ["getEC2ARN", "s3URL", "IPv6DNS", "sha256sum", "OAuth2URL", "CSS3", "S32"]
+
+test "where digits go with the next word, an acronym's last digit ends its word" {
+  expect snake_all(run_on, beside_digits, :with_next)
+    == ["get_ec2_arn", "s3_url", "ipv6_dns", "sha256_sum", "oauth_2url", "css_3", "s_32"]
+  expect snake_all(["XMLHTTPEC2ARN", "360view"], ["XML", "HTTP", "EC2", "360"], :with_next)
+    == ["xml_http_ec2_arn", "360_view"]
+}
+
+test "where digits are inside words, an acronym stays whole in a longer word" {
+  expect snake_all(run_on, beside_digits, :inside_word)
+    == ["get_ec2arn", "s3url", "ipv6dns", "sha256sum", "oauth2url", "css3", "s32"]
+  expect snake_all(["AWSEC2ARN", "EC2XML"], ["AWS", "EC2", "XML"], :inside_word)
+    == ["awsec2arn", "ec2_xml"]
+}
+
+test "an acronym stays whole after digits that join it" {
+  listed: List<Text> = ["EC2", "ID", "OAuth", "XML", "iPhone"]
+  names: List<Text> = ["v2ID", "v2IDs", "v2OAuth", "v2iPhone", "v2EC2ARN", "v2XMLEC2"]
+  expect snake_all(names, listed, :with_next)
+    == ["v_2id", "v_2ids", "v_2oauth", "v_2iphone", "v_2ec2_arn", "v_2xml_ec2"]
+  expect snake_all(names, listed, :inside_word)
+    == ["v2id", "v2ids", "v2oauth", "v2iphone", "v2ec2arn", "v2xmlec2"]
+}
+
 const numbered: [Text] = ["EC2", "MP3", "S3"]
 
 test "the plural of an acronym with a digit is one word, under every digit rule" {
