@@ -1,0 +1,127 @@
+// Draws acronyms of any shape, and sees that nothing cuts them. This knows its answers without a
+// model.
+
+import name_case { Capitalization, Converter, DigitRule, Style }
+import ./model { letters_of }
+
+table Glyph | spelling: Str {
+  a         | "a"
+  big_a     | "A"
+  big_b     | "B"
+  s         | "s"
+  big_s     | "S"
+  two       | "2"
+}
+
+type Glyphs = List<Glyph> where it.size <= 3
+
+data Shape { first: Glyph, rest: Glyphs }
+
+fn Shape.spelling(self) -> Text {
+  @first.spelling + @rest.map(glyph => glyph.spelling).join("")
+}
+
+type Form = listed | first_capital | plural | recased(Capitalization)
+
+fn Form.of(self, acronym: Str) -> Text {
+  match self {
+    :listed => acronym
+    :first_capital => model.with_first_capital(acronym)
+    :plural => "{acronym}s"
+    :recased(capitalization) => model.recase(acronym, capitalization)
+  }
+}
+
+const forms: List<Form> = [
+  :listed,
+  :first_capital,
+  :plural,
+  :recased(:lower),
+  :recased(:upper),
+  :recased(:capitalized),
+]
+
+type Part = one(Form) | other(Form) | glyph(Glyph) | digit | unlisted | gap
+type Parts = List<Part> where it.size <= 8
+
+fn name_of(parts: [Part], one: Str, other: Str) -> Text {
+  parts
+    .map(part => match part {
+      :one(form) => form.of(one)
+      :other(form) => form.of(other)
+      :glyph(glyph) => "{glyph.spelling}"
+      :digit => "7"
+      :unlisted => "XY"
+      :gap => "_"
+    })
+    .join("")
+}
+
+fn style_of(capitalization: Capitalization) -> Style {
+  Style { separator: "_", first: capitalization, later: capitalization }
+}
+
+// Whether one of the words has all of the letters `start..end`, counted across them.
+fn is_whole(words: [Text], start: Int, end: Int) -> Bool {
+  var next = 0
+  for word in words {
+    next += word.char_count()
+    if start < next < end { return false }
+  }
+
+  true
+}
+
+// Drawn acronyms can overlap once their case has changed, and one that's then read is parted from
+// its neighbours. No other break is allowed.
+fn is_written_whole(converter: Converter, name: Str, known: [Text], start: Int, end: Int) -> Bool {
+  acronyms = known.flat_map(acronym => [letters_of(acronym), letters_of("{acronym}s")])
+  words = converter.convert(name).split('_').list()
+  var next = 0
+  for at, word in words {
+    next += word.char_count()
+    if start < next < end
+        and not words[at..=at + 1].any(
+          it => acronyms.has(letters_of(it)) or acronyms.has(letters_of(model.without_version(it)))
+        ) {
+      return false
+    }
+  }
+
+  true
+}
+
+// Returns where each acronym starts and ends that's one of the words, apart from any version.
+fn acronyms_among(words: [Text], known: [Text]) -> List<(Int, Int)> {
+  spellings = known.flat_map(acronym => forms.map(form => form.of(acronym)))
+  var spans = List<(Int, Int)>(), start = 0
+  for word in words {
+    if [word[..], model.without_version(word)].first_where(it => spellings.has(it)) is some(found) {
+      spans.push((start, start + found.char_count()))
+    }
+
+    start += word.char_count()
+  }
+
+  spans
+}
+
+test "an acronym that the default digit rule finds is cut by no other" (
+  one: Shape,
+  other: Shape,
+  parts: Parts,
+) {
+  set_time_limit(120s)
+  var known: List<Text> = [one.spelling(), other.spelling()]
+  known.dedup_by(acronym => letters_of(acronym))
+  name = name_of(parts, one.spelling(), other.spelling())
+  style = style_of(each(Capitalization.all))
+  usual = Converter(style, known)
+  for digits in DigitRule.all {
+    converter = Converter(style, known, digits)
+    for (start, end) in acronyms_among(usual.words(name), known) {
+      expect is_whole(converter.words(name), start, end)
+      expect is_written_whole(converter, name, known, start, end)
+    }
+  }
+}
