@@ -137,8 +137,11 @@ fn with_first_capital(word: [Char]) -> List<Char> {
   List.filled_by(word.size, at => if at == 0 { to_capital(word[at]) } else { word[at] })
 }
 
-// Splits a name as `words.split` does, except that an acronym is always a word of its own. That
-// both joins words, as in OAuth, and parts them, as in XMLHTTP.
+// Where an acronym's word is in a name's letters.
+type Span { start: Size, end: Size }
+
+// Splits a name as `words.split` does, except that an acronym is never cut, and is usually a word
+// of its own. That both joins words, as in OAuth, and parts them, as in XMLHTTP.
 pub fn Acronyms.split(self, name: [Char], digits: DigitRule) -> List<Letter> {
   claim are_same_letters(result, chunks_of(name))
   claim every at, letter in result { letter.char == chunks_of(name)[at].char }
@@ -148,25 +151,73 @@ pub fn Acronyms.split(self, name: [Char], digits: DigitRule) -> List<Letter> {
 
   chunks = words.split_at_punctuation(name)
   var letters = words.split_chunks(chunks, digits)
-  ends = @find_ends(chunks, edit letters, digits)
+  _ = @make_words(chunks, edit letters, digits)
+  if digits.breaks_after or @forms.is_empty() or not chunks.any(is_digit) { return letters }
 
-  var acronym_end: Size? = none
-  for at, edit letter in letters {
-    invariant letters.is_empty() or (letters[0].starts_word and (at > 0 or acronym_end is none))
-    invariant keeps_breaks(letters, chunks)
-    invariant if acronym_end is some(end) { at <= end and has_no_break(chunks, at, end) }
-
-    if acronym_end is some(end) {
-      letter.starts_word = at == end
-    } else if is_digit(letter) and ends[at] is not none {
-      // Digits have no capital to mark a break, and the digit rule may not make one: enable2FA.
-      letter.starts_word = true
-    }
-
-    if letter.starts_word { acronym_end = ends[at] }
+  // Digits that join what follows can hide an acronym on either side, as in v2OAuth and OAuth2URL.
+  // As words of their own they hide none, and none is taken for a version.
+  var parted = words.split_chunks(chunks, :own_word)
+  for span in @make_words(chunks, edit parted, :own_word) {
+    mend(chunks, edit letters, span, digits)
   }
 
   letters
+}
+
+// Makes a word of each acronym that's found, and returns where they are.
+fn Acronyms.make_words(
+  self,
+  chunks: [Letter],
+  edit letters: [Letter],
+  digits: DigitRule,
+) -> List<Span> {
+  proved require keeps_breaks(letters, chunks)
+  claim keeps_breaks(letters, chunks) and differ_only_in_breaks(letters, old letters)
+  claim if letters.size > 0 and (old letters)[0].starts_word { letters[0].starts_word }
+  claim every span in result { span.is_within(chunks) }
+
+  ends = @find_ends(chunks, edit letters, digits)
+  var spans = List<Span>(), next: Size = 0
+  for start in 0..letters.size {
+    if start < next { continue }
+    end = ends[start] else continue
+
+    // Digits have no capital to mark a break, and the digit rule may not make one: enable2FA.
+    if not letters[start].starts_word and not is_digit(letters[start]) { continue }
+    join(chunks, edit letters, Span { start, end })
+    letters[start].starts_word = true
+    if end < letters.size { letters[end].starts_word = true }
+    spans.push(Span { start, end })
+    next = end
+  }
+
+  spans
+}
+
+// Joins an acronym that was cut, or would be once it's written, and parts it from the letters
+// beside it. Whether it's parted from a digit is still up to the digit rule.
+fn mend(chunks: [Letter], edit letters: [Letter], span: Span, digits: DigitRule) {
+  proved require keeps_breaks(letters, chunks) and span.is_within(chunks)
+  claim keeps_breaks(letters, chunks) and differ_only_in_breaks(letters, old letters)
+  claim if (old letters)[0].starts_word { letters[0].starts_word }
+
+  Span { start, end } = span
+  is_cut = letters[start + 1..end].any(letter => letter.starts_word)
+  if not is_cut and not words.is_cut_in_any_case(chunks[start..end], digits) { return }
+  join(chunks, edit letters, span)
+  if start > 0 and kind_before(letters, start) is not :digit { letters[start].starts_word = true }
+  if end == letters.size or is_digit(letters[end]) { return }
+  if kind_before(letters, end) is not :digit or digits.breaks_before {
+    letters[end].starts_word = true
+  }
+}
+
+fn join(chunks: [Letter], edit letters: [Letter], span: Span) {
+  proved require keeps_breaks(letters, chunks) and span.is_within(chunks)
+  claim keeps_breaks(letters, chunks) and differ_only_in_breaks(letters, old letters)
+  claim letters[0] == (old letters)[0]
+
+  for at in span.start + 1..span.end { letters[at].starts_word = false }
 }
 
 // Returns, for each position, the end of the longest acronym that can start there. One counts only
@@ -179,14 +230,12 @@ fn Acronyms.find_ends(
   digits: DigitRule,
 ) -> List<Size?> {
   proved require keeps_breaks(letters, chunks)
-  claim keeps_breaks(letters, old letters)
-  claim every at, letter in letters {
-    letter == Letter { ..(old letters)[at], starts_word: letter.starts_word }
-  }
-
+  claim keeps_breaks(letters, old letters) and differ_only_in_breaks(letters, old letters)
   claim result.size == letters.size
   claim every start, found in result {
-    if found is some(end) { start < end and has_no_break(chunks, start + 1, end) }
+    if found is some(end) {
+      start < end <= chunks.size and has_no_break(chunks, start + 1, end)
+    }
   }
 
   var ends = List<Size?>.filled(letters.size, none), chars = List<Char>()
@@ -203,7 +252,7 @@ fn Acronyms.find_ends(
       end = if form.must_end_word(digits) {
         end_of_plural(chunks, letters, at + 1)
       } else {
-        end_of_acronym(letters, ends, at + 1)
+        end_of_acronym(letters, ends, at + 1, digits)
       }
 
       if end is none { continue }
@@ -218,13 +267,22 @@ fn Acronyms.find_ends(
 }
 
 // Returns where an acronym's word ends, after any version, or none if it can't end there.
-fn end_of_acronym(letters: [Letter], ends: [Size?], after: Size) -> Size? {
+fn end_of_acronym(letters: [Letter], ends: [Size?], after: Size, digits: DigitRule) -> Size? {
   require 0 < after <= letters.size and ends.size == letters.size
 
   // Digits that begin another acronym aren't a version of this one, as in ID2FA.
   is_followed = after < letters.size and ends[after] is not none
   end = if is_followed { after } else { after_version(letters, after) }
-  if end == letters.size or letters[end].starts_word or ends[end] is not none { end } else { none }
+  if end == letters.size or letters[end].starts_word or ends[end] is not none { return end }
+
+  // Digits that are the acronym's own can't go with the next word, as in EC2ARN.
+  if digits.breaks_before and follows_number(letters, end) { end } else { none }
+}
+
+fn follows_number(letters: [Letter], at: Size) -> Bool {
+  require 0 < at < letters.size
+
+  kind_before(letters, at) is :digit and kind_of(letters[at].char) is not :digit | :mark
 }
 
 // An s makes a plural only if it ends its word and no digit follows, so EC2S3 is EC2 and S3.
@@ -357,6 +415,17 @@ fn Acronyms.spelling_of(self, word: [Letter]) -> List<Char>? {
 
 spec fn has_no_break(letters: [Letter], from: Int, to: Int) -> Bool {
   every at, letter in letters { not (from <= at < to and letter.starts_word) }
+}
+
+// The span has a letter, and no punctuation.
+spec fn Span.is_within(self, chunks: [Letter]) -> Bool {
+  @start < @end <= chunks.size and has_no_break(chunks, @start + 1, @end)
+}
+
+spec fn differ_only_in_breaks(letters: [Letter], others: [Letter]) -> Bool {
+  letters.size == others.size and every at, letter in letters {
+    letter == Letter { ..others[at], starts_word: letter.starts_word }
+  }
 }
 
 spec fn is_one_word(spelling: [Char]) -> Bool {

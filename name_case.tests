@@ -260,6 +260,10 @@ test "an acronym stays whole after digits that join it" {
     == ["v2id", "v2ids", "v2oauth", "v2iphone", "v2ec2arn", "v2xmlec2"]
 }
 
+test "an acronym stays whole where another that overlaps it had to give way" {
+  expect snake_all(["S2s2aS2s"], ["S2", "2aS2"], :with_next) == ["s2_s2_a_s2s"]
+}
+
 const numbered: [Text] = ["EC2", "MP3", "S3"]
 
 test "the plural of an acronym with a digit is one word, under every digit rule" {

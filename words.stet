@@ -80,6 +80,16 @@ pub fn breaks_after_any_case(letters: [Letter], at: Size, digits: DigitRule) -> 
     or (kind is :capital and continues_small(letters, at + 1))
 }
 
+// Whether the digit rule or a change of script would cut these letters, however they were cased.
+pub fn is_cut_in_any_case(word: [Letter], digits: DigitRule) -> Bool {
+  for at in 1..word.size {
+    kind = kind_of(word[at].char)
+    if kind is not :mark and always_breaks(kind_before(word, at), kind, digits) { return true }
+  }
+
+  false
+}
+
 // Whether a word breaks between two kinds of letter, whatever the case of either.
 fn always_breaks(before: Kind, after: Kind, digits: DigitRule) -> Bool {
   digits.breaks_between(before, after)

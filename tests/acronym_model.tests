@@ -16,10 +16,15 @@ fn forms(acronym: Str) -> List<Text> {
 
 // The plurals of acronyms with digits are kept apart, since they have to end a word.
 // `after_capitals` has those of either kind that are found straight after other capitals too.
-data Forms { plain: List<Text> = [], plurals: List<Text> = [], after_capitals: List<Text> = [] }
+data Forms {
+  digits: DigitRule,
+  plain: List<Text> = [],
+  plurals: List<Text> = [],
+  after_capitals: List<Text> = [],
+}
 
 fn forms_of_all(known: [Text], digits: DigitRule) -> Forms {
-  var all = Forms {}
+  var all = Forms { digits }
   for acronym in known {
     has_digit = acronym.chars.any(model.is_digit)
     all.plain += forms(acronym)
@@ -86,8 +91,12 @@ fn is_start_of_number(text: Str, cut: Int) -> Bool {
   model.leading_digits(text[cut..]) != "" and not ends_in_digit(text[..cut])
 }
 
-// An acronym ends at a word break, or else where more of them lead up to one. Each of those begins
-// with a capital or a number.
+fn is_end_of_number(text: Str, cut: Int) -> Bool {
+  model.leading_digits(text[cut..]) == "" and ends_in_digit(text[..cut])
+}
+
+// An acronym ends at a word break, or at its last digit if that would go with the next word, or
+// else where more of them lead up to such a place. Each of those begins with a capital or a number.
 fn can_end_at(words: [Text], size: Int, all_forms: Forms) -> Bool {
   var cuts: List<Int> = [size], tried = 0
   while tried < cuts.size {
@@ -95,6 +104,7 @@ fn can_end_at(words: [Text], size: Int, all_forms: Forms) -> Bool {
     tried += 1
     rest = rest_of_word(words, cut)
     if rest.is_empty() { return true }
+    if all_forms.digits is :with_next and is_end_of_number(words.join(""), cut) { return true }
     if not (model.starts_with_capital(rest) or is_start_of_number(words.join(""), cut)) { continue }
     for (bare, versioned) in leading_acronyms(after(words, cut), all_forms) {
       cuts.push_unique(cut + bare.size)
@@ -129,19 +139,56 @@ fn ordinary_word(words: [Text], all_forms: Forms) -> Text {
   word
 }
 
-pub fn words(name: Str, known: [Text], digits: DigitRule) -> List<Text> {
+// Where a part's words start, and where each of its acronyms starts and ends, without any version.
+data Reading { starts: Set<Int> = Set(), acronyms: List<(Int, Int)> = [] }
+
+fn reading_of(part: Str, known: [Text], digits: DigitRule) -> Reading {
   all_forms = forms_of_all(known, digits)
-  var words = List<Text>()
-  for part in model.parts_between_punctuation(name) {
-    var rest = model.words(part, digits)
-    while not rest.is_empty() {
-      word = longest_acronym(rest, all_forms) else ordinary_word(rest, all_forms)
-      words.push(word)
-      rest = after(rest, word.size)
+  var reading = Reading {}, rest = model.words(part, digits), start = 0
+  while not rest.is_empty() {
+    acronym = longest_acronym(rest, all_forms)
+    word = acronym else ordinary_word(rest, all_forms)
+    reading.starts.add(start)
+    if acronym is not none {
+      bare = if all_forms.plain.has(word) { word[..] } else { model.without_version(word) }
+      reading.acronyms.push((start, start + bare.size))
     }
+
+    start += word.size
+    rest = after(rest, word.size)
   }
 
-  words
+  reading
+}
+
+fn is_fragile(acronym: Str, digits: DigitRule) -> Bool {
+  model.words(model.recase(acronym, :lower), digits).size > 1
+}
+
+// An acronym that the default rule finds is put back together if this rule cuts it.
+fn words_of_part(part: Str, known: [Text], digits: DigitRule) -> List<Text> {
+  text = model.words(part, digits).join("")
+  reading = reading_of(part, known, digits)
+  var starts = copy reading.starts
+  usual = if digits is :with_previous { reading } else { reading_of(part, known, :with_previous) }
+  for (start, end) in usual.acronyms {
+    if not starts.any(at => start < at < end) and not is_fragile(text[start..end], digits) {
+      continue
+    }
+
+    starts.retain(at => not (start < at < end))
+    if not ends_in_digit(text[..start]) { starts.add(start) }
+    if model.leading_digits(text[end..]) != "" { continue }
+    if digits is :with_next or not ends_in_digit(text[..end]) { starts.add(end) }
+  }
+
+  starts.add(text.size)
+  cuts = starts.keys().sorted()
+  List.filled_by(cuts.size - 1, at => "{text[cuts[at]..cuts[at + 1]]}")
+}
+
+pub fn words(name: Str, known: [Text], digits: DigitRule) -> List<Text> {
+  model.parts_between_punctuation(name).flat_map(part => words_of_part(part, known, digits))
 }
 
 fn spell(word: Str, capitalization: Capitalization, style: Style, known: [Text]) -> Text {
