@@ -264,6 +264,28 @@ test "an acronym stays whole where another that overlaps it had to give way" {
   expect snake_all(["S2s2aS2s"], ["S2", "2aS2"], :with_next) == ["s2_s2_a_s2s"]
 }
 
+const with_endings: [Text] = ["OAuth", "eBay", "iOS", "B2B", "EC2", "XML", "2FA"]
+
+test "an ending after an apostrophe joins the acronym before it" {
+  names: List<Text> = ["OAuth'd users", "EBay's fee", "iOS’ta", "iOS'TA", "B2B's", "XMLOAuth'd"]
+  expect snake_all(names, with_endings)
+    == ["oauthd_users", "ebays_fee", "iosta", "iosta", "b2bs", "xml_oauthd"]
+  expect snake_all(["B2B'de", "OAuth2'de"], with_endings, :inside_word) == ["b2bde", "oauth2de"]
+  expect snake_all(["2FA'de", "v2iOS'ta"], with_endings, :with_next) == ["2fade", "v_2iosta"]
+}
+
+test "an ending is a word of its own if the digit rule would cut the joined word" {
+  digits = each(DigitRule.with_previous, :with_next, :own_word)
+  expect snake_all(["B2B'de", "EC2'de", "EC2s'de"], with_endings, digits)
+    == ["b2b_de", "ec2_de", "ec2s_de"]
+  expect snake_all(["2FA'de"], with_endings) == ["2fa_de"]
+}
+
+test "another acronym after an apostrophe is no ending, and nor is a mark" {
+  expect snake_all(["iOS'XML", "IOS'\u{301}"], with_endings) == ["ios_xml", "ios\u{301}"]
+  expect Converter(snake, ["B2B"]).words("B2B'\u{301}") == ["B2", "B\u{301}"]
+}
+
 const numbered: [Text] = ["EC2", "MP3", "S3"]
 
 test "the plural of an acronym with a digit is one word, under every digit rule" {
