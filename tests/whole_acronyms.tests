@@ -125,3 +125,37 @@ test "an acronym that the default digit rule finds is cut by no other" (
     }
   }
 }
+
+// An acronym that stands as a word, as it was listed or with a first capital.
+data Mention { shape: Shape, has_first_capital: Bool }
+
+fn Mention.word(self) -> Text {
+  if @has_first_capital { model.with_first_capital(@shape.spelling()) } else { @shape.spelling() }
+}
+
+fn lower(text: Str) -> Text { model.recase(text, :lower) }
+
+test "an ending joins its acronym, or is a word of its own if the joined word would be cut" (
+  mention: Mention,
+  digits: DigitRule,
+) {
+  converter = Converter(name_case.snake, [mention.shape.spelling()], digits)
+  (word, ending) = (mention.word(), each("d", "nin"))
+  joined = lower(word + ending)
+  stays_joined = Converter(name_case.snake, digits: digits).convert(joined) == joined
+    and not (digits is :with_next and model.is_number(word))
+  expect converter.convert("my {word}{each("'", "’")}{ending} fee")
+    == if stays_joined { "my_{joined}_fee" } else { "my_{lower(word)}_{ending}_fee" }
+}
+
+test "nothing after an apostrophe cuts the acronym before it" (
+  mention: Mention,
+  ending: Shape,
+  digits: DigitRule,
+) {
+  known: List<Text> = [mention.shape.spelling()]
+  converter = Converter(style_of(each(Capitalization.all)), known, digits)
+  name = "{mention.word()}'{ending.spelling()}"
+  expect is_whole(converter.words(name), 0, mention.word().char_count())
+  expect is_written_whole(converter, name, known, 0, mention.word().char_count())
+}
