@@ -240,7 +240,7 @@ fn Acronyms.find_ends(
 
   var ends = List<Size?>.filled(letters.size, none), chars = List<Char>()
   for start in reverse 0..letters.size {
-    if not can_start_acronym(letters, start) { continue }
+    if not can_start_acronym(letters, start, digits) { continue }
 
     chars.clear()
     for at in start..min(start + @longest_form, letters.size) {
@@ -309,11 +309,13 @@ fn stands_out(letters: [Letter], start: Size, end: Size) -> Bool {
   acronym[first_digit..].any(letter => unicode.is_letter(letter.char))
 }
 
-// An acronym starts at a word break, at a capital or at the first digit of a number.
-fn can_start_acronym(letters: [Letter], at: Size) -> Bool {
+// An acronym starts at a word break, at a capital, at the first digit of a number, or where
+// another's last digit may end a word.
+fn can_start_acronym(letters: [Letter], at: Size, digits: DigitRule) -> Bool {
   require at < letters.size
 
   if at == 0 or letters[at].starts_word or is_capital(letters[at].char) { return true }
+  if digits.breaks_before and follows_number(letters, at) { return true }
   is_digit(letters[at]) and kind_before(letters, at) is not :digit
 }
 

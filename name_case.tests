@@ -242,6 +242,8 @@ test "where digits go with the next word, an acronym's last digit ends its word"
     == ["get_ec2_arn", "s3_url", "ipv6_dns", "sha256_sum", "oauth_2url", "css_3", "s_32"]
   expect snake_all(["XMLHTTPEC2ARN", "360view"], ["XML", "HTTP", "EC2", "360"], :with_next)
     == ["xml_http_ec2_arn", "360_view"]
+  expect snake_all(["EC2iOSXMLHTTP"], ["XML", "HTTP", "EC2", "iOS"], :with_next)
+    == ["ec2_ios_xml_http"]
 }
 
 test "where digits are inside words, an acronym stays whole in a longer word" {
