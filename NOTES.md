@@ -19,6 +19,7 @@ None.
 13. An entry whose identifier would fit anyway gets the same one as it does with no limit.
 14. Shortening keeps my name's numbers wherever losing other words, in README.md's order, makes room for them.
 15. A listed acronym that the default digit rule finds in my name is cut by no other digit rule.
+16. An ending after an apostrophe doesn't cut a listed acronym that stands as a word, whether it's spelled as listed or with a first capital.
 
 ## Other rules
 - A style that only loses word breaks, such as `flatcase`, is stable and so is accepted.
@@ -43,6 +44,7 @@ None.
 - An acronym is recognized as it was listed, in lower case, in capitals or capitalized, and as listed but with a first capital, as in `EBay`. If it has a digit, so is whatever further changes of case make of it, such as `I2B` for `İ2B`. Apart from those such as `K8s`, one is parted from its neighbour at a capital only if the whole run is acronyms, so `ID` isn't found in `IDEA`.
 - An acronym that begins with a digit is found at the start of any number, under every digit rule, so `enable2FA` is `enable` and `2FA`, but `room12FA` has no acronym.
 - A word that's wholly made of acronyms is parted once it's in capitals: with `XML` and `HTTP`, `xmlhttp` in upper snake case is `XML_HTTP`.
+- An acronym's ending is whatever follows the apostrophe in the same word, in either case, so `iOS'TA` is `iosta`. It isn't one if it's a version or another acronym that begins with a capital or a digit, so `iOS'XML` is `ios_xml`. A plural takes an ending too, as in `ec2s_de`. The joined word is written as an ordinary one, such as `Oauthd`.
 - A plural such as `IDs` is read as one word. It's written as an ordinary one, `Ids`, unless `IDs` is listed too.
 - If an acronym has a digit anywhere in it, its plural is any of its forms and an `s`, or is all in capitals: `EC2s`, `ec2s`, `Ec2s`, `EC2S`, `b2bs`. The `s` has to end the word, with no digit straight after it, so `EC2S3` is `EC2` and `S3`. Under `:inside_word`, which cuts nothing, digits may follow the listed spelling's plural, so `IPv6s2` is one word.
 - An acronym keeps its spelling before digits in the same word, as in `OAuth2`, unless they begin another, as in `OAuth2FA`. If one of those digits has a mark, the word is spelled as an ordinary one.

@@ -57,6 +57,8 @@ List each as it should be spelled, such as `HTTP`, `OAuth`, `UTF8` or `2FA`. It'
 
 An acronym holds together whatever the digit rule says, and so does its plural, which is written as an ordinary word. With `EC2`, `listEC2s` is `list_ec2s` in snake case and `listEc2s` in camel case. One that begins with a letter and has a letter after a digit is found straight after other capitals too, so `isAK8sPod` has `K8s`, though `CSS3` doesn't have `S3`.
 
+An ending after an apostrophe joins its acronym, so `iOS'ta` is `iosta`. If the digit rule or a change of script would cut the joined word, the ending is a word of its own, so `B2B'de` is `b2b_de`.
+
 Under `:with_next`, an acronym's last digit ends its word, so `getEC2ARN` is `get_ec2_arn`. Under `:inside_word`, an acronym may be part of a longer word, as in `get_ec2arn`, or `oauth2url` for `OAuth2URL`.
 
 With no separator, an acronym may still run together with a neighbouring number or single letter. With `S3`, `s3_2` in Pascal case is `S32`, and `a_s3` is `As3`.
@@ -148,7 +150,8 @@ Making a namer always ends and never panics. It's refused in exactly the five ca
 - Which letters are capital or small, which two are cases of one letter, and which dropped characters end a word. The proofs take those from the code, and the tests compare them with Unicode's tables for every character.
 - Where capitals, digits, scripts and acronyms break a word, and that nothing else does. The proofs would allow too few breaks, or too many, such as `username` for `userName` in snake case. Which scripts have no case is compared with Unicode's tables.
 - That with a separator, no digit rule cuts an acronym or parts it from its plural, and that one that the default rule finds is cut by no other. The tests draw both the acronyms and the names.
-- That an accent mark on a letter outside an acronym, or an ending after an apostrophe, moves no word break. The tests draw the names and the marks.
+- That an ending after an apostrophe cuts no acronym. The tests draw both the acronyms and the endings.
+- That an accent mark on a letter outside an acronym, or an ending on a word that isn't one, moves no word break. The tests draw the names and the marks.
 - That an acronym is found and does get its spelling. The proofs would allow it to be written as an ordinary word.
 - That time grows in step with a name's length. The proofs count the splits, and no other work.
 - Which identifier an unpinned entry gets, by steps 2 to 4. The proofs would allow a needless filler, or too large a number. The tests compare drawn batches and settings with a separate model.
@@ -157,7 +160,7 @@ Making a namer always ends and never panics. It's refused in exactly the five ca
 - That a batch of 100,000 entries gets its identifiers in seconds.
 - Which error a refusal has, the wording of the messages, and what the six built-in styles are.
 
-Splitting and converting are also compared with a separate model in tests/. Without acronyms, that includes some Greek and Cyrillic letters, accent marks and apostrophes.
+Splitting and converting are also compared with a separate model in tests/. That includes apostrophes, and without acronyms, some Greek and Cyrillic letters and accent marks.
 
 ## Speed
 A typical name takes about 15 microseconds, and twice that in a batch. Time grows in step with a name's length, in every style. Identifiers for 100,000 short names take about a second, even if all are blank. For 100,000 names of 75 bytes that all need shortening and a number, they take about six.

@@ -184,10 +184,14 @@ fn Acronyms.make_words(
 
     // Digits have no capital to mark a break, and the digit rule may not make one: enable2FA.
     if not letters[start].starts_word and not is_digit(letters[start]) { continue }
-    join(chunks, edit letters, Span { start, end })
+    span = Span { start, end }
+    join(chunks, edit letters, span)
     letters[start].starts_word = true
-    if end < letters.size { letters[end].starts_word = true }
-    spans.push(Span { start, end })
+    if end < letters.size and (ends[end] is not none or ends_word(chunks, span, digits)) {
+      letters[end].starts_word = true
+    }
+
+    spans.push(span)
     next = end
   }
 
@@ -206,10 +210,24 @@ fn mend(chunks: [Letter], edit letters: [Letter], span: Span, digits: DigitRule)
   if not is_cut and not words.is_cut_in_any_case(chunks[start..end], digits) { return }
   join(chunks, edit letters, span)
   if start > 0 and kind_before(letters, start) is not :digit { letters[start].starts_word = true }
-  if end == letters.size or is_digit(letters[end]) { return }
-  if kind_before(letters, end) is not :digit or digits.breaks_before {
-    letters[end].starts_word = true
-  }
+  if end < letters.size and ends_word(chunks, span, digits) { letters[end].starts_word = true }
+}
+
+// Whether a word has to end with this acronym. An ending may join it, and so may whatever a digit
+// links to it, but not if the joined word would be cut once it's written: B2B'de can't be b2bde.
+fn ends_word(chunks: [Letter], span: Span, digits: DigitRule) -> Bool {
+  require span.start < span.end < chunks.size
+
+  is_at_digit = kind_before(chunks, span.end) is :digit or is_digit(chunks[span.end])
+  may_go_on = if is_at_digit { not digits.breaks_before } else { starts_ending(chunks, span.end) }
+  not may_go_on or words.is_cut_in_any_case(chunks[span.start..span.end], digits)
+}
+
+// A mark after an apostrophe is still on the letter before.
+fn starts_ending(chunks: [Letter], at: Size) -> Bool {
+  require at < chunks.size
+
+  chunks[at].follows_apostrophe and not is_mark(chunks[at].char)
 }
 
 fn join(chunks: [Letter], edit letters: [Letter], span: Span) {
@@ -221,8 +239,8 @@ fn join(chunks: [Letter], edit letters: [Letter], span: Span) {
 }
 
 // Returns, for each position, the end of the longest acronym that can start there. One counts only
-// if it's followed by a word break or by another that counts, so that ID isn't found in IDEA. This
-// also adds the break before one that stands out from the capitals before it.
+// if it's followed by a word break, an ending or another that counts, so that ID isn't found in
+// IDEA. This also adds the break before one that stands out from the capitals before it.
 fn Acronyms.find_ends(
   self,
   chunks: [Letter],
@@ -252,7 +270,7 @@ fn Acronyms.find_ends(
       end = if form.must_end_word(digits) {
         end_of_plural(chunks, letters, at + 1)
       } else {
-        end_of_acronym(letters, ends, at + 1, digits)
+        end_of_acronym(chunks, letters, ends, at + 1, digits)
       }
 
       if end is none { continue }
@@ -267,13 +285,20 @@ fn Acronyms.find_ends(
 }
 
 // Returns where an acronym's word ends, after any version, or none if it can't end there.
-fn end_of_acronym(letters: [Letter], ends: [Size?], after: Size, digits: DigitRule) -> Size? {
-  require 0 < after <= letters.size and ends.size == letters.size
+fn end_of_acronym(
+  chunks: [Letter],
+  letters: [Letter],
+  ends: [Size?],
+  after: Size,
+  digits: DigitRule,
+) -> Size? {
+  require 0 < after <= letters.size and ends.size == letters.size and chunks.size == letters.size
 
   // Digits that begin another acronym aren't a version of this one, as in ID2FA.
   is_followed = after < letters.size and ends[after] is not none
   end = if is_followed { after } else { after_version(letters, after) }
   if end == letters.size or letters[end].starts_word or ends[end] is not none { return end }
+  if starts_ending(chunks, end) { return end }
 
   // Digits that are the acronym's own can't go with the next word, as in EC2ARN.
   if digits.breaks_before and follows_number(letters, end) { end } else { none }
@@ -285,11 +310,15 @@ fn follows_number(letters: [Letter], at: Size) -> Bool {
   kind_before(letters, at) is :digit and kind_of(letters[at].char) is not :digit | :mark
 }
 
-// An s makes a plural only if it ends its word and no digit follows, so EC2S3 is EC2 and S3.
+// An s makes a plural only if it ends its word, apart from any ending, and no digit follows. So
+// EC2S3 is EC2 and S3.
 fn end_of_plural(chunks: [Letter], letters: [Letter], after: Size) -> Size? {
   require after <= letters.size and letters.size == chunks.size
 
-  if after == letters.size or chunks[after].starts_word { return after }
+  if after == letters.size or chunks[after].starts_word or starts_ending(chunks, after) {
+    return after
+  }
+
   if letters[after].starts_word and not is_digit(letters[after]) { after } else { none }
 }
 

@@ -16,8 +16,10 @@ fn forms(acronym: Str) -> List<Text> {
 
 // The plurals of acronyms with digits are kept apart, since they have to end a word.
 // `after_capitals` has those of either kind that are found straight after other capitals too.
+// `endings` has how many bytes are left of the name's part after each of its apostrophes.
 data Forms {
   digits: DigitRule,
+  endings: List<Int> = [],
   plain: List<Text> = [],
   plurals: List<Text> = [],
   after_capitals: List<Text> = [],
@@ -70,8 +72,9 @@ fn leading_acronyms(words: [Text], all_forms: Forms) -> List<(Text, Text)> {
 
   plurals = all_forms.plurals.filter(
     form => text.strip_prefix(form) is some(rest)
-      and (rest_of_word(words, form.size) == "" or stands_out(words, form.size, all_forms))
-      and model.leading_digits(rest) == ""
+      and (all_forms.endings.has(rest.size)
+        or ((rest_of_word(words, form.size) == "" or stands_out(words, form.size, all_forms))
+          and model.leading_digits(rest) == ""))
   )
   plain + plurals.map(form => (form, form))
 }
@@ -95,19 +98,23 @@ fn is_end_of_number(text: Str, cut: Int) -> Bool {
   model.leading_digits(text[cut..]) == "" and ends_in_digit(text[..cut])
 }
 
-// An acronym ends at a word break, or at its last digit if that would go with the next word, or
-// else where more of them lead up to such a place. Each of those begins with a capital or a number.
+// An acronym ends at a word break or an ending, or at its last digit if that would go with the next
+// word, or else where more of them lead up to such a place. Each of those begins with a capital or
+// a number.
 fn can_end_at(words: [Text], size: Int, all_forms: Forms) -> Bool {
   var cuts: List<Int> = [size], tried = 0
   while tried < cuts.size {
     cut = cuts[tried]
     tried += 1
     rest = rest_of_word(words, cut)
-    if rest.is_empty() { return true }
+    if rest.is_empty() or all_forms.endings.has(words.join("").size - cut) { return true }
     if all_forms.digits is :with_next and is_end_of_number(words.join(""), cut) { return true }
     if not (model.starts_with_capital(rest) or is_start_of_number(words.join(""), cut)) { continue }
     for (bare, versioned) in leading_acronyms(after(words, cut), all_forms) {
-      cuts.push_unique(cut + bare.size)
+      if bare == versioned or not has_ending(words, cut + bare.size, all_forms) {
+        cuts.push_unique(cut + bare.size)
+      }
+
       cuts.push_unique(cut + versioned.size)
     }
   }
@@ -115,13 +122,18 @@ fn can_end_at(words: [Text], size: Int, all_forms: Forms) -> Bool {
   false
 }
 
-// An acronym takes its version only if those digits don't begin another.
+// An acronym takes its version only if those digits don't begin another. They're a version even
+// after an apostrophe.
 fn longest_acronym(words: [Text], all_forms: Forms) -> Text? {
-  found = leading_acronyms(words, all_forms).filter_map(((bare, versioned)) => {
-    [bare, versioned].first_where(it => can_end_at(words, it.size, all_forms)).map(it => "{it}")
-  })
+  for (bare, versioned) in leading_acronyms(words, all_forms).sorted_by(found => -found.0.size) {
+    if not has_ending(words, bare.size, all_forms) and can_end_at(words, bare.size, all_forms) {
+      return bare
+    }
 
-  found.max_by(it => it.size).map(it => "{it}")
+    if can_end_at(words, versioned.size, all_forms) { return versioned }
+  }
+
+  none
 }
 
 // An ordinary word stops short where one of its numbers begins an acronym, or one stands out.
@@ -142,23 +154,44 @@ fn ordinary_word(words: [Text], all_forms: Forms) -> Text {
 // Where a part's words start, and where each of its acronyms starts and ends, without any version.
 data Reading { starts: Set<Int> = Set(), acronyms: List<(Int, Int)> = [] }
 
+fn endings_of(part: Str) -> List<Int> {
+  pieces = part.replace("’", "'").split('\'').map(piece => piece.size)
+  List.filled_by(pieces.size - 1, at => pieces[at + 1..].sum())
+}
+
 fn reading_of(part: Str, known: [Text], digits: DigitRule) -> Reading {
-  all_forms = forms_of_all(known, digits)
+  all_forms = Forms { ..forms_of_all(known, digits), endings: endings_of(part) }
   var reading = Reading {}, rest = model.words(part, digits), start = 0
   while not rest.is_empty() {
-    acronym = longest_acronym(rest, all_forms)
-    word = acronym else ordinary_word(rest, all_forms)
     reading.starts.add(start)
-    if acronym is not none {
+    acronym = longest_acronym(rest, all_forms)
+    var size = (acronym else ordinary_word(rest, all_forms)).size
+    if acronym is some(word) {
       bare = if all_forms.plain.has(word) { word[..] } else { model.without_version(word) }
       reading.acronyms.push((start, start + bare.size))
+      if has_ending(rest, size, all_forms) {
+        if stands_alone(word, digits) { reading.starts.add(start + size) }
+        size += ordinary_word(after(rest, size), all_forms).size
+      }
     }
 
-    start += word.size
-    rest = after(rest, word.size)
+    start += size
+    rest = after(rest, size)
   }
 
   reading
+}
+
+// Whether a word goes on after an apostrophe at `cut`, with something other than an acronym.
+fn has_ending(words: [Text], cut: Int, all_forms: Forms) -> Bool {
+  text = words.join("")
+  if rest_of_word(words, cut) == "" or not all_forms.endings.has(text.size - cut) { return false }
+  not (model.starts_with_capital(text[cut..]) or is_start_of_number(text, cut))
+    or longest_acronym(after(words, cut), all_forms) is none
+}
+
+fn stands_alone(acronym: Str, digits: DigitRule) -> Bool {
+  is_fragile(acronym, digits) or (digits is :with_next | :own_word and ends_in_digit(acronym))
 }
 
 fn is_fragile(acronym: Str, digits: DigitRule) -> Bool {
@@ -168,9 +201,13 @@ fn is_fragile(acronym: Str, digits: DigitRule) -> Bool {
 // An acronym that the default rule finds is put back together if this rule cuts it.
 fn words_of_part(part: Str, known: [Text], digits: DigitRule) -> List<Text> {
   text = model.words(part, digits).join("")
-  reading = reading_of(part, known, digits)
-  var starts = copy reading.starts
-  usual = if digits is :with_previous { reading } else { reading_of(part, known, :with_previous) }
+  var starts = reading_of(part, known, digits).starts
+  usual = if digits is :with_previous {
+    Reading {}
+  } else {
+    reading_of(part, known, :with_previous)
+  }
+
   for (start, end) in usual.acronyms {
     if not starts.any(at => start < at < end) and not is_fragile(text[start..end], digits) {
       continue
@@ -178,8 +215,13 @@ fn words_of_part(part: Str, known: [Text], digits: DigitRule) -> List<Text> {
 
     starts.retain(at => not (start < at < end))
     if not ends_in_digit(text[..start]) { starts.add(start) }
-    if model.leading_digits(text[end..]) != "" { continue }
-    if digits is :with_next or not ends_in_digit(text[..end]) { starts.add(end) }
+    may_go_on = if ends_in_digit(text[..end]) or model.leading_digits(text[end..]) != "" {
+      digits is :inside_word
+    } else {
+      endings_of(part).has(text.size - end)
+    }
+
+    if not may_go_on or is_fragile(text[start..end], digits) { starts.add(end) }
   }
 
   starts.add(text.size)

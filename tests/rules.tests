@@ -6,20 +6,21 @@ import ./acronym_model
 import ./model { is_word_char, letters_of }
 
 // Names are built from a few pieces, so that single letters and acronyms often touch.
-table Piece | spelling: Str {
-  a         | "a"
-  b         | "b"
-  big_a     | "A"
-  big_b     | "B"
-  big_ab    | "AB"
-  word      | "Bas"
-  s         | "s"
-  big_s     | "S"
-  one       | "1"
-  gap       | "_"
-  dot       | "."
-  caseless  | "名"
-  sign      | "²"
+table Piece  | spelling: Str {
+  a          | "a"
+  b          | "b"
+  big_a      | "A"
+  big_b      | "B"
+  big_ab     | "AB"
+  word       | "Bas"
+  s          | "s"
+  big_s      | "S"
+  one        | "1"
+  gap        | "_"
+  dot        | "."
+  apostrophe | "'"
+  caseless   | "名"
+  sign       | "²"
 }
 
 // These are kept apart from the pieces above, which would otherwise seldom make an acronym.
@@ -204,6 +205,16 @@ test "every short name with plurals converts as the model says" {
   start = each("A1", "a1", "SA1", "A1SA1")
   for rest in names_up_to(3, "AsS1_") {
     expect_acronym_model(start + rest, main_styles, known, digits)
+  }
+}
+
+test "every short ending after an acronym converts as the model says" {
+  set_time_limit(120s)
+  known: List<Text> = ["bA", "AB", "A1", "B1b", "1B"]
+  digits = each(DigitRule.all)
+  start = each("bA", "ABBA", "A1", "A1s", "B1b", "1B", "a1bA")
+  for rest in names_up_to(2, "aAbBs1'") {
+    expect_acronym_model("{start}'{rest}", main_styles, known, digits)
   }
 }
 
