@@ -288,6 +288,18 @@ test "another acronym after an apostrophe is no ending, and nor is a mark" {
   expect Converter(snake, ["B2B"]).words("B2B'\u{301}") == ["B2", "B\u{301}"]
 }
 
+test "an acronym's plural holds together with a first capital too" {
+  listed: List<Text> = ["eSIM", "iPhone"]
+  expect snake_all(["listESIMs", "myIPhones", "IPhonesSold"], listed)
+    == ["list_esims", "my_iphones", "iphones_sold"]
+  expect Converter(camel, listed).convert("myIPhones") == "myIphones"
+}
+
+test "the plural of an acronym in two scripts holds together" {
+  expect Converter(snake, ["顧客ID"]).convert("顧客IDs") == "顧客ids"
+  expect Converter(upper_snake, ["顧客ID"]).convert("顧客IDs") == "顧客IDS"
+}
+
 const numbered: [Text] = ["EC2", "MP3", "S3"]
 
 test "the plural of an acronym with a digit is one word, under every digit rule" {
