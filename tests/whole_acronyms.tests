@@ -11,6 +11,7 @@ table Glyph | spelling: Str {
   s         | "s"
   big_s     | "S"
   two       | "2"
+  caseless  | "名"
 }
 
 type Glyphs = List<Glyph> where it.size <= 3
@@ -158,4 +159,14 @@ test "nothing after an apostrophe cuts the acronym before it" (
   name = "{mention.word()}'{ending.spelling()}"
   expect is_whole(converter.words(name), 0, mention.word().char_count())
   expect is_written_whole(converter, name, known, 0, mention.word().char_count())
+}
+
+test "a plural's s never cuts its acronym" (mention: Mention, digits: DigitRule) {
+  converter = Converter(style_of(each(Capitalization.all)), [mention.shape.spelling()], digits)
+  word = mention.word()
+  before = if model.starts_with_capital(word) { each("my", "my ") } else { "my " }
+  name = "{before}{word}s{each("Sold", " sold")}"
+  expect converter.words(name)[..2] == ["my", "{word}s"].map(it => "{it}")
+  written = converter.convert(name).split('_').map(it => "{it}")
+  expect is_whole(written, 2, 2 + word.char_count())
 }
