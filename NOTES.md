@@ -1,7 +1,9 @@
 # Notes
 
 ## Open questions
-None.
+Rule 1 can clash with rules 15 and 16, in two rare cases. We keep rule 1, and `words` still has the acronym whole. Is that what you want?
+- A change of case can make the same letters read as another listed acronym, which then takes the first one's place. With `iOS`, `IO` and `SS` listed, `iOS's` in upper snake case is `IO_SS`.
+- A name that's still changing after it's been rewritten twice is settled without its acronyms, and a change of script then cuts one. With `2FA` and `顧客ID` listed under `:inside_word`, it takes five `2fas` in a row to turn `顧客ID` into `顧客_id`.
 
 ## What must always hold
 1. Converting a name a second time changes nothing.
@@ -19,7 +21,7 @@ None.
 13. An entry whose identifier would fit anyway gets the same one as it does with no limit.
 14. Shortening keeps my name's numbers wherever losing other words, in README.md's order, makes room for them.
 15. A listed acronym that the default digit rule finds in my name is cut by no other digit rule.
-16. An ending after an apostrophe doesn't cut a listed acronym that stands as a word, whether it's spelled as listed or with a first capital.
+16. Neither an ending after an apostrophe nor a plural's `s` cuts a listed acronym that stands as a word, whether it's spelled as listed or with a first capital.
 
 ## Other rules
 - A style that only loses word breaks, such as `flatcase`, is stable and so is accepted.
@@ -38,14 +40,14 @@ None.
 - Under every digit rule, a capital straight before a small letter starts a word, so `10Items` is two.
 - An acronym is letters and digits only, and two spellings of the same one are refused.
 - An acronym holds together whatever the digit rule says, but never across punctuation.
-- Where the digit rule joins digits to an acronym's front, they share its word, as in `v_2oauth` or `v2oauth` for `v2OAuth`. If the rule would have cut the acronym, it's parted from any letters beside it, so `v2XMLEC2` under `:with_next` is `v_2xml_ec2`.
+- Where the digit rule joins digits to an acronym's front, they share its word, as in `v_2oauth` or `v2oauth` for `v2OAuth`. If the rule would have cut the acronym, it's parted from any letters beside it, so `v2XMLEC2` under `:with_next` is `v_2xml_ec2`. One in two scripts is always a word of its own.
 - An acronym that begins with a letter and has a letter after a digit is found straight after other capitals too, if it's written with a first capital, and so is its plural. So `AWSK8s` is `AWS` and `K8s`, and `WEB2B` is `WE` and `B2B`. An acronym that began earlier comes first.
 - A name whose words still run together after it's been rewritten twice is settled as if no acronyms were listed. They get their spelling afterward, if that reads back.
 - An acronym is recognized as it was listed, in lower case, in capitals or capitalized, and as listed but with a first capital, as in `EBay`. If it has a digit, so is whatever further changes of case make of it, such as `I2B` for `İ2B`. Apart from those such as `K8s`, one is parted from its neighbour at a capital only if the whole run is acronyms, so `ID` isn't found in `IDEA`.
 - An acronym that begins with a digit is found at the start of any number, under every digit rule, so `enable2FA` is `enable` and `2FA`, but `room12FA` has no acronym.
 - A word that's wholly made of acronyms is parted once it's in capitals: with `XML` and `HTTP`, `xmlhttp` in upper snake case is `XML_HTTP`.
 - An acronym's ending is whatever follows the apostrophe in the same word, in either case, so `iOS'TA` is `iosta`. It isn't one if it's a version or another acronym that begins with a capital or a digit, so `iOS'XML` is `ios_xml`. A plural takes an ending too, as in `ec2s_de`. The joined word is written as an ordinary one, such as `Oauthd`.
-- A plural such as `IDs` is read as one word. It's written as an ordinary one, `Ids`, unless `IDs` is listed too.
+- A plural such as `IDs` is read as one word, if its acronym is as listed or has a first capital, as in `ESIMs`. One in two scripts, such as `顧客IDs`, may be in any of an acronym's cases. It's written as an ordinary word, `Ids`, unless `IDs` is listed too.
 - If an acronym has a digit anywhere in it, its plural is any of its forms and an `s`, or is all in capitals: `EC2s`, `ec2s`, `Ec2s`, `EC2S`, `b2bs`. The `s` has to end the word, with no digit straight after it, so `EC2S3` is `EC2` and `S3`. Under `:inside_word`, which cuts nothing, digits may follow the listed spelling's plural, so `IPv6s2` is one word.
 - An acronym keeps its spelling before digits in the same word, as in `OAuth2`, unless they begin another, as in `OAuth2FA`. If one of those digits has a mark, the word is spelled as an ordinary one.
 - With no separator, a capitalized acronym always begins with a capital, as in `myIOSApp`.

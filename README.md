@@ -150,7 +150,7 @@ Making a namer always ends and never panics. It's refused in exactly the five ca
 - Which letters are capital or small, which two are cases of one letter, and which dropped characters end a word. The proofs take those from the code, and the tests compare them with Unicode's tables for every character.
 - Where capitals, digits, scripts and acronyms break a word, and that nothing else does. The proofs would allow too few breaks, or too many, such as `username` for `userName` in snake case. Which scripts have no case is compared with Unicode's tables.
 - That with a separator, no digit rule cuts an acronym or parts it from its plural, and that one that the default rule finds is cut by no other. The tests draw both the acronyms and the names.
-- That an ending after an apostrophe cuts no acronym. The tests draw both the acronyms and the endings.
+- That neither an ending after an apostrophe nor a plural's `s` cuts an acronym. The tests draw both the acronyms and the endings.
 - That an accent mark on a letter outside an acronym, or an ending on a word that isn't one, moves no word break. The tests draw the names and the marks.
 - That an acronym is found and does get its spelling. The proofs would allow it to be written as an ordinary word.
 - That time grows in step with a name's length. The proofs count the splits, and no other work.

@@ -89,7 +89,7 @@ fn Acronyms.add(edit self, text: Str) fails AcronymError {
 // A plural that's listed too is an acronym like any other, whichever of the two came first.
 fn add_forms(edit forms: Map<List<Char>, Form>, spelling: [Char]) {
   if not spelling.any(char => kind_of(char) is :digit) {
-    for form in forms_of(spelling) + [spelling + ['s']] { forms[form] = :plain }
+    for form in forms_of(spelling) + plurals_of(spelling) { forms[form] = :plain }
     return
   }
 
@@ -116,6 +116,17 @@ fn forms_of(spelling: [Char]) -> List<List<Char>> {
     spelling.map(to_upper),
   ]
 }
+
+// For an acronym with no digit, such as iOS, these are iOSs and IOSs. Nothing cuts a plural in any
+// other case, unless the acronym is in two scripts.
+fn plurals_of(spelling: [Char]) -> List<List<Char>> {
+  plural = spelling + ['s']
+  if is_in_two_scripts(words.split_at_punctuation(spelling)) { return forms_of(plural) }
+  [copy plural, with_first_capital(plural)]
+}
+
+// Whether a script with no case meets one with case.
+fn is_in_two_scripts(acronym: [Letter]) -> Bool { words.is_cut_in_any_case(acronym, :inside_word) }
 
 // Adds each way in which a style could write one of these as an ordinary word.
 fn with_recasings(forms: Set<List<Char>>) -> Set<List<Char>> {
@@ -199,7 +210,8 @@ fn Acronyms.make_words(
 }
 
 // Joins an acronym that was cut, or would be once it's written, and parts it from the letters
-// beside it. Whether it's parted from a digit is still up to the digit rule.
+// beside it. Whether it's parted from a digit is still up to the digit rule, unless it's in two
+// scripts.
 fn mend(chunks: [Letter], edit letters: [Letter], span: Span, digits: DigitRule) {
   proved require keeps_breaks(letters, chunks) and span.is_within(chunks)
   claim keeps_breaks(letters, chunks) and differ_only_in_breaks(letters, old letters)
@@ -209,7 +221,11 @@ fn mend(chunks: [Letter], edit letters: [Letter], span: Span, digits: DigitRule)
   is_cut = letters[start + 1..end].any(letter => letter.starts_word)
   if not is_cut and not words.is_cut_in_any_case(chunks[start..end], digits) { return }
   join(chunks, edit letters, span)
-  if start > 0 and kind_before(letters, start) is not :digit { letters[start].starts_word = true }
+  if start > 0
+      and (kind_before(chunks, start) is not :digit or is_in_two_scripts(chunks[start..end])) {
+    letters[start].starts_word = true
+  }
+
   if end < letters.size and ends_word(chunks, span, digits) { letters[end].starts_word = true }
 }
 

@@ -43,7 +43,7 @@ fn forms(acronym: Text) -> Set<Text> {
 }
 
 test "an acronym has just the forms that NOTES.md lists" {
-  expect forms("iOS") == Set<Text>.of(["iOS", "IOS", "ios", "Ios", "iOSs"])
+  expect forms("iOS") == Set<Text>.of(["iOS", "IOS", "ios", "Ios", "iOSs", "IOSs"])
   expect forms("EC2") == Set<Text>.of(["EC2", "ec2", "Ec2", "EC2s", "ec2s", "Ec2s", "EC2S"])
   expect read("ǄIXML", ["ǅi", "XML"]) == "ǄI XML"
 }

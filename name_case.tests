@@ -300,6 +300,20 @@ test "the plural of an acronym in two scripts holds together" {
   expect Converter(upper_snake, ["顧客ID"]).convert("顧客IDs") == "顧客IDS"
 }
 
+test "an acronym in two scripts doesn't lose its first letter to a plural before it" {
+  expect snake_all(["v2IPv6Sサイズ"], ["IPv6", "Sサイズ"], :inside_word) == ["v2ipv6_sサイズ"]
+}
+
+test "only a name that's settled without its acronyms has one cut at a change of script" {
+  converter = Converter(snake, ["2FA", "顧客ID"], :inside_word)
+  expect converter.convert("2fas".repeat(4) + "_顧客ID") == "2fas_2fas_2fas_2fas_顧客id"
+  expect converter.convert("2fas".repeat(5) + "_顧客ID") == "2fas_2fas_2fas_2fas_2fas_顧客_id"
+}
+
+test "a change of case can make an acronym's letters read as others" {
+  expect Converter(upper_snake, ["iOS", "IO", "SS"]).convert("iOS's") == "IO_SS"
+}
+
 const numbered: [Text] = ["EC2", "MP3", "S3"]
 
 test "the plural of an acronym with a digit is one word, under every digit rule" {

@@ -31,7 +31,11 @@ fn forms_of_all(known: [Text], digits: DigitRule) -> Forms {
     has_digit = acronym.chars.any(model.is_digit)
     all.plain += forms(acronym)
     if not has_digit or digits is :inside_word { all.plain.push("{acronym}s") }
-    if not has_digit { continue }
+    if not has_digit {
+      all.plain.push(model.with_first_capital("{acronym}s"))
+      if is_fragile(acronym, digits) { all.plain += forms("{acronym}s") }
+      continue
+    }
 
     plurals = forms(acronym).map(form => "{form}s") + [model.recase("{acronym}s", :upper)]
     all.plurals += plurals
@@ -214,7 +218,10 @@ fn words_of_part(part: Str, known: [Text], digits: DigitRule) -> List<Text> {
     }
 
     starts.retain(at => not (start < at < end))
-    if not ends_in_digit(text[..start]) { starts.add(start) }
+    if not ends_in_digit(text[..start]) or is_fragile(text[start..end], :inside_word) {
+      starts.add(start)
+    }
+
     may_go_on = if ends_in_digit(text[..end]) or model.leading_digits(text[end..]) != "" {
       digits is :inside_word
     } else {
