@@ -164,6 +164,14 @@ test "a sign, or a letter with no partner, makes no break" {
   expect convert("ᾳδω_aǃb_ℵa_Ⅷa_名ﬁ_名²a", snake) == "ᾳδω_aǃb_ℵa_Ⅷa_名ﬁ_名²a"
 }
 
+test "the micro sign has no case, but the Greek letter mu does" {
+  expect convert("Dose (\u{b5}g)", title) == "Dose \u{b5}g"
+  expect convert("Dose (\u{b5}g)", camel) == "dose\u{b5}g"
+  expect convert("Dose (\u{b5}g)", upper_snake) == "DOSE_\u{b5}G"
+  expect convert("Volume (\u{b5}L)", snake) == "volume_\u{b5}l"
+  expect convert("Dose (\u{3bc}g)", title) == "Dose \u{39c}g"
+}
+
 test "an acronym may mix cases and have digits" {
   expect convert_known("my_ios_oauth2_key", title) == "My iOS OAuth2 Key"
   expect convert_known("my_ios_oauth2_key", camel) == "myIOSOAuth2Key"
