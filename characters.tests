@@ -67,6 +67,16 @@ test "a change of case never makes a different letter" {
   }
 }
 
+// A letter of another script could look like anything.
+test "a change of case never takes a character into another script" {
+  set_time_limit(120s)
+  for char in every_char() {
+    for recased in [to_upper(char), to_capital(char), to_lower(char)] {
+      expect (char, unicode.script(recased)) == (char, unicode.script(char))
+    }
+  }
+}
+
 test "every letter that Unicode pairs with one of the other case has case" {
   set_time_limit(120s)
   for char in every_char() {
