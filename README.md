@@ -42,7 +42,7 @@ The built-in styles are `camel`, `pascal`, `snake`, `upper_snake`, `kebab` and `
 - **A capital** starts a word after a small letter or before one, as in `userName` and `HTTPServer`. A small letter that follows across an apostrophe doesn't count, so `CEO's` is one word. A plural with no apostrophe, such as `SKUs`, needs its acronym listed, since it can't be told from `XMLIs`.
 - **A script with no case,** such as Chinese, Japanese, Korean, Thai or Arabic, is parted from a letter with case on either side, so `顧客ID` and `Tシャツ` are two words each. Signs such as `²`, `º` and the `ʻ` of `Hawaiʻi` make no break, and nor do letters with no partner, such as `ﬁ`.
 - **An accent** that's written as a separate mark is kept, and breaks are found by the letter that it's on, so `caféID` is two words either way. Text isn't normalized, so names that look alike but are encoded differently don't collide, and can get identifiers that look alike.
-- **Case** is changed one letter at a time, in any alphabet, and `ß` pairs with `ẞ`. A letter with no one-letter partner stays as it is.
+- **Case** is changed one letter at a time, in any alphabet, and `ß` pairs with `ẞ`. A letter with no one-letter partner stays as it is. So does the micro sign, U+00B5, which is a sign like `º`: `Dose (µg)` in title case is `Dose µg`. But the Greek letter mu, U+03BC, has case, so micrograms that are written with it get a capital that looks like the `M` of `Mg`.
 - **Words that run together** are taken as they read. In camel case, `get_a_thing` is `getAThing`, but `point_x_y` settles as `pointXy`. Numbers run together too where there's no separator, so `Dose 1.5 mg` is `dose15Mg`.
 
 | `digits` | `sha256sum` in snake case |

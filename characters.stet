@@ -3,7 +3,7 @@
 import unicode
 
 // A `caseless` letter is of a script that has no case, such as Chinese. A `sign` is any other
-// letter or numeral with no case, such as º, ² or ﬁ. A `mark`, such as an accent, belongs to the
+// letter or numeral with no case, such as º, µ, ² or ﬁ. A `mark`, such as an accent, belongs to the
 // character before it. A `silent` character is dropped without ending the word, and `punctuation`
 // ends it.
 pub type Kind = capital | small | caseless | sign | mark | digit | silent | punctuation
@@ -129,9 +129,14 @@ table is_shared_by_caseless_scripts(char: Char) -> Bool {
   else                    => false
 }
 
-// The usual SS would turn one letter into two, and so change the word.
 fn capital_of(char: Char) -> Char {
-  if char == 'ß' { 'ẞ' } else { unicode.upper_char(char) }
+  match char {
+    // The usual SS would turn one letter into two, and so change the word.
+    'ß' => 'ẞ'
+    // The micro sign's usual capital is Greek, and makes micrograms look like milligrams.
+    '\u{b5}' => char
+    else => unicode.upper_char(char)
+  }
 }
 
 // These are apostrophes, and invisible characters such as a soft hyphen or a byte order mark.

@@ -6,7 +6,7 @@ test "each character has its kind" {
   expect all_are("AZÉЖΣİẞǅ", :capital)
   expect all_are("azéжσςıß", :small)
   expect all_are("名אक한ー々〇", :caseless)
-  expect all_are("ﬁŉ²ºʻⅧᾳᾼ", :sign)
+  expect all_are("ﬁŉ²º\u{b5}ʻⅧᾳᾼ", :sign)
   expect all_are("\u{301}\u{345}\u{93f}\u{3099}", :mark)
   expect all_are("09٣", :digit)
   expect all_are("'’\u{ad}\u{feff}\u{fe0f}\u{3164}", :silent)
@@ -77,9 +77,10 @@ test "a change of case never takes a character into another script" {
   }
 }
 
-test "every letter that Unicode pairs with one of the other case has case" {
+test "every letter that Unicode pairs with one of the other case has case, but the micro sign" {
   set_time_limit(120s)
   for char in every_char() {
+    if char == '\u{b5}' { continue }
     (upper, lower) = (unicode.upper_char(char), unicode.lower_char(char))
     if unicode.category(char) is :lowercase_letter
         and unicode.category(upper) is :uppercase_letter {
