@@ -40,7 +40,7 @@ Rule 1 can clash with rules 15 and 16, in two rare cases. We keep rule 1, and `w
 - Under every digit rule, a capital straight before a small letter starts a word, so `10Items` is two.
 - An acronym is letters and digits only, and two spellings of the same one are refused.
 - An acronym holds together whatever the digit rule says, but never across punctuation.
-- Where the digit rule joins digits to an acronym's front, they share its word, as in `v_2oauth` or `v2oauth` for `v2OAuth`. If the rule would have cut the acronym, it's parted from any letters beside it, so `v2XMLEC2` under `:with_next` is `v_2xml_ec2`. One in two scripts is always a word of its own.
+- Where the digit rule joins digits to an acronym's front, they share its word, as in `v_2oauth` or `v2oauth` for `v2OAuth`. If the rule would have cut the acronym, it's parted from any letters beside it, so `v2XMLEC2` under `:with_next` is `v_2xml_ec2`. One in two scripts is parted from digits too.
 - An acronym that begins with a letter and has a letter after a digit is found straight after other capitals too, if it's written with a first capital, and so is its plural. So `AWSK8s` is `AWS` and `K8s`, and `WEB2B` is `WE` and `B2B`. An acronym that began earlier comes first.
 - A name whose words still run together after it's been rewritten twice is settled as if no acronyms were listed. They get their spelling afterward, if that reads back.
 - An acronym is recognized as it was listed, in lower case, in capitals or capitalized, and as listed but with a first capital, as in `EBay`. If it has a digit, so is whatever further changes of case make of it, such as `I2B` for `İ2B`. Apart from those such as `K8s`, one is parted from its neighbour at a capital only if the whole run is acronyms, so `ID` isn't found in `IDEA`.

@@ -163,7 +163,7 @@ pub fn Acronyms.split(self, name: [Char], digits: DigitRule) -> List<Letter> {
   chunks = words.split_at_punctuation(name)
   var letters = words.split_chunks(chunks, digits)
   _ = @make_words(chunks, edit letters, digits)
-  if digits.breaks_after or @forms.is_empty() or not chunks.any(is_digit) { return letters }
+  if digits.breaks_after or @forms.is_empty() or not runs_on_after_number(chunks) { return letters }
 
   // Digits that join what follows can hide an acronym on either side, as in v2OAuth and OAuth2URL.
   // As words of their own they hide none, and none is taken for a version.
@@ -173,6 +173,14 @@ pub fn Acronyms.split(self, name: [Char], digits: DigitRule) -> List<Letter> {
   }
 
   letters
+}
+
+fn runs_on_after_number(chunks: [Letter]) -> Bool {
+  for at in 1..chunks.size {
+    if not chunks[at].starts_word and follows_number(chunks, at) { return true }
+  }
+
+  false
 }
 
 // Makes a word of each acronym that's found, and returns where they are.
@@ -323,7 +331,11 @@ fn end_of_acronym(
 fn follows_number(letters: [Letter], at: Size) -> Bool {
   require 0 < at < letters.size
 
-  kind_before(letters, at) is :digit and kind_of(letters[at].char) is not :digit | :mark
+  // Marks are ruled out first, since looking back from each of a long run would take quadratic
+  // time.
+  not is_mark(letters[at].char)
+    and not is_digit(letters[at])
+    and is_digit(letters[words.letter_before(letters, at)])
 }
 
 // An s makes a plural only if it ends its word, apart from any ending, and no digit follows. So
@@ -379,7 +391,7 @@ fn after_version(letters: [Letter], acronym_end: Size) -> Size {
   letters.size
 }
 
-fn is_digit(letter: Letter) -> Bool { kind_of(letter.char) is :digit }
+fn is_digit(letter: Letter) -> Bool { characters.is_digit(letter.char) }
 
 // Gives each letter its case in a style, with a capitalized acronym spelled as the user spelled it.
 pub fn Acronyms.recase(self, letters: [Letter], style: Style) -> List<Letter> {

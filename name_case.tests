@@ -459,6 +459,11 @@ test "a very long name settles" {
   expect convert_known("XMLHTTP".repeat(5_000), kebab) + "-" == "xml-http-".repeat(5_000)
 }
 
+test "a long run of marks doesn't stall any digit rule" {
+  name = "a1" + "\u{301}".repeat(100_000)
+  expect Converter(snake, known, each(DigitRule.all)).words("{name}_b").last() == "b"
+}
+
 test "a first word in capitals takes in a long chain of words without stalling" {
   style = Style { separator: "", first: :upper, later: :capitalized }
   expect convert("a" + "_b²c".repeat(30_000) + "_end", style) == "A" + "B²C".repeat(30_000) + "End"
