@@ -46,8 +46,9 @@ Rule 1 can clash with rules 15 and 16, in two rare cases. We keep rule 1, and `w
 - An acronym is recognized as it was listed, in lower case, in capitals or capitalized, and as listed but with a first capital, as in `EBay`. If it has a digit, so is whatever further changes of case make of it, such as `I2B` for `İ2B`. Apart from those such as `K8s`, one is parted from its neighbour at a capital only if the whole run is acronyms, so `ID` isn't found in `IDEA`.
 - An acronym that begins with a digit is found at the start of any number, under every digit rule, so `enable2FA` is `enable` and `2FA`, but `room12FA` has no acronym.
 - A word that's wholly made of acronyms is parted once it's in capitals: with `XML` and `HTTP`, `xmlhttp` in upper snake case is `XML_HTTP`.
+- Only `'` and `’` are apostrophes. An acronym is found across one, so `I'd` can be `ID`, but a small letter and an apostrophe hide one that begins with a small letter, as in `l'iPhone`.
 - An acronym's ending is whatever follows the apostrophe in the same word, in either case, so `iOS'TA` is `iosta`. It isn't one if it's a version or another acronym that begins with a capital or a digit, so `iOS'XML` is `ios_xml`. A plural takes an ending too, as in `ec2s_de`. The joined word is written as an ordinary one, such as `Oauthd`.
-- A plural such as `IDs` is read as one word, if its acronym is as listed or has a first capital, as in `ESIMs`. One in two scripts, such as `顧客IDs`, may be in any of an acronym's cases. It's written as an ordinary word, `Ids`, unless `IDs` is listed too.
+- A plural such as `IDs` is read as one word, if its acronym is as listed or has a first capital, as in `ESIMs`. One in two scripts, such as `顧客IDs`, may be in any of an acronym's cases. It's written as an ordinary word, `Ids`, unless `IDs` is listed too. So if `GPS` is listed, `GPs` gets that spelling.
 - If an acronym has a digit anywhere in it, its plural is any of its forms and an `s`, or is all in capitals: `EC2s`, `ec2s`, `Ec2s`, `EC2S`, `b2bs`. The `s` has to end the word, with no digit straight after it, so `EC2S3` is `EC2` and `S3`. Under `:inside_word`, which cuts nothing, digits may follow the listed spelling's plural, so `IPv6s2` is one word.
 - An acronym keeps its spelling before digits in the same word, as in `OAuth2`, unless they begin another, as in `OAuth2FA`. If one of those digits has a mark, the word is spelled as an ordinary one.
 - With no separator, a capitalized acronym always begins with a capital, as in `myIOSApp`.
@@ -59,6 +60,7 @@ Rule 1 can clash with rules 15 and 16, in two rare cases. We keep rule 1, and `w
 - If several settings are bad, the error names the filler, or else the first pin that's unusable or repeats an identifier, or else the limit, or else the first pin that's too long.
 - Where several identifiers shorten to one free spelling, the first in the usual order of serving keeps it.
 - A shortened identifier that doesn't convert to itself is converted, and loses more if that makes it too long. So `Http…XUrl` becomes `HTTP…X` once `Url` is gone.
+- A first word loses one character at a time, even where several make one letter, as in Korean that's written in separate letters.
 - For shortening, a digit may be of any script, but a sign such as `²` isn't one. Two numbers run together only where there's no separator, and of several words between them, the first stays.
 - A last word isn't kept to part a name's number from one that's added after shortening, since the filler does that.
 - A number that's written in letters has `a` to `j` for its digits. If acronyms would part those letters so that they don't fit, Hebrew ones are used, which nothing parts.

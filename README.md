@@ -163,4 +163,4 @@ Making a namer always ends and never panics. It's refused in exactly the five ca
 Splitting and converting are also compared with a separate model in tests/. That includes apostrophes, and without acronyms, some Greek and Cyrillic letters and accent marks.
 
 ## Speed
-A typical name takes about 15 microseconds, and twice that in a batch. Time grows in step with a name's length, in every style. Identifiers for 100,000 short names take about a second, even if all are blank. For 100,000 names of 75 bytes that all need shortening and a number, they take about six.
+A typical name takes about 15 microseconds, and twice that in a batch. With acronyms under `:with_next` or `:inside_word`, a name that has a letter straight after a digit takes up to twice as long. Time grows in step with a name's length, in every style. Identifiers for 100,000 short names take about a second, even if all are blank. For 100,000 names of 75 bytes that all need shortening and a number, they take about six.

@@ -322,6 +322,12 @@ test "a change of case can make an acronym's letters read as others" {
   expect Converter(upper_snake, ["iOS", "IO", "SS"]).convert("iOS's") == "IO_SS"
 }
 
+test "an acronym is read across an apostrophe, and a plural can be spelled as another acronym" {
+  converter = Converter(title, ["ID", "GP", "GPS", "iPhone"])
+  expect converter.convert("I'd") == "ID" and converter.convert("GPs") == "GPS"
+  expect converter.convert("l'iPhone") == "Li Phone"
+}
+
 const numbered: [Text] = ["EC2", "MP3", "S3"]
 
 test "the plural of an acronym with a digit is one word, under every digit rule" {

@@ -158,6 +158,16 @@ test "numbers are lost from the end, once the other words are gone" {
     == ["sales_2019_2020_2021_2022_2023"]
 }
 
+test "a name whose numbers are early, or that has none, loses words from its end" {
+  names: List<Text> = [
+    "Requested Delivery Date of Item",
+    "Requested Delivery Date of Order",
+    "2024 Sales in the Northern Region",
+  ]
+  expect Namer(Converter(snake), limit: 30).identifiers(names)
+    == ["requested_delivery_date_of", "requested_delivery_date_of_2", "field_2024_sales_in_the"]
+}
+
 test "a word stays if its loss would run two numbers together" {
   namer = Namer(Converter(camel, digits: :own_word), limit: 30)
   expect namer.identifiers(["Total net sales revenue week 1 morning 2"])
