@@ -400,7 +400,6 @@ pub fn Acronyms.recase(self, letters: [Letter], style: Style) -> List<Letter> {
   claim @are_in_style(result, style)
 
   var recased = style.recase(letters)
-  proof plain_words_are_in_style(self, recased, style)
   for start, letter in letters {
     invariant are_same_letters(recased, letters) and have_same_breaks(recased, letters)
     invariant @are_in_style(recased, style)

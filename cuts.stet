@@ -68,10 +68,7 @@ pub fn Cuts.write(self, at: Size) -> Text {
   claim result.chars.remaining().first() == @spelling.chars.remaining().first()
 
   cut = @cuts[at]
-  (head, tail) = (part_of(@spelling, 0, cut.head), part_of(@core, cut.from, cut.to))
-  proof utf8_chars_cut(@spelling, cut.head)
-  proof utf8_chars_join(head, tail)
-  head + tail
+  part_of(@spelling, 0, cut.head) + part_of(@core, cut.from, cut.to)
 }
 
 fn part_of(text: Str, from: Int, to: Int) -> Str {

@@ -317,7 +317,6 @@ fn Namer.give_number_after(self, edit register: Register, request: Request, last
     number += 1
     spelling = @chooser.numbered(request.choice.spelling, number)
     if register.give(request.entry, spelling, @chooser) { return number }
-    prove @chooser.number_in(@chooser.key(spelling), request.choice.spelling) == number
     proof fewer_are_left(
       (old register).taken.keys(),
       @chooser.key(spelling),

@@ -2,11 +2,6 @@
 
 part of acronyms
 
-proof fn plain_words_are_in_style(acronyms: Acronyms, letters: [Letter], style: Style) {
-  require style.suits(letters)
-  claim acronyms.are_in_style(letters, style)
-}
-
 proof fn spelling_a_word_keeps_style(
   acronyms: Acronyms,
   before: [Letter],
