@@ -120,7 +120,11 @@ pub fn Chooser.shortened(self, identifier: Str, limit: Int) -> Text {
   panic("a single letter fits any limit")
 }
 
-pub fn Chooser.cuts(self, spelling: Str, limit: Int) -> Cuts { Cuts(spelling, @converter, limit) }
+pub fn Chooser.cuts(self, spelling: Str, limit: Int) -> Cuts {
+  proved require @is_usable_unless_reserved(spelling)
+
+  Cuts(spelling, @converter, limit)
+}
 
 // Writes a number as one word of letters, which needs no separator. Acronyms can part a word in
 // capitals, but nothing parts one in a script with no case, such as Hebrew.

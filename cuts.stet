@@ -14,6 +14,7 @@ pub type Cuts { pub readonly spelling: Str, core: Text, cuts: List<Cut> }
 type Cut { head: Size, from: Size = 0, to: Size = 0 }
   claim @head > 0
 
+// The spelling has to be one that the converter wrote, and to begin with a letter.
 pub fn Cuts.new(spelling: Str, converter: Converter, limit: Int) -> Cuts {
   claim result.spelling == spelling
 
