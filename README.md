@@ -128,7 +128,7 @@ These hold for every name, every accepted style, any acronyms and any digit rule
 - If the style has a separator, there's one wherever the name had punctuation between two letters or digits.
 - However long a name is, `convert` splits it or its drafts at most 16 times.
 - `words` returns exactly the name's letters and digits, in order and in their own case, and no word is empty.
-- `collisions` has one group for each spelling that two or more different names share, with exactly those names. The names in a group are sorted, and the groups are sorted by their first names. The report is the same in whatever order the names are given.
+- `collisions` has one group for each spelling that two or more different names share, with exactly those names. The names in a group are sorted by their bytes, and the groups are sorted by their first names. The report is the same in whatever order the names are given.
 - `convert_all` fails with that report if it isn't empty, and otherwise returns each name's conversion.
 
 **Identifiers**

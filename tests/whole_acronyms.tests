@@ -111,7 +111,8 @@ fn acronyms_among(words: [Text], known: [Text]) -> List<(Int, Int)> {
 }
 
 // Each rewriting parts just the last of several plurals that run on into digits. The name may then
-// be settled without its acronyms, where a change of script can cut one. See NOTES.md.
+// be settled without its acronyms, where a change of script can cut one. That's the second
+// exception to rule 7 in NOTES.md.
 fn may_not_settle(name: Str, digits: DigitRule) -> Bool {
   digits is :inside_word and model.recase(name, :upper).count("S2") >= 2
 }
