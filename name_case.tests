@@ -34,6 +34,8 @@ test "letters beyond basic Latin change case" {
   expect convert("οδός_πόλης", title) == "Οδός Πόλης"
 }
 
+test "a letter's case doesn't depend on its neighbours" { expect convert("ΟΔΟΣ", snake) == "οδοσ" }
+
 test "a letter that's half capital is a whole one in capitals" {
   expect convert("ǅep_ǈubav", upper_snake) == "ǄEP_ǇUBAV"
   expect convert("ǅep_ǈubav", title) == "ǅep ǈubav"
@@ -66,6 +68,8 @@ test "a mark stays with the digit that it's on" {
   expect Converter(snake, ["2FA"]).convert("x1\u{305}2FA") == "x1\u{305}2_fa"
 }
 
+test "a mark that encloses is punctuation" { expect convert("a\u{20e3}b", snake) == "a_b" }
+
 test "a mark after punctuation is on no letter" {
   expect convert("a_\u{301}B", snake) == "a_\u{301}b"
   expect convert("a1_\u{301}b", camel) == "a1\u{301}B"
@@ -87,6 +91,12 @@ test "a possessive in capitals is one word" {
   expect Converter(snake, listed).convert(name) == "ceos_name"
   expect Converter(snake, listed).words(name) == ["CEOs", "Name"]
   expect convert("ABD'nin", snake) == "abdnin"
+}
+
+test "a character that only looks like an apostrophe is punctuation, or else a sign" {
+  expect convert("CEO\u{2018}s Name", snake) == "ceo_s_name"
+  expect convert("CEO\u{b4}s Name", snake) == "ceo_s_name"
+  expect convert("CEO\u{2bc}s Name", snake) == "ceo\u{2bc}s_name"
 }
 
 test "a capital beside an apostrophe still starts a word for any other reason" {
@@ -284,6 +294,14 @@ test "an ending after an apostrophe joins the acronym before it" {
   expect snake_all(["2FA'de", "v2iOS'ta"], with_endings, :with_next) == ["2fade", "v_2iosta"]
 }
 
+test "an acronym that an ending has joined is written as an ordinary word" {
+  expect Converter(title, ["OAuth"]).convert("OAuth'd users") == "Oauthd Users"
+}
+
+test "digits after an apostrophe are a version" {
+  expect Converter(snake, ["iOS"]).convert("iOS'14 beta") == "ios14_beta"
+}
+
 test "an ending is a word of its own if the digit rule would cut the joined word" {
   digits = each(DigitRule.with_previous, :with_next, :own_word)
   expect snake_all(["B2B'de", "EC2'de", "EC2s'de"], with_endings, digits)
@@ -379,6 +397,14 @@ test "an acronym with a letter after a digit is found straight after other capit
   expect Converter(snake, listed).convert("AWSK8sCluster") == "aws_k8s_cluster"
   expect Converter(snake, listed).convert("AWSB2Bs") == "aws_b2bs"
   expect Converter(snake, ["EC2", "K8s"]).convert("EC2SK8s") == "ec2s_k8s"
+}
+
+test "an acronym with a letter after a digit is found even if that cuts a word in capitals" {
+  expect Converter(snake, ["B2B", "OAuth"]).convert("WEB2B") == "we_b2b"
+}
+
+test "an acronym isn't recognized with just its first letter lowered" {
+  expect Converter(snake, ["B2B", "OAuth"]).convert("oAuthToken") == "o_auth_token"
 }
 
 test "no other acronym is found after capitals, and nor is its plural" {

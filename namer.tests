@@ -11,6 +11,13 @@ test "a name that's reserved, or doesn't begin with a letter, gains the filler" 
     == ["UserID", "Class", "Field2024Sales", "Field", "Field2FAEnabled"]
 }
 
+test "the filler is joined as it was given, and not as it converts alone" {
+  converter = Converter(camel)
+  expect Namer(converter, reserved: ["class"], filler: "a b c").identifiers(["class"])
+    == ["classAbc"]
+  expect converter.convert("a b c") == "aBc" and converter.convert("class aBc") == "classABc"
+}
+
 test "any of Unicode's letters may begin an identifier, but no numeral or mark" {
   namer = Namer(Converter(snake))
   expect namer.identifiers(["名", "ʻa", "º", "Ж"]) == ["名", "ʻa", "º", "ж"]
@@ -55,6 +62,11 @@ test "with no separator, the filler parts a last digit from the number" {
     == ["id2", "id", "line1", "line1Field2"]
   expect namer.identifiers(["a٣", "a٣", "m²", "m²"]) == ["a٣", "a٣Field2", "m²", "m²2"]
   expect Namer(Converter(snake)).identifiers(["line1", "Line1"]) == ["line1", "line1_2"]
+}
+
+test "a last digit with a mark on it brings no filler" {
+  name = "a1\u{305}"
+  expect Namer(Converter(camel)).identifiers([name, name]) == ["a1\u{305}", "a1\u{305}2"]
 }
 
 test "a number runs into a filler that ends in a digit" {
@@ -182,6 +194,25 @@ test "a pin is refused if its identifier is longer than the limit, but its name 
 
   wide = pin("a", "ж".repeat(16))
   expect Namer(Converter(snake), pins: [wide], limit: 31) fails NamerError.pin_too_long(wide, 31)
+}
+
+test "a bad filler is named before an unusable pin, and that before a limit that's too small" {
+  converter = Converter(snake)
+  (unusable, long) = (pin("a", "userName"), pin("a", "x".repeat(31)))
+  expect Namer(converter, filler: "9x", pins: [unusable], limit: 29) fails NamerError.bad_filler(
+    "9x"
+  )
+  expect Namer(converter, pins: [unusable], limit: 29) fails NamerError.unusable_pin(unusable)
+  expect Namer(converter, pins: [long], limit: 29) fails NamerError.limit_too_small(29)
+}
+
+test "pins with the same identifier are named before the first pin that's too long" {
+  converter = Converter(snake)
+  (long, longer) = (pin("a", "x".repeat(31)), pin("b", "y".repeat(32)))
+  (one, other) = (pin("b", "y"), pin("c", "y"))
+  repeating = [long, one, other]
+  expect Namer(converter, pins: repeating, limit: 30) fails NamerError.same_identifier(one, other)
+  expect Namer(converter, pins: [long, longer], limit: 30) fails NamerError.pin_too_long(long, 30)
 }
 
 test "a refusal for the limit names the culprit" {

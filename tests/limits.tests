@@ -1,6 +1,7 @@
 // Examples of a limit on identifiers, through the package's public interface.
 
 import name_case { Converter, Namer, Pin, Style, camel, pascal, snake }
+import unicode
 
 const box = "Estimated Delivery Date of Box"  // This has 30 bytes.
 
@@ -50,6 +51,11 @@ test "a first word that's too long loses whole characters" {
   ]
   expect Namer(Converter(snake), limit: 32).identifiers(names)
     == ["donaudampfschifffahrtsgesellscha", "今回のご宿泊における"]
+}
+
+test "a first word can lose part of a Korean syllable that's written in separate letters" {
+  expect Namer(Converter(snake), limit: 30).identifiers([unicode.nfd("고객만족도조사결과")])
+    == [unicode.nfd("고객만조")]
 }
 
 test "the filler counts toward the limit" {
