@@ -4,12 +4,13 @@ part proofs/acronyms
 
 import unicode
 import ./characters {
-  is_capital, is_letter_or_digit, is_mark, kind_of, to_capital, to_lower, to_upper, without_case,
+  is_capital, is_digit, is_letter_or_digit, is_mark, kind_of, to_capital, to_lower, to_upper,
+  without_case,
 }
 import ./style { Style }
 import ./words {
-  DigitRule, Letter, are_same_letters, chunks_of, have_same_breaks, is_word_at, keeps_breaks,
-  kind_before,
+  DigitRule, Letter, are_same_letters, chunks_of, end_of_word, follows_digit, have_same_breaks,
+  is_word_at, keeps_breaks, kind_before,
 }
 
 pub type AcronymError = not_a_word(Text) | two_spellings(Text, Text)
@@ -88,7 +89,7 @@ fn Acronyms.add(edit self, text: Str) fails AcronymError {
 
 // A plural that's listed too is an acronym like any other, whichever of the two came first.
 fn add_forms(edit forms: Map<List<Char>, Form>, spelling: [Char]) {
-  if not spelling.any(char => kind_of(char) is :digit) {
+  if not spelling.any(is_digit) {
     for form in forms_of(spelling) + plurals_of(spelling) { forms[form] = :plain }
     return
   }
@@ -202,7 +203,7 @@ fn Acronyms.make_words(
     end = ends[start] else continue
 
     // Digits have no capital to mark a break, and the digit rule may not make one: enable2FA.
-    if not letters[start].starts_word and not is_digit(letters[start]) { continue }
+    if not letters[start].starts_word and not is_digit(letters[start].char) { continue }
     span = Span { start, end }
     join(chunks, edit letters, span)
     letters[start].starts_word = true
@@ -229,8 +230,7 @@ fn mend(chunks: [Letter], edit letters: [Letter], span: Span, digits: DigitRule)
   is_cut = letters[start + 1..end].any(letter => letter.starts_word)
   if not is_cut and not words.is_cut_in_any_case(chunks[start..end], digits) { return }
   join(chunks, edit letters, span)
-  if start > 0
-      and (kind_before(chunks, start) is not :digit or is_in_two_scripts(chunks[start..end])) {
+  if start > 0 and (not follows_digit(chunks, start) or is_in_two_scripts(chunks[start..end])) {
     letters[start].starts_word = true
   }
 
@@ -242,7 +242,7 @@ fn mend(chunks: [Letter], edit letters: [Letter], span: Span, digits: DigitRule)
 fn ends_word(chunks: [Letter], span: Span, digits: DigitRule) -> Bool {
   require span.start < span.end < chunks.size
 
-  is_at_digit = kind_before(chunks, span.end) is :digit or is_digit(chunks[span.end])
+  is_at_digit = follows_digit(chunks, span.end) or is_digit(chunks[span.end].char)
   may_go_on = if is_at_digit { not digits.breaks_before } else { starts_ending(chunks, span.end) }
   not may_go_on or words.is_cut_in_any_case(chunks[span.start..span.end], digits)
 }
@@ -333,9 +333,7 @@ fn follows_number(letters: [Letter], at: Size) -> Bool {
 
   // Marks are ruled out first, since looking back from each of a long run would take quadratic
   // time.
-  not is_mark(letters[at].char)
-    and not is_digit(letters[at])
-    and is_digit(letters[words.letter_before(letters, at)])
+  not is_mark(letters[at].char) and not is_digit(letters[at].char) and follows_digit(letters, at)
 }
 
 // An s makes a plural only if it ends its word, apart from any ending, and no digit follows. So
@@ -347,7 +345,7 @@ fn end_of_plural(chunks: [Letter], letters: [Letter], after: Size) -> Size? {
     return after
   }
 
-  if letters[after].starts_word and not is_digit(letters[after]) { after } else { none }
+  if letters[after].starts_word and not is_digit(letters[after].char) { after } else { none }
 }
 
 // Whether the acronym `letters[start..end]` starts a word after another capital. It takes a letter
@@ -362,7 +360,7 @@ fn stands_out(letters: [Letter], start: Size, end: Size) -> Bool {
   }
 
   acronym = letters[start..end]
-  first_digit = acronym.find_where(is_digit) else return false
+  first_digit = acronym.find_where(letter => is_digit(letter.char)) else return false
   acronym[first_digit..].any(letter => unicode.is_letter(letter.char))
 }
 
@@ -373,7 +371,7 @@ fn can_start_acronym(letters: [Letter], at: Size, digits: DigitRule) -> Bool {
 
   if at == 0 or letters[at].starts_word or is_capital(letters[at].char) { return true }
   if digits.breaks_before and follows_number(letters, at) { return true }
-  is_digit(letters[at]) and kind_before(letters, at) is not :digit
+  is_digit(letters[at].char) and not follows_digit(letters, at)
 }
 
 // Skips the digits that the digit rule attaches to an acronym, such as the 2 of OAuth2. One that
@@ -382,16 +380,14 @@ fn after_version(letters: [Letter], acronym_end: Size) -> Size {
   require 0 < acronym_end <= letters.size
   claim acronym_end <= result <= letters.size and has_no_break(letters, acronym_end, result)
 
-  if is_digit(letters[acronym_end - 1]) { return acronym_end }
+  if is_digit(letters[acronym_end - 1].char) { return acronym_end }
   for at in acronym_end..letters.size {
     is_marking_digit = at > acronym_end and is_mark(letters[at].char)
-    if letters[at].starts_word or not (is_digit(letters[at]) or is_marking_digit) { return at }
+    if letters[at].starts_word or not (is_digit(letters[at].char) or is_marking_digit) { return at }
   }
 
   letters.size
 }
-
-fn is_digit(letter: Letter) -> Bool { characters.is_digit(letter.char) }
 
 // Gives each letter its case in a style, with a capitalized acronym spelled as the user spelled it.
 pub fn Acronyms.recase(self, letters: [Letter], style: Style) -> List<Letter> {
@@ -411,24 +407,15 @@ pub fn Acronyms.recase(self, letters: [Letter], style: Style) -> List<Letter> {
     spelling = @spelling_of(letters[start..end]) else continue
     spec before = recased
     write_spelling(edit recased, start, spelling, style)
-    prove every at in start + spelling.size..end { is_digit(letters[at]) and is_digit(recased[at]) }
+    prove every at in start + spelling.size..end {
+      is_digit(letters[at].char) and is_digit(recased[at].char)
+    }
+
     prove is_spelled_at(recased, start, end, spelling, style)
     proof spelling_a_word_keeps_style(self, before, recased, start, end, style)
   }
 
   recased
-}
-
-fn end_of_word(letters: [Letter], start: Size) -> Size {
-  require start < letters.size
-  claim start < result <= letters.size
-  claim if letters[start].starts_word { is_word_at(letters, start, result) }
-
-  for at in start + 1..letters.size {
-    if letters[at].starts_word { return at }
-  }
-
-  letters.size
 }
 
 fn write_spelling(edit letters: [Letter], start: Size, spelling: [Char], style: Style) {
@@ -459,13 +446,13 @@ fn Acronyms.spelling_of(self, word: [Letter]) -> List<Char>? {
 
   claim if result is some(spelling) {
     (any _, known in @spellings { known == spelling })
-      and every at in spelling.size..word.size { is_digit(word[at]) }
+      and every at in spelling.size..word.size { is_digit(word[at].char) }
   }
 
   if @spellings.is_empty() { return none }
   key = word.map(letter => without_case(letter.char))
   if @spellings.get(key) is some(spelling) { return spelling }
-  last_letter = try word.find_last_where(letter => not is_digit(letter))
+  last_letter = try word.find_last_where(letter => not is_digit(letter.char))
   try @spellings.get(key[..=last_letter])
 }
 

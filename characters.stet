@@ -51,6 +51,17 @@ pub fn is_digit(char: Char) -> Bool {
   unicode.category(char) is :decimal_number
 }
 
+// These two differ only if the last digit has a mark on it. Users see that difference: such a digit
+// brings no filler before a number, but shortening still keeps it apart from the next number.
+
+pub fn ends_in_unmarked_digit(text: Str) -> Bool {
+  text.chars.last() is some(last) and is_digit(last)
+}
+
+pub fn ends_in_digit_ignoring_marks(text: Str) -> Bool {
+  text.char_list().last_where(char => not is_mark(char)) is some(last) and is_digit(last)
+}
+
 // This is `unicode.is_letter`, put in a way that lets a proof relate it to `kind_of`.
 pub fn is_letter(char: Char) -> Bool {
   match unicode.category(char) {

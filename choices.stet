@@ -2,7 +2,9 @@
 
 part proofs/choices
 
-import ./characters { essence, is_letter, is_letter_or_digit, kind_of, without_case }
+import ./characters {
+  ends_in_unmarked_digit, essence, is_letter, is_letter_or_digit, kind_of, without_case,
+}
 import ./cuts { Cuts }
 import ./name_case { Converter, conversion_is_bare }
 
@@ -167,7 +169,7 @@ fn Chooser.stem(self, choice: Str) -> Text {
   claim if has_letter_first(choice.chars.remaining()) { has_letter_first(result.chars.remaining()) }
   claim essence(result.chars.remaining()).size == @stem_size(choice)
 
-  if @converter.has_separator() or not ends_in_digit(choice) { return choice }
+  if @converter.has_separator() or not ends_in_unmarked_digit(choice) { return choice }
   spaced(choice, @filler)
 }
 
@@ -196,10 +198,6 @@ pub fn begins_with_letter(spelling: Str) -> Bool {
   claim result == (chars.size > 0 and is_letter(chars[0]))
 
   spelling.chars.first() is some(first) and is_letter(first)
-}
-
-fn ends_in_digit(spelling: Str) -> Bool {
-  spelling.chars.last() is some(last) and kind_of(last) is :digit
 }
 
 // The claims are written in terms of these definitions, which are never compiled.
@@ -257,7 +255,7 @@ spec fn Chooser.stem_size(self, choice: Str) -> Int {
   claim result >= 0
 
   size = essence(choice.chars.remaining()).size
-  if @converter.has_separator() or not ends_in_digit(choice) { return size }
+  if @converter.has_separator() or not ends_in_unmarked_digit(choice) { return size }
   size + essence(@filler.chars.remaining()).size
 }
 

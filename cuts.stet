@@ -3,7 +3,7 @@
 // Its spare words go first, from the last backward, and leave its core. The core then loses words
 // from its end, and at last its first word's characters.
 
-import ./characters { is_digit, is_mark }
+import ./characters { ends_in_digit_ignoring_marks, is_digit }
 import ./name_case { Converter }
 
 // The cuts that fit a limit, shortest first. The whole spelling counts as one. Each is written out
@@ -51,16 +51,12 @@ fn is_spare(words: [Text], at: Size, converter: Converter) -> Bool {
   require 0 < at < words.size
 
   if has_digit(words[at]) { return false }
-  if converter.has_separator() or not ends_in_number(words[at - 1]) { return true }
+  if converter.has_separator() or not ends_in_digit_ignoring_marks(words[at - 1]) { return true }
   next = words[at..].first_where(word => has_digit(word)) else return true
   not has_digit(next.first_chars(1))
 }
 
 fn has_digit(word: Str) -> Bool { word.chars.any(is_digit) }
-
-fn ends_in_number(word: Str) -> Bool {
-  word.char_list().last_where(char => not is_mark(char)) is some(last) and is_digit(last)
-}
 
 pub fn Cuts.count(self) -> Size { @cuts.size }
 

@@ -3,7 +3,7 @@
 import ./characters {
   is_half_capital, is_letter_or_digit, is_mark, kind_of, to_capital, to_lower, to_upper,
 }
-import ./words { Letter, chunks_of, first_word_size, is_in_first_word, keeps_breaks }
+import ./words { Letter, chunks_of, end_of_word, is_in_first_word, keeps_breaks }
 
 pub type Capitalization = lower | upper | capitalized
 
@@ -43,7 +43,7 @@ internal fn Style.recase(self, letters: [Letter]) -> List<Letter> {
   claim @is_recased(result, letters)
   claim @suits(result)
 
-  second_word = first_word_size(letters)
+  second_word = end_of_word(letters, 0)
   List.filled_by(letters.size, at => {
     capitalization = if at < second_word { @first } else { @later }
     capitalization.apply(letters[at])

@@ -1,6 +1,6 @@
 // Splits a name into words by its punctuation, its capitals, its digits and its scripts.
 
-import ./characters { Kind, is_apostrophe, is_capital, is_mark, kind_of, without_case }
+import ./characters { Kind, is_apostrophe, is_capital, is_digit, is_mark, kind_of, without_case }
 import ./proofs/marks { splitting_gives_form }
 
 // A name is held as one flat list of these. Digits and marks count as letters here.
@@ -123,6 +123,13 @@ pub fn kind_before(letters: [Letter], at: Size) -> Kind {
   kind_of(letters[letter_before(letters, at)].char)
 }
 
+// Whether the letter before a position is a digit, with or without marks on it.
+pub fn follows_digit(letters: [Letter], at: Size) -> Bool {
+  require 0 < at <= letters.size
+
+  is_digit(letters[letter_before(letters, at)].char)
+}
+
 pub fn letter_before(letters: [Letter], at: Size) -> Size {
   require 0 < at <= letters.size
   claim result < at and not is_attached(letters, result)
@@ -155,11 +162,19 @@ pub fn is_attached(letters: [Letter], at: Size) -> Bool {
   at > 0 and not letters[at].starts_word and is_mark(letters[at].char)
 }
 
-pub fn first_word_size(letters: [Letter]) -> Size {
-  claim result <= letters.size
-  claim every at in 0..letters.size { (at < result) == is_in_first_word(letters, at) }
+// Returns where the word that begins at `start` ends.
+pub fn end_of_word(letters: [Letter], start: Size) -> Size {
+  require start <= letters.size
+  claim result <= letters.size and (start < result or start == letters.size)
+  claim if start < letters.size and letters[start].starts_word {
+    is_word_at(letters, start, result)
+  }
 
-  for at in 1..letters.size {
+  claim if start == 0 {
+    every at in 0..letters.size { (at < result) == is_in_first_word(letters, at) }
+  }
+
+  for at in start + 1..letters.size {
     if letters[at].starts_word { return at }
   }
 
