@@ -3,6 +3,7 @@
 part proofs/acronyms
 
 import unicode
+import ./acronyms/forms { Form, Forms }
 import ./characters {
   is_capital, is_digit, is_letter_or_digit, is_mark, kind_of, to_capital, to_lower, to_upper,
   without_case,
@@ -24,23 +25,10 @@ AcronymError is Shown {
   }
 }
 
-// The digit rule could cut the plural of an acronym with a digit, so that's recognized in every
-// case. It's EC2s as it was listed, and ec2s, Ec2s or EC2S once it's been recased.
-type Form = plain | listed_plural | recased_plural
-
-// Where digits never make a break, nothing can cut EC2s, so digits may follow it as they do IDs.
-table Form.must_end_word(self, digits: DigitRule) -> Bool {
-  :plain         | _            => false
-  :listed_plural | :inside_word => false
-  _              | _            => true
-}
-
 pub type Acronyms {
   // The user's spelling of each acronym, by its letters without their case.
   spellings: Map<List<Char>, List<Char>> = Map(),
-  // Every way of writing an acronym that's recognized in a name.
-  forms: Map<List<Char>, Form> = Map(),
-  longest_form: Size = 0,
+  forms: Forms = Forms(),
 }
   claim every key, spelling in @spellings {
     is_one_word(spelling) and key == spelling.map(without_case)
@@ -83,70 +71,7 @@ fn Acronyms.add(edit self, text: Str) fails AcronymError {
   }
 
   @spellings[key] = spelling
-  @longest_form = max(@longest_form, spelling.size + 1)
-  add_forms(edit @forms, spelling)
-}
-
-// A plural that's listed too is an acronym like any other, whichever of the two came first.
-fn add_forms(edit forms: Map<List<Char>, Form>, spelling: [Char]) {
-  if not spelling.any(is_digit) {
-    for form in forms_of(spelling) + plurals_of(spelling) { forms[form] = :plain }
-    return
-  }
-
-  _ = forms.get_or_insert(spelling + ['s'], :listed_plural)
-
-  // The digit rule would cut any form that's missing. Some letters take two changes of case to
-  // settle, as İ becomes i and then I.
-  for form in with_recasings(with_recasings(Set.of(forms_of(spelling)))) {
-    forms[form] = :plain
-    _ = forms.get_or_insert(form + ['s'], :recased_plural)
-    _ = forms.get_or_insert(form.map(to_upper) + ['S'], :recased_plural)
-  }
-}
-
-// For iOS, these are iOS, IOS, ios and Ios. Any other mix of cases is taken to be several words,
-// so that aId isn't mistaken for AID.
-fn forms_of(spelling: [Char]) -> List<List<Char>> {
-  lower = spelling.map(to_lower)
-  [
-    copy spelling,
-    with_first_capital(spelling),
-    lower,
-    with_first_capital(lower),
-    spelling.map(to_upper),
-  ]
-}
-
-// For an acronym with no digit, such as iOS, these are iOSs and IOSs. Nothing cuts a plural in any
-// other case, unless the acronym is in two scripts.
-fn plurals_of(spelling: [Char]) -> List<List<Char>> {
-  plural = spelling + ['s']
-  if is_in_two_scripts(words.split_at_punctuation(spelling)) { return forms_of(plural) }
-  [copy plural, with_first_capital(plural)]
-}
-
-// Whether a script with no case meets one with case.
-fn is_in_two_scripts(acronym: [Letter]) -> Bool { words.is_cut_in_any_case(acronym, :inside_word) }
-
-// Adds each way in which a style could write one of these as an ordinary word.
-fn with_recasings(forms: Set<List<Char>>) -> Set<List<Char>> {
-  var all = copy forms
-  for form in forms {
-    all.add(form.map(to_lower))
-    all.add(form.map(to_upper))
-    all.add(capitalized(form))
-  }
-
-  all
-}
-
-fn capitalized(word: [Char]) -> List<Char> {
-  List.filled_by(word.size, at => if at == 0 { to_capital(word[at]) } else { to_lower(word[at]) })
-}
-
-fn with_first_capital(word: [Char]) -> List<Char> {
-  List.filled_by(word.size, at => if at == 0 { to_capital(word[at]) } else { word[at] })
+  @forms.add(spelling)
 }
 
 // Where an acronym's word is in a name's letters.
@@ -230,7 +155,8 @@ fn mend(chunks: [Letter], edit letters: [Letter], span: Span, digits: DigitRule)
   is_cut = letters[start + 1..end].any(letter => letter.starts_word)
   if not is_cut and not words.is_cut_in_any_case(chunks[start..end], digits) { return }
   join(chunks, edit letters, span)
-  if start > 0 and (not follows_digit(chunks, start) or is_in_two_scripts(chunks[start..end])) {
+  if start > 0
+      and (not follows_digit(chunks, start) or words.is_in_two_scripts(chunks[start..end])) {
     letters[start].starts_word = true
   }
 
@@ -285,13 +211,13 @@ fn Acronyms.find_ends(
     if not can_start_acronym(letters, start, digits) { continue }
 
     chars.clear()
-    for at in start..min(start + @longest_form, letters.size) {
+    for at in start..min(start + @forms.longest, letters.size) {
       invariant has_no_break(chunks, start + 1, at)
 
       if at > start and chunks[at].starts_word { break }
       chars.push(letters[at].char)
       form = @forms.get(chars) else continue
-      end = if form.must_end_word(digits) {
+      end = if must_end_word(form, chars.any(is_digit), digits) {
         end_of_plural(chunks, letters, at + 1)
       } else {
         end_of_acronym(chunks, letters, ends, at + 1, digits)
@@ -299,13 +225,23 @@ fn Acronyms.find_ends(
 
       if end is none { continue }
       ends[start] = end
-      if stands_out(letters, start, if form is :plain { at + 1 } else { at }) {
+      if stands_out(letters, start, if form is :singular { at + 1 } else { at }) {
         letters[start].starts_word = true
       }
     }
   }
 
   ends
+}
+
+// An s after an acronym with a digit could begin another word, as in EC2S3, so it makes a plural
+// only if it ends its own. Under :inside_word nothing can cut EC2s, so digits may follow it as they
+// do IDs.
+table must_end_word(form: Form, has_digit: Bool, digits: DigitRule) -> Bool {
+  :singular      | _     | _            => false
+  _              | false | _            => false
+  :listed_plural | true  | :inside_word => false
+  _              | true  | _            => true
 }
 
 // Returns where an acronym's word ends, after any version, or none if it can't end there.

@@ -36,15 +36,6 @@ test "an acronym that begins with a digit takes a whole number, and ends at a wo
 test "an acronym is recognized with a first capital, but not in any other mix of cases" {
   expect read("myEBay", ["eBay"]) == "my EBay"
   expect read("myEBAy", ["eBay"]) == "my EB Ay"
-}
-
-fn forms(acronym: Text) -> Set<Text> {
-  Set.of(Acronyms([acronym]).forms.keys().map(form => Text.from_chars(form)))
-}
-
-test "an acronym has just the forms that NOTES.md lists" {
-  expect forms("iOS") == Set<Text>.of(["iOS", "IOS", "ios", "Ios", "iOSs", "IOSs"])
-  expect forms("EC2") == Set<Text>.of(["EC2", "ec2", "Ec2", "EC2s", "ec2s", "Ec2s", "EC2S"])
   expect read("ǄIXML", ["ǅi", "XML"]) == "ǄI XML"
 }
 

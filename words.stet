@@ -90,6 +90,10 @@ pub fn is_cut_in_any_case(word: [Letter], digits: DigitRule) -> Bool {
   false
 }
 
+// Whether a script with no case meets one with case. Digits make no break under :inside_word, so
+// nothing else can cut a word there.
+pub fn is_in_two_scripts(word: [Letter]) -> Bool { is_cut_in_any_case(word, :inside_word) }
+
 // Whether a word breaks between two kinds of letter, whatever the case of either.
 fn always_breaks(before: Kind, after: Kind, digits: DigitRule) -> Bool {
   digits.breaks_between(before, after)
