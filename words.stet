@@ -134,6 +134,15 @@ pub fn follows_digit(letters: [Letter], at: Size) -> Bool {
   is_digit(letters[letter_before(letters, at)].char)
 }
 
+// Whether this is the first letter after a number.
+pub fn follows_number(letters: [Letter], at: Size) -> Bool {
+  require 0 < at < letters.size
+
+  // Marks are ruled out first, since looking back from each of a long run would take quadratic
+  // time.
+  not is_mark(letters[at].char) and not is_digit(letters[at].char) and follows_digit(letters, at)
+}
+
 pub fn letter_before(letters: [Letter], at: Size) -> Size {
   require 0 < at <= letters.size
   claim result < at and not is_attached(letters, result)
@@ -164,6 +173,14 @@ pub fn is_attached(letters: [Letter], at: Size) -> Bool {
   require at < letters.size
 
   at > 0 and not letters[at].starts_word and is_mark(letters[at].char)
+}
+
+// Whether an ending, such as the de of B2B'de, starts here. A mark after an apostrophe is still on
+// the letter before.
+pub fn starts_ending(chunks: [Letter], at: Size) -> Bool {
+  require at < chunks.size
+
+  chunks[at].follows_apostrophe and not is_mark(chunks[at].char)
 }
 
 // Returns where the word that begins at `start` ends.

@@ -17,40 +17,42 @@ pub fn Forms.new() -> Forms { Forms {} }
 
 pub fn Forms.is_empty(self) -> Bool { @by_chars.is_empty() }
 
-pub fn Forms.get(self, chars: [Char]) -> Form? { try @by_chars.get(chars) }
+// This is asked at most of a name's letters.
+pub inline fn Forms.get(self, chars: [Char]) -> Form? { try @by_chars.get(chars) }
 
 pub fn Forms.add(edit self, spelling: [Char]) {
-  singulars = singulars_of(spelling)
   @put(spelling + ['s'], :listed_plural)
-  for plural in recased_plurals_of(spelling, singulars) { @put(plural, :recased_plural) }
-  for singular in take singulars { @put(singular, :singular) }
+  if spelling.any(is_digit) { @add_with_digit(spelling) } else { @add_without_digit(spelling) }
+}
+
+// The digit rule would cut any form that's missing, so the acronym and its plural have one in every
+// case. Some letters take two changes of case to settle, as İ becomes i and then I.
+fn Forms.add_with_digit(edit self, spelling: [Char]) {
+  for singular in with_recasings(with_recasings(Set.of(usual_cases_of(spelling)))) {
+    @put(singular, :singular)
+    @put(singular + ['s'], :recased_plural)
+    @put(singular.map(to_upper) + ['S'], :recased_plural)
+  }
+}
+
+// Nothing would cut ioss, Ioss or IOSS, so the only recased plural that iOS needs is IOSs. But a
+// change of script would cut a plural in any case.
+fn Forms.add_without_digit(edit self, spelling: [Char]) {
+  for singular in usual_cases_of(spelling) { @put(singular, :singular) }
+
+  plural = spelling + ['s']
+  if words.is_in_two_scripts(words.split_at_punctuation(spelling)) {
+    for recased in usual_cases_of(plural) { @put(recased, :recased_plural) }
+  } else {
+    @put(with_first_capital(plural), :recased_plural)
+  }
 }
 
 // A plural that's listed too is an acronym like any other, whichever of the two came first. One
 // that recasing doesn't change stays the listed plural.
-fn Forms.put(edit self, take chars: List<Char>, form: Form) {
+fn Forms.put(edit self, chars: [Char], form: Form) {
   @longest = max(@longest, chars.size)
   if form is :singular { @by_chars[chars] = form } else { _ = @by_chars.get_or_insert(chars, form) }
-}
-
-fn singulars_of(spelling: [Char]) -> List<List<Char>> {
-  if not spelling.any(is_digit) { return usual_cases_of(spelling) }
-
-  // The digit rule would cut any form that's missing. Some letters take two changes of case to
-  // settle, as İ becomes i and then I.
-  with_recasings(with_recasings(Set.of(usual_cases_of(spelling)))).keys()
-}
-
-// A digit or a change of script would cut a plural in any case, so such an acronym has one in each.
-// For any other, such as iOS, only IOSs needs adding, since nothing cuts ioss, Ioss or IOSS.
-fn recased_plurals_of(spelling: [Char], singulars: [List<Char>]) -> List<List<Char>> {
-  if spelling.any(is_digit) {
-    return singulars.map(form => form + ['s']) + singulars.map(form => form.map(to_upper) + ['S'])
-  }
-
-  plural = spelling + ['s']
-  if words.is_in_two_scripts(words.split_at_punctuation(spelling)) { return usual_cases_of(plural) }
-  [with_first_capital(plural)]
 }
 
 // For iOS, these are iOS, IOS, ios and Ios. Any other mix of cases is taken to be several words,
