@@ -5,11 +5,13 @@ part proofs/choices
 import ./characters {
   ends_in_unmarked_digit, essence, is_letter, is_letter_or_digit, kind_of, without_case,
 }
-import ./cuts { Cuts }
-import ./name_case { Converter, conversion_is_bare }
+import ./name_case { Converter }
+import ./usable {
+  begins_with_letter, converting_keeps_first_letter, first_letter_is_kept, has_letter_first,
+}
 
 pub type Chooser {
-  converter: Converter,
+  pub readonly converter: Converter,
   filler: Text,
   ignore_case: Bool,
   pub readonly reserved_keys: Set<Text>,
@@ -104,30 +106,6 @@ pub fn Chooser.series(self, choice: Str) -> Text {
   @key(@numbered(choice, 2))
 }
 
-// A cut may not convert to itself, as when it loses a word that kept acronyms from their spelling.
-// So it's converted, which can make it longer.
-pub fn Chooser.shortened(self, identifier: Str, limit: Int) -> Text {
-  proved require @is_usable_unless_reserved(identifier)
-  claim result.size <= limit and @is_usable_unless_reserved(result)
-
-  fitting = @cuts(identifier, limit)
-  for at in reverse 0..fitting.count() {
-    cut = fitting.write(at)
-    proof first_letter_is_kept(cut.chars.remaining())
-    proof converting_keeps_first_letter(@converter, cut)
-    spelling = @converter.convert(cut)
-    if spelling.size <= limit { return spelling }
-  }
-
-  panic("a single letter fits any limit")
-}
-
-pub fn Chooser.cuts(self, spelling: Str, limit: Int) -> Cuts {
-  proved require @is_usable_unless_reserved(spelling)
-
-  Cuts(spelling, @converter, limit)
-}
-
 // Writes a number as one word of letters, which needs no separator. Acronyms can part a word in
 // capitals, but nothing parts one in a script with no case, such as Hebrew.
 pub fn Chooser.lettered(self, number: Int, limit: Int) -> Text {
@@ -192,14 +170,6 @@ fn spaced(first: Str, second: Str) -> Text {
   whole
 }
 
-pub fn begins_with_letter(spelling: Str) -> Bool {
-  spec chars = spelling.chars.remaining()
-
-  claim result == (chars.size > 0 and is_letter(chars[0]))
-
-  spelling.chars.first() is some(first) and is_letter(first)
-}
-
 // The claims are written in terms of these definitions, which are never compiled.
 
 pub spec fn Chooser.is_set_to(
@@ -224,24 +194,7 @@ pub spec fn Chooser.allows(self, spelling: Str) -> Bool {
 }
 
 pub spec fn Chooser.is_usable_unless_reserved(self, spelling: Str) -> Bool {
-  has_bare_letter_first(spelling)
-    and has_letter_first(spelling.chars.remaining())
-    and converts_to_itself(@converter, spelling)
-}
-
-// A proof can't assume that there would be memory for a conversion that the code never makes.
-spec fn converts_to_itself(converter: Converter, spelling: Str) -> Bool {
-  if converter.convert(spelling) returns converted { converted == spelling }
-}
-
-// Whether the very first character is a letter, and one that a conversion keeps.
-spec fn has_bare_letter_first(spelling: Str) -> Bool {
-  begins_with_letter(spelling) and is_letter_or_digit(spelling.chars.remaining()[0])
-}
-
-// Whether a name begins with a letter once its punctuation is dropped.
-pub spec fn has_letter_first(name: [Char]) -> Bool {
-  essence(name).size > 0 and is_letter(essence(name)[0])
+  usable.is_usable_unless_reserved(spelling, @converter)
 }
 
 // Reads the number back from a numbered spelling's key, which shows that no two numbers share one.

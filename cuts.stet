@@ -5,17 +5,37 @@
 
 import ./characters { ends_in_digit_ignoring_marks, is_digit }
 import ./name_case { Converter }
+import ./usable {
+  converting_keeps_first_letter, first_letter_is_kept, has_bare_letter_first, has_letter_first,
+  is_usable_unless_reserved,
+}
 
-// The cuts that fit a limit, shortest first. The whole spelling counts as one. Each is written out
-// only when it's asked for, since all of them together grow with the square of the limit.
-pub type Cuts { pub readonly spelling: Str, core: Text, cuts: List<Cut> }
+// Returns the longest cut that still fits once it's converted. A cut may not convert to itself, as
+// when it loses a word that kept acronyms from their spelling, and converting can make it longer.
+pub fn longest_that_fits(identifier: Str, converter: Converter, limit: Int) -> Text {
+  proved require is_usable_unless_reserved(identifier, converter)
+  claim result.size <= limit and is_usable_unless_reserved(result, converter)
+
+  for cut in Cuts(identifier, converter, limit) {
+    proof converting_keeps_first_letter(converter, cut)
+    spelling = converter.convert(cut)
+    if spelling.size <= limit { return spelling }
+  }
+
+  panic("a single letter fits any limit")
+}
+
+// Gives the cuts that fit a limit, longest first. The whole spelling counts as one. Each is written
+// out only when it's reached, since all of them together grow with the square of the limit.
+pub type Cuts { pub readonly spelling: Str, core: Text, shortest_first: List<Cut> }
+  claim has_bare_letter_first(@spelling)
 
 // The spelling's first `head` bytes, and then `core[from..to]`.
 type Cut { head: Size, from: Size = 0, to: Size = 0 }
   claim @head > 0
 
-// The spelling has to be one that the converter wrote, and to begin with a letter.
 pub fn Cuts.new(spelling: Str, converter: Converter, limit: Int) -> Cuts {
+  proved require is_usable_unless_reserved(spelling, converter)
   claim result.spelling == spelling
 
   words = converter.words(spelling)
@@ -42,7 +62,7 @@ pub fn Cuts.new(spelling: Str, converter: Converter, limit: Int) -> Cuts {
 
   for cut in with_spare_words { cuts.push(Cut { ..cut, to: core.size }) }
   cuts.retain(cut => cut.head + cut.to - cut.from <= limit)
-  Cuts { spelling, core, cuts }
+  Cuts { spelling, core, shortest_first: cuts }
 }
 
 // Whether a later word has no digit, and can be lost without running two numbers together. The
@@ -58,14 +78,18 @@ fn is_spare(words: [Text], at: Size, converter: Converter) -> Bool {
 
 fn has_digit(word: Str) -> Bool { word.chars.any(is_digit) }
 
-pub fn Cuts.count(self) -> Size { @cuts.size }
+pub Cuts is Iterator {
+  fn next(edit self) -> Text? {
+    claim if result is some(cut) {
+      cut.chars.remaining().first() == @spelling.chars.remaining().first()
+        and has_letter_first(cut.chars.remaining())
+    }
 
-pub fn Cuts.write(self, at: Size) -> Text {
-  require at < @count()
-  claim result.chars.remaining().first() == @spelling.chars.remaining().first()
-
-  cut = @cuts[at]
-  part_of(@spelling, 0, cut.head) + part_of(@core, cut.from, cut.to)
+    Cut { head, from, to } = try @shortest_first.pop()
+    cut = part_of(@spelling, 0, head) + part_of(@core, from, to)
+    proof first_letter_is_kept(cut.chars.remaining())
+    cut
+  }
 }
 
 fn part_of(text: Str, from: Int, to: Int) -> Str {

@@ -1,8 +1,7 @@
-import ./name_case { Style, camel, snake }
+import ./name_case { Style, camel, pascal, snake }
 
 fn longest_first(spelling: Str, converter: Converter, limit: Int) -> List<Text> {
-  cuts = Cuts(spelling, converter, limit)
-  List.filled_by(cuts.count(), at => cuts.write(at)).reversed()
+  Cuts(spelling, converter, limit).list()
 }
 
 test "a spelling loses whole words with their separators, and then its first word's characters" {
@@ -29,4 +28,16 @@ test "a word between two numbers stays only if nothing else would part them" {
     == ["a1BbCc2Dd", "a1BbCc2", "a1Bb2", "a1Bb", "a1", "a"]
   expect longest_first("a1BbCc2Dd", Converter(camel), 30)
     == ["a1BbCc2Dd", "a1BbCc2", "a1Cc2", "a1", "a"]
+}
+
+test "a cut that doesn't convert to itself is converted" {
+  converter = Converter(pascal, ["HTTP", "URL"])
+  expect longest_that_fits("HttpRequestForwardedByProxyXUrl", converter, 30)
+    == "HTTPRequestForwardedByProxyX"
+}
+
+test "a cut loses more if converting it makes it too long" {
+  // This capital has two bytes, and its small letter has three.
+  acronym = "Ⱥ".repeat(16)
+  expect longest_that_fits(acronym, Converter(pascal, [acronym]), 30) == "Ⱥ" + "ⱥ".repeat(9)
 }

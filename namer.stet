@@ -2,10 +2,10 @@
 
 part shortening, proofs/namer
 
-import ./choices {
-  Choice, Chooser, begins_with_letter, first_letter_is_kept, has_letter_first, number_in_letters,
-}
+import ./choices { Choice, Chooser, number_in_letters }
+import ./cuts { Cuts, longest_that_fits }
 import ./name_case { Converter }
+import ./usable { begins_with_letter, has_letter_first }
 
 const smallest_limit = 30
 

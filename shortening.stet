@@ -78,8 +78,12 @@ fn Namer.take_back_long(
     }
 
     if register.given.get(request.entry) is some(identifier) and identifier.size > limit {
-      choice = Choice { ..request.choice, spelling: @chooser.shortened(identifier, limit) }
-      shortened.push(Request { entry: request.entry, choice })
+      spelling = longest_that_fits(identifier, @chooser.converter, limit)
+      shortened.push(Request {
+        entry: request.entry,
+        choice: Choice { ..request.choice, spelling },
+      })
+
       register.take_back(request.entry, @chooser)
     }
   }
@@ -103,11 +107,8 @@ fn Namer.give_fitting_number(
     identical(register, old register)
   }
 
-  cuts = @chooser.cuts(request.choice.spelling, limit)
   var first = 2
-  for at in reverse 0..cuts.count() {
-    cut = cuts.write(at)
-    proof first_letter_is_kept(cut.chars.remaining())
+  for cut in Cuts(request.choice.spelling, @chooser.converter, limit) {
     if not @chooser.may_have_room(cut, limit) { continue }
 
     edit search =

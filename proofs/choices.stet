@@ -1,39 +1,13 @@
-// Shows that a spelling still begins with a letter after a filler or a number is joined to it, and
-// that the number can be read back.
+// Shows that a spelling keeps its letters when a filler or a number is joined to it, and that the
+// number can be read back.
 
 part of choices
-
-proof fn converting_keeps_first_letter(converter: Converter, name: Str) {
-  spec converted = converter.convert(name)
-
-  claim converts_to_itself(converter, converted)
-  claim essence(converted.chars.remaining()) == essence(name.chars.remaining())
-  claim begins_with_letter(converted) == has_letter_first(name.chars.remaining())
-  claim begins_with_letter(converted) == has_bare_letter_first(converted)
-
-  conversion_is_bare(converter, name)
-  first_letter_is_kept(converted.chars.remaining())
-}
 
 proof fn text_has_its_chars(chars: [Char]) {
   claim Text.from_chars(chars).chars.remaining() == chars
 
   prove Text.from_chars(chars).char_list() == chars
 }
-
-pub proof fn first_letter_is_kept(name: [Char]) {
-  claim if name.is_empty() { not has_letter_first(name) }
-  claim if name.size > 0 and is_letter_or_digit(name[0]) {
-    has_letter_first(name) == is_letter(name[0])
-  }
-
-  if name.size > 0 {
-    prove name == [name[0]] + name[1..]
-    case_keeps_letters(name[0])
-  }
-}
-
-proof fn case_keeps_letters(char: Char) { claim is_letter(without_case(char)) == is_letter(char) }
 
 proof fn spacing_keeps_essence(whole: Str, first: Str, second: Str) {
   require whole.bytes == first.bytes + [' '] + second.bytes
