@@ -1,6 +1,8 @@
-// Gives each entry of a batch a usable identifier of its own.
+// Gives each entry of a batch a usable identifier of its own, in the five steps of README.md. This
+// file gives pins and first choices, numbering.stet gives numbers, and shortening.stet applies the
+// limit. They ask choices.stet and cuts.stet what the spellings are.
 
-part shortening, proofs/namer
+part numbering, shortening, proofs/namer
 
 import ./choices { Choice, Chooser, number_in_letters }
 import ./cuts { Cuts, longest_that_fits }
@@ -280,51 +282,6 @@ fn Namer.give_first_choices(self, edit register: Register, requests: [Request]) 
   }
 
   waiting
-}
-
-fn Namer.give_numbers(self, edit register: Register, waiting: [Request]) {
-  proved require @is_kept_by(register) and every request in waiting { @is_request(request) }
-  claim @is_kept_by(register)
-  claim every entry, _ in old register.given { register.given.has(entry) }
-  claim every request in waiting { register.given.has(request.entry) }
-  claim if waiting.is_empty() { identical(register, old register) }
-
-  // Nothing is freed here, so each search goes on from where the last one in its series stopped.
-  var last_numbers = Map<Text, Int>()
-  for at, request in waiting {
-    invariant @is_kept_by(register) and every _, number in last_numbers { number >= 0 }
-    invariant every other in waiting[..at] { register.given.has(other.entry) }
-
-    edit last = last_numbers.get_or_insert(@chooser.series(request.choice.spelling), 1)
-    last = @give_number_after(edit register, request, last)
-  }
-}
-
-// Returns the number that was given.
-fn Namer.give_number_after(self, edit register: Register, request: Request, last: Int) -> Int {
-  proved require @is_kept_by(register) and @is_request(request) and last >= 0
-  claim terminates
-  claim result > last
-  claim @is_kept_by(register) and register.given.has(request.entry)
-  claim every entry, _ in old register.given { register.given.has(entry) }
-
-  var number = last
-  loop {
-    invariant identical(register, old register) and number >= 0
-    decreases (old register).taken.keys()
-      .count(key => @chooser.number_in(key, request.choice.spelling) > number)
-
-    number += 1
-    spelling = @chooser.numbered(request.choice.spelling, number)
-    if register.give(request.entry, spelling, @chooser) { return number }
-    proof fewer_are_left(
-      (old register).taken.keys(),
-      @chooser.key(spelling),
-      request.choice.spelling,
-      @chooser,
-      number,
-    )
-  }
 }
 
 // Returns false if the spelling is reserved or isn't free.

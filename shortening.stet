@@ -2,12 +2,15 @@
 
 part of namer
 
-// How far the numbers for a cut have been tried. It's over if `number` is too long to fit.
+// Cuts share a search if they compete for the same numbers, leave the same room for one, and begin
+// to count at the same one.
+type SearchKey { series: Text, cut_size: Size, first_number: Int }
+
+// The next number to try after a cut. The search is over if that's too long to fit.
 type Search { number: Int, is_over: Bool = false }
   claim @number >= 0
 
-// Cuts share a search if they have the same series, size and first number.
-type Searches = Map<(Text, Size, Int), Search>
+type Searches = Map<SearchKey, Search>
 
 fn Namer.shorten(self, edit register: Register, requests: [Request], limit: Int) {
   proved require @is_kept_by(register)
@@ -21,11 +24,11 @@ fn Namer.shorten(self, edit register: Register, requests: [Request], limit: Int)
   shortened = @take_back_long(edit register, requests, limit)
   waiting = @give_first_choices(edit register, shortened)
 
-  var searches = Searches(), last_lettered = 1
+  var searches = Searches(), next_lettered = first_number
   for at, request in waiting {
     invariant @is_kept_by(register)
       and register.keeps_short(old register, limit)
-      and last_lettered >= 0
+      and next_lettered >= 0
     invariant every other in shortened {
       register.has_short(other.entry, limit) or waiting.has(other)
     }
@@ -33,7 +36,7 @@ fn Namer.shorten(self, edit register: Register, requests: [Request], limit: Int)
     invariant every other in waiting[..at] { register.has_short(other.entry, limit) }
 
     if not @give_fitting_number(edit register, edit searches, request, limit) {
-      last_lettered = @give_letters_after(edit register, request, last_lettered, limit)
+      _ = register.give_number(request.entry, :in_letters(limit), edit next_lettered, @chooser)
     }
   }
 }
@@ -107,73 +110,25 @@ fn Namer.give_fitting_number(
     identical(register, old register)
   }
 
-  var first = 2
+  var number = first_number
   for cut in Cuts(request.choice.spelling, @chooser.converter, limit) {
     if not @chooser.may_have_room(cut, limit) { continue }
 
-    edit search =
-      searches.get_or_insert((@chooser.series(cut), cut.size, first), Search { number: first })
-    if search.find_free(cut, limit, register, @chooser) is some(spelling) {
-      return register.give(request.entry, spelling, @chooser)
+    key = SearchKey { series: @chooser.series(cut), cut_size: cut.size, first_number: number }
+    edit search = searches.get_or_insert(key, Search { number })
+    if not search.is_over {
+      numbering: Numbering = :after_cut(cut, limit)
+      if register.give_number(request.entry, numbering, edit search.number, @chooser) {
+        return true
+      }
+
+      search.is_over = true
     }
 
-    first = search.number
+    number = search.number
   }
 
   false
-}
-
-// Returns the cut with its next free number, or none if that doesn't fit.
-fn Search.find_free(
-  edit self,
-  cut: Str,
-  limit: Int,
-  register: Register,
-  chooser: Chooser,
-) -> Text? {
-  proved require has_letter_first(cut.chars.remaining())
-  claim terminates
-  claim if result is some(spelling) {
-    spelling.size <= limit and chooser.is_usable_unless_reserved(spelling)
-  }
-
-  if @is_over { return none }
-  loop {
-    decreases register.taken.keys().count(key => chooser.number_in(key, cut) >= @number)
-
-    spelling = chooser.numbered(cut, @number)
-    if spelling.size > limit {
-      @is_over = true
-      return none
-    }
-
-    @number += 1
-    if not register.taken.has(chooser.key(spelling)) { return spelling }
-  }
-}
-
-// The last resort, for a separator that leaves no room for a number. Returns the number that was
-// given.
-fn Namer.give_letters_after(
-  self,
-  edit register: Register,
-  request: Request,
-  last: Int,
-  limit: Int,
-) -> Int {
-  proved require @is_kept_by(register) and @is_request(request) and last >= 0
-  claim terminates
-  claim result > last and @is_served(request.entry, register, old register, limit)
-
-  var number = last
-  loop {
-    invariant identical(register, old register) and number >= last
-    decreases register.taken.keys().count(key => number_in_letters(key) > number)
-
-    number += 1
-    spelling = @chooser.lettered(number, limit)
-    if register.give(request.entry, spelling, @chooser) { return number }
-  }
 }
 
 // The claims are written in terms of these definitions, which are never compiled.

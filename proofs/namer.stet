@@ -13,10 +13,16 @@ pub proof fn reordering_keeps_entries(names: [Text], others: [Text]) {
   same_members_sorted(entries_of(names).sorted(), entries_of(others).sorted(), (a, b) => a < b)
 }
 
-proof fn fewer_are_left(keys: [Text], passed: Text, choice: Str, chooser: Chooser, number: Int) {
-  require keys.has(passed) and chooser.number_in(passed, choice) == number
-  claim keys.count(key => chooser.number_in(key, choice) > number)
-    < keys.count(key => chooser.number_in(key, choice) > number - 1)
+proof fn fewer_are_left(
+  keys: [Text],
+  passed: Text,
+  numbering: Numbering,
+  chooser: Chooser,
+  number: Int,
+) {
+  require keys.has(passed) and numbering.number_in(passed, chooser) == number
+  claim keys.count(key => numbering.number_in(key, chooser) >= number + 1)
+    < keys.count(key => numbering.number_in(key, chooser) >= number)
 }
 
 pub proof fn limit_keeps_what_fits(plain: Namer, limited: Namer, names: [Text], at: Size) {
