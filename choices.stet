@@ -88,8 +88,14 @@ pub fn Chooser.numbered(self, choice: Str, number: Int) -> Text {
 }
 
 // If this is false, no number fits. It's much quicker than joining one to find out.
+//
+// Joining converts the stem, which can drop punctuation and give a letter fewer bytes, so the
+// stem's size can't rule a number out. But every letter and digit is kept, and takes at least one
+// byte. If there are as many of those as the limit, the number's first digit is already too much.
 pub fn Chooser.may_have_room(self, choice: Str, limit: Int) -> Bool {
   stem = @stem(choice)
+
+  // A stem has no more characters than bytes, so a short one needs no counting.
   stem.size < limit or stem.char_list().count(char => kind_of(char).is_kept()) < limit
 }
 
