@@ -111,7 +111,7 @@ fn Chooser.stem(self, choice: Str) -> Text {
   claim if has_letter_first(choice.chars.remaining()) { has_letter_first(result.chars.remaining()) }
   claim essence(result.chars.remaining()).size == @stem_size(choice)
 
-  if @converter.has_separator() or not ends_in_unmarked_digit(choice) { return choice }
+  if @converter.speller.has_separator() or not ends_in_unmarked_digit(choice) { return choice }
   spaced(choice, @filler)
 }
 
@@ -172,7 +172,7 @@ spec fn Chooser.stem_size(self, choice: Str) -> Int {
   claim result >= 0
 
   size = essence(choice.chars.remaining()).size
-  if @converter.has_separator() or not ends_in_unmarked_digit(choice) { return size }
+  if @converter.speller.has_separator() or not ends_in_unmarked_digit(choice) { return size }
   size + essence(@filler.chars.remaining()).size
 }
 

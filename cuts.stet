@@ -71,7 +71,10 @@ fn is_spare(words: [Text], at: Size, converter: Converter) -> Bool {
   require 0 < at < words.size
 
   if has_digit(words[at]) { return false }
-  if converter.has_separator() or not ends_in_digit_ignoring_marks(words[at - 1]) { return true }
+  if converter.speller.has_separator() or not ends_in_digit_ignoring_marks(words[at - 1]) {
+    return true
+  }
+
   next = words[at..].first_where(word => has_digit(word)) else return true
   not has_digit(next.first_chars(1))
 }

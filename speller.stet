@@ -16,6 +16,8 @@ pub fn Speller.new(style: Style, take acronyms: Acronyms, digits: DigitRule) -> 
   Speller { style, acronyms, digits }
 }
 
+pub fn Speller.has_separator(self) -> Bool { not @style.separator.is_empty() }
+
 pub fn Speller.split(self, name: [Char]) -> List<Letter> { @acronyms.split(name, @digits) }
 
 // Splits a name as if no acronyms were known. Only claims call this.

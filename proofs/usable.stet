@@ -4,7 +4,7 @@
 part of usable
 
 import ../characters { without_case }
-import ../name_case { conversion_is_bare }
+import ./joining { joining_keeps_first }
 
 pub proof fn converting_keeps_first_letter(converter: Converter, name: Str) {
   spec converted = converter.convert(name)
@@ -16,6 +16,19 @@ pub proof fn converting_keeps_first_letter(converter: Converter, name: Str) {
 
   conversion_is_bare(converter, name)
   first_letter_is_kept(converted.chars.remaining())
+}
+
+// A conversion never begins with punctuation.
+proof fn conversion_is_bare(converter: Converter, name: Str) {
+  spec chars = converter.convert(name).char_list()
+
+  claim converter.convert(converter.convert(name)) == converter.convert(name)
+  claim essence(chars) == essence(name.char_list())
+  claim chars.is_empty() or is_letter_or_digit(chars[0])
+
+  separator = converter.speller.style.separator.chars.remaining()
+  joining_keeps_first(converter.speller.split(chars), separator)
+  joining_keeps_first(converter.speller.split_plainly(chars), separator)
 }
 
 pub proof fn first_letter_is_kept(name: [Char]) {
