@@ -1,7 +1,7 @@
 // Tries acronyms of every shape that has a digit. These tests know their answers without a model.
 
 import name_case { Capitalization, Converter, DigitRule, Style }
-import ./model { letters_of }
+import ./models/model { letters_of }
 
 // The last two don't come back from a change of case.
 table Glyph | spelling: Str {

@@ -2,7 +2,7 @@
 
 import name_case { Capitalization, Converter, DigitRule, Namer, NamerError, Pin, Style }
 import random
-import ./namer_model { Settings }
+import ./models/namer_model { Settings }
 
 // There are few, so that names often meet each other's first choices, fillers and numbers.
 table Piece | spelling: Str {

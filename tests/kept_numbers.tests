@@ -1,7 +1,7 @@
 // Shortens headings that have numbers anywhere in them. This knows its answers without a model.
 
 import name_case { Converter, DigitRule, Namer, Style }
-import ./model { is_digit }
+import ./models/model { is_digit }
 
 table Word | spelling: Str {
   short    | "of"

@@ -2,8 +2,8 @@
 
 import name_case { Capitalization, Converter, DigitRule, Style }
 import random
-import ./acronym_model
-import ./model { is_word_char, letters_of }
+import ./models/acronym_model
+import ./models/model { is_word_char, letters_of }
 
 // Names are built from a few pieces, so that single letters and acronyms often touch.
 table Piece  | spelling: Str {

@@ -2,7 +2,7 @@
 // model.
 
 import name_case { Capitalization, Converter, DigitRule, Style }
-import ./model { letters_of }
+import ./models/model { letters_of }
 
 table Glyph | spelling: Str {
   a         | "a"
