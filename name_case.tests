@@ -1,23 +1,23 @@
-fn convert(name: Str, style: Style) -> Text { Converter(style).convert(name) }
-
 test "each built-in style can be reached from any other" {
   name = each("unitPrice", "UnitPrice", "unit_price", "UNIT_PRICE", "unit-price", "Unit Price")
-  expect convert(name, camel) == "unitPrice"
-  expect convert(name, pascal) == "UnitPrice"
-  expect convert(name, snake) == "unit_price"
-  expect convert(name, upper_snake) == "UNIT_PRICE"
-  expect convert(name, kebab) == "unit-price"
-  expect convert(name, title) == "Unit Price"
+  expect Converter(camel).convert(name) == "unitPrice"
+  expect Converter(pascal).convert(name) == "UnitPrice"
+  expect Converter(snake).convert(name) == "unit_price"
+  expect Converter(upper_snake).convert(name) == "UNIT_PRICE"
+  expect Converter(kebab).convert(name) == "unit-price"
+  expect Converter(title).convert(name) == "Unit Price"
 }
 
 test "a style can be described as data" {
   name = "netUnitPrice"
-  expect convert(name, Style { separator: " ", first: :capitalized, later: :lower })
+  expect Converter(Style { separator: " ", first: :capitalized, later: :lower }).convert(name)
     == "Net unit price"
-  expect convert(name, Style { separator: "::", first: :upper, later: :lower })
+  expect Converter(Style { separator: "::", first: :upper, later: :lower }).convert(name)
     == "NET::unit::price"
-  expect convert(name, Style { separator: "→", first: :lower, later: :upper }) == "net→UNIT→PRICE"
-  expect convert(name, Style { separator: "", first: :lower, later: :lower }) == "netunitprice"
+  expect Converter(Style { separator: "→", first: :lower, later: :upper }).convert(name)
+    == "net→UNIT→PRICE"
+  expect Converter(Style { separator: "", first: :lower, later: :lower }).convert(name)
+    == "netunitprice"
 }
 
 test "words keep their case" {
@@ -25,59 +25,63 @@ test "words keep their case" {
 }
 
 test "a name with no letters or digits becomes empty" {
-  expect convert(each("", "__", "'", "🙂"), each(camel, snake)) == ""
+  expect Converter(each(camel, snake)).convert(each("", "__", "'", "🙂")) == ""
 }
 
 test "letters beyond basic Latin change case" {
-  expect convert("straßeÉté", upper_snake) == "STRAẞE_ÉTÉ"
-  expect convert("STRAẞE_ÉTÉ", camel) == "straßeÉté"
-  expect convert("οδός_πόλης", title) == "Οδός Πόλης"
+  expect Converter(upper_snake).convert("straßeÉté") == "STRAẞE_ÉTÉ"
+  expect Converter(camel).convert("STRAẞE_ÉTÉ") == "straßeÉté"
+  expect Converter(title).convert("οδός_πόλης") == "Οδός Πόλης"
 }
 
-test "a letter's case doesn't depend on its neighbours" { expect convert("ΟΔΟΣ", snake) == "οδοσ" }
+test "a letter's case doesn't depend on its neighbours" {
+  expect Converter(snake).convert("ΟΔΟΣ") == "οδοσ"
+}
 
 test "a letter that's half capital is a whole one in capitals" {
-  expect convert("ǅep_ǈubav", upper_snake) == "ǄEP_ǇUBAV"
-  expect convert("ǅep_ǈubav", title) == "ǅep ǈubav"
-  expect convert("ǅepǈubav", snake) == "ǆep_ǉubav"
+  expect Converter(upper_snake).convert("ǅep_ǈubav") == "ǄEP_ǇUBAV"
+  expect Converter(title).convert("ǅep_ǈubav") == "ǅep ǈubav"
+  expect Converter(snake).convert("ǅepǈubav") == "ǆep_ǉubav"
 }
 
 test "a capitalized word takes the capital, and not Unicode's title case" {
-  expect convert("ǆep_სახელი", title) == "Ǆep Სახელი"
+  expect Converter(title).convert("ǆep_სახელი") == "Ǆep Სახელი"
 }
 
 test "vowel signs, length marks and accents stay in their words" {
-  expect convert("किताब घर", snake) == "किताब_घर"
-  expect convert("ユーザー ID", kebab) == "ユーザー-id"
-  expect convert("cafe\u{301} m²", upper_snake) == "CAFE\u{301}_M²"
+  expect Converter(snake).convert("किताब घर") == "किताब_घर"
+  expect Converter(kebab).convert("ユーザー ID") == "ユーザー-id"
+  expect Converter(upper_snake).convert("cafe\u{301} m²") == "CAFE\u{301}_M²"
 }
 
 test "an accent that's a separate mark breaks as the accented letter does" {
-  expect convert("cafe\u{301}ID", snake) == "cafe\u{301}_id"
-  expect convert("XMLE\u{301}cole", snake) == "xml_e\u{301}cole"
-  expect convert("VIE\u{323}\u{302}T_Vie\u{323}\u{302}VN", snake)
+  expect Converter(snake).convert("cafe\u{301}ID") == "cafe\u{301}_id"
+  expect Converter(snake).convert("XMLE\u{301}cole") == "xml_e\u{301}cole"
+  expect Converter(snake).convert("VIE\u{323}\u{302}T_Vie\u{323}\u{302}VN")
     == "vie\u{323}\u{302}t_vie\u{323}\u{302}_vn"
-  expect convert("CAFE\u{301}'s", snake) == "cafe\u{301}s"
+  expect Converter(snake).convert("CAFE\u{301}'s") == "cafe\u{301}s"
   expect Converter(snake, ["K8s"]).convert("E\u{301}K8s") == "e\u{301}_k8s"
 }
 
 test "a mark stays with the digit that it's on" {
-  expect convert("x1\u{305}2\u{305}y", snake) == "x1\u{305}2\u{305}_y"
-  expect convert_known("OAuth2\u{305}Key", snake) == "oauth2\u{305}_key"
-  expect convert_known("OAuth2\u{305}Key", title) == "Oauth2\u{305} Key"
+  expect Converter(snake).convert("x1\u{305}2\u{305}y") == "x1\u{305}2\u{305}_y"
+  expect Converter(snake, common_acronyms).convert("OAuth2\u{305}Key") == "oauth2\u{305}_key"
+  expect Converter(title, common_acronyms).convert("OAuth2\u{305}Key") == "Oauth2\u{305} Key"
   expect Converter(snake, ["2FA"]).convert("x1\u{305}2FA") == "x1\u{305}2_fa"
 }
 
-test "a mark that encloses is punctuation" { expect convert("a\u{20e3}b", snake) == "a_b" }
+test "a mark that encloses is punctuation" {
+  expect Converter(snake).convert("a\u{20e3}b") == "a_b"
+}
 
 test "a mark after punctuation is on no letter" {
-  expect convert("a_\u{301}B", snake) == "a_\u{301}b"
-  expect convert("a1_\u{301}b", camel) == "a1\u{301}B"
+  expect Converter(snake).convert("a_\u{301}B") == "a_\u{301}b"
+  expect Converter(camel).convert("a1_\u{301}b") == "a1\u{301}B"
 }
 
 test "with no separator, such a mark lands on the letter before, and the name still settles" {
-  expect convert("名_\u{301}b", camel) == "名\u{301}B"
-  expect convert("名_\u{301}b_c", camel) == "名\u{301}Bc"
+  expect Converter(camel).convert("名_\u{301}b") == "名\u{301}B"
+  expect Converter(camel).convert("名_\u{301}b_c") == "名\u{301}Bc"
 }
 
 test "an s with an accent makes no plural" {
@@ -90,39 +94,39 @@ test "a possessive in capitals is one word" {
   listed: List<Text> = each([], ["CEO"])
   expect Converter(snake, listed).convert(name) == "ceos_name"
   expect Converter(snake, listed).words(name) == ["CEOs", "Name"]
-  expect convert("ABD'nin", snake) == "abdnin"
+  expect Converter(snake).convert("ABD'nin") == "abdnin"
 }
 
 test "a character that only looks like an apostrophe is punctuation, or else a sign" {
-  expect convert("CEO\u{2018}s Name", snake) == "ceo_s_name"
-  expect convert("CEO\u{b4}s Name", snake) == "ceo_s_name"
-  expect convert("CEO\u{2bc}s Name", snake) == "ceo\u{2bc}s_name"
+  expect Converter(snake).convert("CEO\u{2018}s Name") == "ceo_s_name"
+  expect Converter(snake).convert("CEO\u{b4}s Name") == "ceo_s_name"
+  expect Converter(snake).convert("CEO\u{2bc}s Name") == "ceo\u{2bc}s_name"
 }
 
 test "a capital beside an apostrophe still starts a word for any other reason" {
-  expect convert("O'Brien", snake) == "o_brien"
-  expect convert("l'École", snake) == "l_école"
-  expect convert("McDonald's", snake) == "mc_donalds"
-  expect convert("planB's", snake) == "plan_bs"
+  expect Converter(snake).convert("O'Brien") == "o_brien"
+  expect Converter(snake).convert("l'École") == "l_école"
+  expect Converter(snake).convert("McDonald's") == "mc_donalds"
+  expect Converter(snake).convert("planB's") == "plan_bs"
 }
 
 test "a plural with no apostrophe needs its acronym listed" {
-  expect convert("SKUs", snake) == "sk_us"
-  expect convert("SK\u{ad}U\u{ad}s", snake) == "sk_us"
+  expect Converter(snake).convert("SKUs") == "sk_us"
+  expect Converter(snake).convert("SK\u{ad}U\u{ad}s") == "sk_us"
   expect Converter(snake, ["SKU"]).convert("SKUs") == "skus"
 }
 
 test "single letters stay apart where they read back, and otherwise become one word" {
-  expect convert("get_a_thing", camel) == "getAThing"
-  expect convert("x_y", camel) == "xY"
-  expect convert("x_y", pascal) == "Xy"
-  expect convert("point_x_y", camel) == "pointXy"
-  expect convert("u_s_a_map", pascal) == "UsaMap"
-  expect convert("u_s_a_map", title) == "U S A Map"
+  expect Converter(camel).convert("get_a_thing") == "getAThing"
+  expect Converter(camel).convert("x_y") == "xY"
+  expect Converter(pascal).convert("x_y") == "Xy"
+  expect Converter(camel).convert("point_x_y") == "pointXy"
+  expect Converter(pascal).convert("u_s_a_map") == "UsaMap"
+  expect Converter(title).convert("u_s_a_map") == "U S A Map"
 }
 
 test "numbers run together where there's no separator" {
-  expect convert("Dose 1.5 mg", camel) == "dose15Mg"
+  expect Converter(camel).convert("Dose 1.5 mg") == "dose15Mg"
 }
 
 test "the digit rule decides where separators go" {
@@ -142,52 +146,51 @@ test "capitals straight before lower case are refused" {
   expect Converter(style) fails StyleError.capitals_run_into_lower
 }
 
-const known: [Text] = ["API", "HTTP", "ID", "URL", "XML", "iOS", "OAuth", "UTF8"]
-
-fn convert_known(name: Str, style: Style) -> Text { Converter(style, known).convert(name) }
+const common_acronyms: [Text] = ["API", "HTTP", "ID", "URL", "XML", "iOS", "OAuth", "UTF8"]
 
 test "an acronym has its own spelling wherever a word is capitalized" {
   name = each("xml_http_request", "XMLHTTPRequest", "XmlHttpRequest", "XMLHttpRequest")
-  expect convert_known(name, pascal) == "XMLHTTPRequest"
-  expect convert_known(name, camel) == "xmlHTTPRequest"
-  expect convert_known(name, title) == "XML HTTP Request"
-  expect convert_known(name, snake) == "xml_http_request"
+  expect Converter(pascal, common_acronyms).convert(name) == "XMLHTTPRequest"
+  expect Converter(camel, common_acronyms).convert(name) == "xmlHTTPRequest"
+  expect Converter(title, common_acronyms).convert(name) == "XML HTTP Request"
+  expect Converter(snake, common_acronyms).convert(name) == "xml_http_request"
 }
 
 test "a word breaks where a script with no case meets a letter with case" {
-  expect convert_known("顧客ID", snake) == "顧客_id"
-  expect convert_known("顧客ID", title) == "顧客 ID"
-  expect convert_known("顧客ID", camel) == "顧客ID"
-  expect convert_known("ユーザーID", snake) == "ユーザー_id"
-  expect convert_known("商品URL一覧", snake) == "商品_url_一覧"
-  expect convert_known("顧客id", snake) == "顧客_id"
-  expect convert("Tシャツ", snake) == "t_シャツ"
-  expect convert("고객ID_ที่ID_الـAPI_ﾕｰｻﾞID_人々ID", snake) == "고객_id_ที่_id_الـ_api_ﾕｰｻﾞ_id_人々_id"
+  expect Converter(snake, common_acronyms).convert("顧客ID") == "顧客_id"
+  expect Converter(title, common_acronyms).convert("顧客ID") == "顧客 ID"
+  expect Converter(camel, common_acronyms).convert("顧客ID") == "顧客ID"
+  expect Converter(snake, common_acronyms).convert("ユーザーID") == "ユーザー_id"
+  expect Converter(snake, common_acronyms).convert("商品URL一覧") == "商品_url_一覧"
+  expect Converter(snake, common_acronyms).convert("顧客id") == "顧客_id"
+  expect Converter(snake).convert("Tシャツ") == "t_シャツ"
+  expect Converter(snake).convert("고객ID_ที่ID_الـAPI_ﾕｰｻﾞID_人々ID")
+    == "고객_id_ที่_id_الـ_api_ﾕｰｻﾞ_id_人々_id"
 }
 
 test "a sign, or a letter with no partner, makes no break" {
-  expect convert("Hawaiʻi", snake) == "hawaiʻi"
-  expect convert("CO₂", snake) == "co₂"
-  expect convert("Nº Factura", snake) == "nº_factura"
-  expect convert("ﬁle", snake) == "ﬁle"
-  expect convert("商品一覧", snake) == "商品一覧"
-  expect convert("ᾳδω_aǃb_ℵa_Ⅷa_名ﬁ_名²a", snake) == "ᾳδω_aǃb_ℵa_Ⅷa_名ﬁ_名²a"
+  expect Converter(snake).convert("Hawaiʻi") == "hawaiʻi"
+  expect Converter(snake).convert("CO₂") == "co₂"
+  expect Converter(snake).convert("Nº Factura") == "nº_factura"
+  expect Converter(snake).convert("ﬁle") == "ﬁle"
+  expect Converter(snake).convert("商品一覧") == "商品一覧"
+  expect Converter(snake).convert("ᾳδω_aǃb_ℵa_Ⅷa_名ﬁ_名²a") == "ᾳδω_aǃb_ℵa_Ⅷa_名ﬁ_名²a"
 }
 
 test "the micro sign has no case, but the Greek letter mu does" {
-  expect convert("Dose (\u{b5}g)", title) == "Dose \u{b5}g"
-  expect convert("Dose (\u{b5}g)", camel) == "dose\u{b5}g"
-  expect convert("Dose (\u{b5}g)", upper_snake) == "DOSE_\u{b5}G"
-  expect convert("Volume (\u{b5}L)", snake) == "volume_\u{b5}l"
-  expect convert("Dose (\u{3bc}g)", title) == "Dose \u{39c}g"
+  expect Converter(title).convert("Dose (\u{b5}g)") == "Dose \u{b5}g"
+  expect Converter(camel).convert("Dose (\u{b5}g)") == "dose\u{b5}g"
+  expect Converter(upper_snake).convert("Dose (\u{b5}g)") == "DOSE_\u{b5}G"
+  expect Converter(snake).convert("Volume (\u{b5}L)") == "volume_\u{b5}l"
+  expect Converter(title).convert("Dose (\u{3bc}g)") == "Dose \u{39c}g"
 }
 
 test "an acronym may mix cases and have digits" {
-  expect convert_known("my_ios_oauth2_key", title) == "My iOS OAuth2 Key"
-  expect convert_known("my_ios_oauth2_key", camel) == "myIOSOAuth2Key"
-  expect convert_known("myIOSOAuth2Key", upper_snake) == "MY_IOS_OAUTH2_KEY"
-  expect convert_known("to_utf8", camel) == "toUTF8"
-  expect Converter(snake, known, :own_word).convert("UTF8ToUTF16") == "utf8_to_utf_16"
+  expect Converter(title, common_acronyms).convert("my_ios_oauth2_key") == "My iOS OAuth2 Key"
+  expect Converter(camel, common_acronyms).convert("my_ios_oauth2_key") == "myIOSOAuth2Key"
+  expect Converter(upper_snake, common_acronyms).convert("myIOSOAuth2Key") == "MY_IOS_OAUTH2_KEY"
+  expect Converter(camel, common_acronyms).convert("to_utf8") == "toUTF8"
+  expect Converter(snake, common_acronyms, :own_word).convert("UTF8ToUTF16") == "utf8_to_utf_16"
 }
 
 test "an acronym may be of any length" {
@@ -212,86 +215,115 @@ test "an acronym gets the very letters that were listed, and not just their case
 }
 
 test "acronyms are written as ordinary words if their capitals would blur a word break" {
-  expect convert_known("x_url", pascal) == "XUrl"
-  expect convert_known("url_x", pascal) == "UrlX"
+  expect Converter(pascal, common_acronyms).convert("x_url") == "XUrl"
+  expect Converter(pascal, common_acronyms).convert("url_x") == "UrlX"
   expect Converter(pascal, ["AB", "CD", "ABCD"]).convert("ab_cd") == "AbCd"
 }
 
 test "acronyms that are written as ordinary words are still read as acronyms" {
-  expect convert_known("x_XMLHTTP", pascal) == "XXmlHttp"
-  expect convert_known("x_OAuth", pascal) == "XOauth"
+  expect Converter(pascal, common_acronyms).convert("x_XMLHTTP") == "XXmlHttp"
+  expect Converter(pascal, common_acronyms).convert("x_OAuth") == "XOauth"
 }
 
 test "acronyms keep their spelling when other words run together" {
-  expect convert_known("user_id_point_x_y", camel) == "userIDPointXy"
-  expect convert_known("xml_http_2", pascal) == "XMLHTTP2"
-  expect convert_known("u_r_l", pascal) == "URL"
+  expect Converter(camel, common_acronyms).convert("user_id_point_x_y") == "userIDPointXy"
+  expect Converter(pascal, common_acronyms).convert("xml_http_2") == "XMLHTTP2"
+  expect Converter(pascal, common_acronyms).convert("u_r_l") == "URL"
 }
 
 test "acronyms keep their spelling when words run together again and again" {
   style = Style { separator: "", first: :upper, later: :capitalized }
   count = each(0..6)
-  expect convert_known("a" + "_b²c".repeat(count) + "_end_url", style)
+  expect Converter(style, common_acronyms).convert("a" + "_b²c".repeat(count) + "_end_url")
     == "A" + "B²C".repeat(count) + "EndURL"
 }
 
 test "a word in capitals that's made of acronyms settles as those acronyms" {
-  expect convert_known("xmlhttp", snake) == "xmlhttp"
-  expect convert_known("xmlhttp", upper_snake) == "XML_HTTP"
+  expect Converter(snake, common_acronyms).convert("xmlhttp") == "xmlhttp"
+  expect Converter(upper_snake, common_acronyms).convert("xmlhttp") == "XML_HTTP"
 }
 
 test "an acronym doesn't follow the digit rule" {
-  expect Converter(upper_snake, known, :own_word).convert("xmlhttp_utf8") == "XML_HTTP_UTF8"
+  expect Converter(upper_snake, common_acronyms, :own_word).convert("xmlhttp_utf8")
+    == "XML_HTTP_UTF8"
   expect Converter(snake, ["EC2"]).convert("listEC2s") == "list_ec2s"
   expect Converter(snake, ["EC2", "EC2s"]).convert("listEC2s") == "list_ec2s"
   expect Converter(pascal, ["K8s"]).convert("a_k8s") == "AK8s"
 }
 
-fn snake_all(names: [Text], listed: [Text], digits: DigitRule = :with_previous) -> List<Text> {
-  converter = Converter(snake, listed, digits)
-  names.map(name => converter.convert(name))
-}
-
-const beside_digits: [Text] = ["EC2", "S3", "IPv6", "SHA256", "OAuth"]
-const run_on: [Text] = ["getEC2ARN", "s3URL", "IPv6DNS", "sha256sum", "OAuth2URL", "CSS3", "S32"]
-
 test "where digits go with the next word, an acronym's last digit ends its word" {
-  expect snake_all(run_on, beside_digits, :with_next)
-    == ["get_ec2_arn", "s3_url", "ipv6_dns", "sha256_sum", "oauth_2url", "css_3", "s_32"]
-  expect snake_all(["XMLHTTPEC2ARN", "360view"], ["XML", "HTTP", "EC2", "360"], :with_next)
-    == ["xml_http_ec2_arn", "360_view"]
-  expect snake_all(["EC2iOSXMLHTTP"], ["XML", "HTTP", "EC2", "iOS"], :with_next)
-    == ["ec2_ios_xml_http"]
+  converter = Converter(snake, ["EC2", "S3", "IPv6", "SHA256", "OAuth"], :with_next)
+  expect converter.convert("getEC2ARN") == "get_ec2_arn"
+  expect converter.convert("s3URL") == "s3_url"
+  expect converter.convert("IPv6DNS") == "ipv6_dns"
+  expect converter.convert("sha256sum") == "sha256_sum"
+  expect converter.convert("OAuth2URL") == "oauth_2url"
+  expect converter.convert("CSS3") == "css_3"
+  expect converter.convert("S32") == "s_32"
+
+  other = Converter(snake, ["XML", "HTTP", "EC2", "360"], :with_next)
+  expect other.convert("XMLHTTPEC2ARN") == "xml_http_ec2_arn"
+  expect other.convert("360view") == "360_view"
+  expect Converter(snake, ["XML", "HTTP", "EC2", "iOS"], :with_next).convert("EC2iOSXMLHTTP")
+    == "ec2_ios_xml_http"
 }
 
 test "where digits are inside words, an acronym stays whole in a longer word" {
-  expect snake_all(run_on, beside_digits, :inside_word)
-    == ["get_ec2arn", "s3url", "ipv6dns", "sha256sum", "oauth2url", "css3", "s32"]
-  expect snake_all(["AWSEC2ARN", "EC2XML"], ["AWS", "EC2", "XML"], :inside_word)
-    == ["awsec2arn", "ec2_xml"]
+  converter = Converter(snake, ["EC2", "S3", "IPv6", "SHA256", "OAuth"], :inside_word)
+  expect converter.convert("getEC2ARN") == "get_ec2arn"
+  expect converter.convert("s3URL") == "s3url"
+  expect converter.convert("IPv6DNS") == "ipv6dns"
+  expect converter.convert("sha256sum") == "sha256sum"
+  expect converter.convert("OAuth2URL") == "oauth2url"
+  expect converter.convert("CSS3") == "css3"
+  expect converter.convert("S32") == "s32"
+
+  other = Converter(snake, ["AWS", "EC2", "XML"], :inside_word)
+  expect other.convert("AWSEC2ARN") == "awsec2arn"
+  expect other.convert("EC2XML") == "ec2_xml"
 }
 
 test "an acronym stays whole after digits that join it" {
   listed: List<Text> = ["EC2", "ID", "OAuth", "XML", "iPhone"]
-  names: List<Text> = ["v2ID", "v2IDs", "v2OAuth", "v2iPhone", "v2EC2ARN", "v2XMLEC2"]
-  expect snake_all(names, listed, :with_next)
-    == ["v_2id", "v_2ids", "v_2oauth", "v_2iphone", "v_2ec2_arn", "v_2xml_ec2"]
-  expect snake_all(names, listed, :inside_word)
-    == ["v2id", "v2ids", "v2oauth", "v2iphone", "v2ec2arn", "v2xmlec2"]
+  with_next = Converter(snake, listed, :with_next)
+  expect with_next.convert("v2ID") == "v_2id"
+  expect with_next.convert("v2IDs") == "v_2ids"
+  expect with_next.convert("v2OAuth") == "v_2oauth"
+  expect with_next.convert("v2iPhone") == "v_2iphone"
+  expect with_next.convert("v2EC2ARN") == "v_2ec2_arn"
+  expect with_next.convert("v2XMLEC2") == "v_2xml_ec2"
+
+  inside_word = Converter(snake, listed, :inside_word)
+  expect inside_word.convert("v2ID") == "v2id"
+  expect inside_word.convert("v2IDs") == "v2ids"
+  expect inside_word.convert("v2OAuth") == "v2oauth"
+  expect inside_word.convert("v2iPhone") == "v2iphone"
+  expect inside_word.convert("v2EC2ARN") == "v2ec2arn"
+  expect inside_word.convert("v2XMLEC2") == "v2xmlec2"
 }
 
 test "an acronym stays whole where another that overlaps it had to give way" {
-  expect snake_all(["S2s2aS2s"], ["S2", "2aS2"], :with_next) == ["s2_s2_a_s2s"]
+  expect Converter(snake, ["S2", "2aS2"], :with_next).convert("S2s2aS2s") == "s2_s2_a_s2s"
 }
 
-const with_endings: [Text] = ["OAuth", "eBay", "iOS", "B2B", "EC2", "XML", "2FA"]
+const acronyms_of_each_shape: [Text] = ["OAuth", "eBay", "iOS", "B2B", "EC2", "XML", "2FA"]
 
 test "an ending after an apostrophe joins the acronym before it" {
-  names: List<Text> = ["OAuth'd users", "EBay's fee", "iOS’ta", "iOS'TA", "B2B's", "XMLOAuth'd"]
-  expect snake_all(names, with_endings)
-    == ["oauthd_users", "ebays_fee", "iosta", "iosta", "b2bs", "xml_oauthd"]
-  expect snake_all(["B2B'de", "OAuth2'de"], with_endings, :inside_word) == ["b2bde", "oauth2de"]
-  expect snake_all(["2FA'de", "v2iOS'ta"], with_endings, :with_next) == ["2fade", "v_2iosta"]
+  converter = Converter(snake, acronyms_of_each_shape)
+  expect converter.convert("OAuth'd users") == "oauthd_users"
+  expect converter.convert("EBay's fee") == "ebays_fee"
+  expect converter.convert("iOS’ta") == "iosta"
+  expect converter.convert("iOS'TA") == "iosta"
+  expect converter.convert("B2B's") == "b2bs"
+  expect converter.convert("XMLOAuth'd") == "xml_oauthd"
+
+  inside_word = Converter(snake, acronyms_of_each_shape, :inside_word)
+  expect inside_word.convert("B2B'de") == "b2bde"
+  expect inside_word.convert("OAuth2'de") == "oauth2de"
+
+  with_next = Converter(snake, acronyms_of_each_shape, :with_next)
+  expect with_next.convert("2FA'de") == "2fade"
+  expect with_next.convert("v2iOS'ta") == "v_2iosta"
 }
 
 test "an acronym that an ending has joined is written as an ordinary word" {
@@ -304,20 +336,25 @@ test "digits after an apostrophe are a version" {
 
 test "an ending is a word of its own if the digit rule would cut the joined word" {
   digits = each(DigitRule.with_previous, :with_next, :own_word)
-  expect snake_all(["B2B'de", "EC2'de", "EC2s'de"], with_endings, digits)
-    == ["b2b_de", "ec2_de", "ec2s_de"]
-  expect snake_all(["2FA'de"], with_endings) == ["2fa_de"]
+  converter = Converter(snake, acronyms_of_each_shape, digits)
+  expect converter.convert("B2B'de") == "b2b_de"
+  expect converter.convert("EC2'de") == "ec2_de"
+  expect converter.convert("EC2s'de") == "ec2s_de"
+  expect Converter(snake, acronyms_of_each_shape).convert("2FA'de") == "2fa_de"
 }
 
 test "another acronym after an apostrophe is no ending, and nor is a mark" {
-  expect snake_all(["iOS'XML", "IOS'\u{301}"], with_endings) == ["ios_xml", "ios\u{301}"]
+  converter = Converter(snake, acronyms_of_each_shape)
+  expect converter.convert("iOS'XML") == "ios_xml"
+  expect converter.convert("IOS'\u{301}") == "ios\u{301}"
   expect Converter(snake, ["B2B"]).words("B2B'\u{301}") == ["B2", "B\u{301}"]
 }
 
 test "an acronym's plural holds together with a first capital too" {
   listed: List<Text> = ["eSIM", "iPhone"]
-  expect snake_all(["listESIMs", "myIPhones", "IPhonesSold"], listed)
-    == ["list_esims", "my_iphones", "iphones_sold"]
+  expect Converter(snake, listed).convert("listESIMs") == "list_esims"
+  expect Converter(snake, listed).convert("myIPhones") == "my_iphones"
+  expect Converter(snake, listed).convert("IPhonesSold") == "iphones_sold"
   expect Converter(camel, listed).convert("myIPhones") == "myIphones"
 }
 
@@ -327,7 +364,8 @@ test "the plural of an acronym in two scripts holds together" {
 }
 
 test "an acronym in two scripts doesn't lose its first letter to a plural before it" {
-  expect snake_all(["v2IPv6Sサイズ"], ["IPv6", "Sサイズ"], :inside_word) == ["v2ipv6_sサイズ"]
+  expect Converter(snake, ["IPv6", "Sサイズ"], :inside_word).convert("v2IPv6Sサイズ")
+    == "v2ipv6_sサイズ"
 }
 
 test "only a name that's settled without its acronyms has one cut at a change of script" {
@@ -346,15 +384,14 @@ test "an acronym is read across an apostrophe, and a plural can be spelled as an
   expect converter.convert("l'iPhone") == "Li Phone"
 }
 
-const numbered: [Text] = ["EC2", "MP3", "S3"]
-
 test "the plural of an acronym with a digit is one word, under every digit rule" {
   digits = each(DigitRule.all)
   name = each("listEC2s", "list_ec2s", "ListEc2s", "LIST_EC2S")
-  expect Converter(snake, numbered, digits).convert(name) == "list_ec2s"
-  expect Converter(upper_snake, numbered, digits).convert(name) == "LIST_EC2S"
-  expect Converter(camel, numbered, digits).convert(name) == "listEc2s"
-  expect Converter(snake, numbered, digits).convert("listMP3sByName") == "list_mp3s_by_name"
+  listed: List<Text> = ["EC2", "MP3", "S3"]
+  expect Converter(snake, listed, digits).convert(name) == "list_ec2s"
+  expect Converter(upper_snake, listed, digits).convert(name) == "LIST_EC2S"
+  expect Converter(camel, listed, digits).convert(name) == "listEc2s"
+  expect Converter(snake, listed, digits).convert("listMP3sByName") == "list_mp3s_by_name"
   expect Converter(snake, ["B2B", "2FA"], digits).convert("B2BsWith2FAs") == "b2bs_with_2fas"
 }
 
@@ -371,7 +408,7 @@ test "a plural gets a spelling only if it's listed too" {
 }
 
 test "an s makes a plural only if it ends the word, and no digit follows it" {
-  converter = Converter(snake, numbered)
+  converter = Converter(snake, ["EC2", "MP3", "S3"])
   expect converter.convert("EC2S3") == "ec2_s3"
   expect converter.convert("EC2Sum") == "ec2_sum" and converter.convert("ec2sum") == "ec2_sum"
   expect converter.convert("EC2SMP3") == "ec2_smp3"
@@ -408,8 +445,8 @@ test "an acronym isn't recognized with just its first letter lowered" {
 }
 
 test "no other acronym is found after capitals, and nor is its plural" {
-  expect Converter(snake, numbered).convert("CSS3") == "css3"
-  expect Converter(snake, numbered).convert("CSS3s") == "css3_s"
+  expect Converter(snake, ["EC2", "MP3", "S3"]).convert("CSS3") == "css3"
+  expect Converter(snake, ["EC2", "MP3", "S3"]).convert("CSS3s") == "css3_s"
   expect Converter(snake, ["ID"]).convert("VALID") == "valid"
 }
 
@@ -448,7 +485,7 @@ test "converting twice is converting once" (
 ) {
   style = Style { separator: each("", "_"), first, later }
   if style.refusal() is not none { return }
-  converter = Converter(style, known, digits)
+  converter = Converter(style, common_acronyms, digits)
   once = converter.convert(name)
   expect converter.convert(once) == once
 }
@@ -487,16 +524,18 @@ test "a collision's message quotes names as they are" {
 }
 
 test "a very long name settles" {
-  expect convert("a_".repeat(20_000), pascal) == "A" + "a".repeat(19_999)
-  expect convert_known("XMLHTTP".repeat(5_000), kebab) + "-" == "xml-http-".repeat(5_000)
+  expect Converter(pascal).convert("a_".repeat(20_000)) == "A" + "a".repeat(19_999)
+  expect Converter(kebab, common_acronyms).convert("XMLHTTP".repeat(5_000)) + "-"
+    == "xml-http-".repeat(5_000)
 }
 
 test "a long run of marks doesn't stall any digit rule" {
   name = "a1" + "\u{301}".repeat(100_000)
-  expect Converter(snake, known, each(DigitRule.all)).words("{name}_b").last() == "b"
+  expect Converter(snake, common_acronyms, each(DigitRule.all)).words("{name}_b").last() == "b"
 }
 
 test "a first word in capitals takes in a long chain of words without stalling" {
   style = Style { separator: "", first: :upper, later: :capitalized }
-  expect convert("a" + "_b²c".repeat(30_000) + "_end", style) == "A" + "B²C".repeat(30_000) + "End"
+  expect Converter(style).convert("a" + "_b²c".repeat(30_000) + "_end")
+    == "A" + "B²C".repeat(30_000) + "End"
 }
