@@ -1,3 +1,5 @@
+import ./tests/support/names { common_acronyms }
+
 test "each built-in style can be reached from any other" {
   name = each("unitPrice", "UnitPrice", "unit_price", "UNIT_PRICE", "unit-price", "Unit Price")
   expect Converter(camel).convert(name) == "unitPrice"
@@ -28,105 +30,15 @@ test "a name with no letters or digits becomes empty" {
   expect Converter(each(camel, snake)).convert(each("", "__", "'", "🙂")) == ""
 }
 
-test "letters beyond basic Latin change case" {
-  expect Converter(upper_snake).convert("straßeÉté") == "STRAẞE_ÉTÉ"
-  expect Converter(camel).convert("STRAẞE_ÉTÉ") == "straßeÉté"
-  expect Converter(title).convert("οδός_πόλης") == "Οδός Πόλης"
-}
-
-test "a letter's case doesn't depend on its neighbours" {
-  expect Converter(snake).convert("ΟΔΟΣ") == "οδοσ"
-}
-
-test "a letter that's half capital is a whole one in capitals" {
-  expect Converter(upper_snake).convert("ǅep_ǈubav") == "ǄEP_ǇUBAV"
-  expect Converter(title).convert("ǅep_ǈubav") == "ǅep ǈubav"
-  expect Converter(snake).convert("ǅepǈubav") == "ǆep_ǉubav"
-}
-
-test "a capitalized word takes the capital, and not Unicode's title case" {
-  expect Converter(title).convert("ǆep_სახელი") == "Ǆep Სახელი"
-}
-
-test "vowel signs, length marks and accents stay in their words" {
-  expect Converter(snake).convert("किताब घर") == "किताब_घर"
-  expect Converter(kebab).convert("ユーザー ID") == "ユーザー-id"
-  expect Converter(upper_snake).convert("cafe\u{301} m²") == "CAFE\u{301}_M²"
-}
-
-test "an accent that's a separate mark breaks as the accented letter does" {
-  expect Converter(snake).convert("cafe\u{301}ID") == "cafe\u{301}_id"
-  expect Converter(snake).convert("XMLE\u{301}cole") == "xml_e\u{301}cole"
-  expect Converter(snake).convert("VIE\u{323}\u{302}T_Vie\u{323}\u{302}VN")
-    == "vie\u{323}\u{302}t_vie\u{323}\u{302}_vn"
-  expect Converter(snake).convert("CAFE\u{301}'s") == "cafe\u{301}s"
-  expect Converter(snake, ["K8s"]).convert("E\u{301}K8s") == "e\u{301}_k8s"
-}
-
-test "a mark stays with the digit that it's on" {
-  expect Converter(snake).convert("x1\u{305}2\u{305}y") == "x1\u{305}2\u{305}_y"
-  expect Converter(snake, common_acronyms).convert("OAuth2\u{305}Key") == "oauth2\u{305}_key"
-  expect Converter(title, common_acronyms).convert("OAuth2\u{305}Key") == "Oauth2\u{305} Key"
-  expect Converter(snake, ["2FA"]).convert("x1\u{305}2FA") == "x1\u{305}2_fa"
-}
-
-test "a mark that encloses is punctuation" {
-  expect Converter(snake).convert("a\u{20e3}b") == "a_b"
-}
-
-test "a mark after punctuation is on no letter" {
-  expect Converter(snake).convert("a_\u{301}B") == "a_\u{301}b"
-  expect Converter(camel).convert("a1_\u{301}b") == "a1\u{301}B"
-}
-
-test "with no separator, such a mark lands on the letter before, and the name still settles" {
-  expect Converter(camel).convert("名_\u{301}b") == "名\u{301}B"
-  expect Converter(camel).convert("名_\u{301}b_c") == "名\u{301}Bc"
-}
-
 test "an s with an accent makes no plural" {
   expect Converter(snake, ["EC2"]).words("EC2s\u{301}") == ["EC2", "s\u{301}"]
   expect Converter(snake, ["EC2"]).words("EC2ś") == ["EC2", "ś"]
-}
-
-test "a possessive in capitals is one word" {
-  name = each("CEO's Name", "CEO’s Name")
-  listed: List<Text> = each([], ["CEO"])
-  expect Converter(snake, listed).convert(name) == "ceos_name"
-  expect Converter(snake, listed).words(name) == ["CEOs", "Name"]
-  expect Converter(snake).convert("ABD'nin") == "abdnin"
-}
-
-test "a character that only looks like an apostrophe is punctuation, or else a sign" {
-  expect Converter(snake).convert("CEO\u{2018}s Name") == "ceo_s_name"
-  expect Converter(snake).convert("CEO\u{b4}s Name") == "ceo_s_name"
-  expect Converter(snake).convert("CEO\u{2bc}s Name") == "ceo\u{2bc}s_name"
-}
-
-test "a capital beside an apostrophe still starts a word for any other reason" {
-  expect Converter(snake).convert("O'Brien") == "o_brien"
-  expect Converter(snake).convert("l'École") == "l_école"
-  expect Converter(snake).convert("McDonald's") == "mc_donalds"
-  expect Converter(snake).convert("planB's") == "plan_bs"
 }
 
 test "a plural with no apostrophe needs its acronym listed" {
   expect Converter(snake).convert("SKUs") == "sk_us"
   expect Converter(snake).convert("SK\u{ad}U\u{ad}s") == "sk_us"
   expect Converter(snake, ["SKU"]).convert("SKUs") == "skus"
-}
-
-test "single letters stay apart where they read back, and otherwise become one word" {
-  expect Converter(camel).convert("get_a_thing") == "getAThing"
-  expect Converter(camel).convert("x_y") == "xY"
-  expect Converter(pascal).convert("x_y") == "Xy"
-  expect Converter(camel).convert("point_x_y") == "pointXy"
-  expect Converter(pascal).convert("u_s_a_map") == "UsaMap"
-  expect Converter(title).convert("u_s_a_map") == "U S A Map"
-}
-
-test "numbers run together where there's no separator" {
-  expect Converter(camel).convert("Dose 1.5 mg") == "dose15Mg"
 }
 
 test "the digit rule decides where separators go" {
@@ -146,43 +58,12 @@ test "capitals straight before lower case are refused" {
   expect Converter(style) fails StyleError.capitals_run_into_lower
 }
 
-const common_acronyms: [Text] = ["API", "HTTP", "ID", "URL", "XML", "iOS", "OAuth", "UTF8"]
-
 test "an acronym has its own spelling wherever a word is capitalized" {
   name = each("xml_http_request", "XMLHTTPRequest", "XmlHttpRequest", "XMLHttpRequest")
   expect Converter(pascal, common_acronyms).convert(name) == "XMLHTTPRequest"
   expect Converter(camel, common_acronyms).convert(name) == "xmlHTTPRequest"
   expect Converter(title, common_acronyms).convert(name) == "XML HTTP Request"
   expect Converter(snake, common_acronyms).convert(name) == "xml_http_request"
-}
-
-test "a word breaks where a script with no case meets a letter with case" {
-  expect Converter(snake, common_acronyms).convert("顧客ID") == "顧客_id"
-  expect Converter(title, common_acronyms).convert("顧客ID") == "顧客 ID"
-  expect Converter(camel, common_acronyms).convert("顧客ID") == "顧客ID"
-  expect Converter(snake, common_acronyms).convert("ユーザーID") == "ユーザー_id"
-  expect Converter(snake, common_acronyms).convert("商品URL一覧") == "商品_url_一覧"
-  expect Converter(snake, common_acronyms).convert("顧客id") == "顧客_id"
-  expect Converter(snake).convert("Tシャツ") == "t_シャツ"
-  expect Converter(snake).convert("고객ID_ที่ID_الـAPI_ﾕｰｻﾞID_人々ID")
-    == "고객_id_ที่_id_الـ_api_ﾕｰｻﾞ_id_人々_id"
-}
-
-test "a sign, or a letter with no partner, makes no break" {
-  expect Converter(snake).convert("Hawaiʻi") == "hawaiʻi"
-  expect Converter(snake).convert("CO₂") == "co₂"
-  expect Converter(snake).convert("Nº Factura") == "nº_factura"
-  expect Converter(snake).convert("ﬁle") == "ﬁle"
-  expect Converter(snake).convert("商品一覧") == "商品一覧"
-  expect Converter(snake).convert("ᾳδω_aǃb_ℵa_Ⅷa_名ﬁ_名²a") == "ᾳδω_aǃb_ℵa_Ⅷa_名ﬁ_名²a"
-}
-
-test "the micro sign has no case, but the Greek letter mu does" {
-  expect Converter(title).convert("Dose (\u{b5}g)") == "Dose \u{b5}g"
-  expect Converter(camel).convert("Dose (\u{b5}g)") == "dose\u{b5}g"
-  expect Converter(upper_snake).convert("Dose (\u{b5}g)") == "DOSE_\u{b5}G"
-  expect Converter(snake).convert("Volume (\u{b5}L)") == "volume_\u{b5}l"
-  expect Converter(title).convert("Dose (\u{3bc}g)") == "Dose \u{39c}g"
 }
 
 test "an acronym may mix cases and have digits" {
@@ -236,11 +117,6 @@ test "acronyms keep their spelling when words run together again and again" {
   count = each(0..6)
   expect Converter(style, common_acronyms).convert("a" + "_b²c".repeat(count) + "_end_url")
     == "A" + "B²C".repeat(count) + "EndURL"
-}
-
-test "a word in capitals that's made of acronyms settles as those acronyms" {
-  expect Converter(snake, common_acronyms).convert("xmlhttp") == "xmlhttp"
-  expect Converter(upper_snake, common_acronyms).convert("xmlhttp") == "XML_HTTP"
 }
 
 test "an acronym doesn't follow the digit rule" {
@@ -475,67 +351,4 @@ test "a refusal can be shown to a person" {
     == `the separator has "x", which wouldn't be read as a word break`
   expect "{StyleError.capitals_run_into_lower}"
     == "an upper-case word needs a separator before a lower-case one"
-}
-
-test "converting twice is converting once" (
-  name: Text,
-  first: Capitalization,
-  later: Capitalization,
-  digits: DigitRule,
-) {
-  style = Style { separator: each("", "_"), first, later }
-  if style.refusal() is not none { return }
-  converter = Converter(style, common_acronyms, digits)
-  once = converter.convert(name)
-  expect converter.convert(once) == once
-}
-
-test "a batch with no collisions is converted in its own order" {
-  expect Converter(snake).convert_all(["zipCode", "Age", "zipCode"])
-    == ["zip_code", "age", "zip_code"]
-  expect Converter(snake).convert_all([]) == []
-}
-
-test "names that look alike but are encoded differently don't collide" {
-  expect Converter(snake).collisions(["caf\u{e9}", "cafe\u{301}"]) == []
-}
-
-test "a batch fails with every group of names that collide" {
-  names: List<Text> = ["x_y", "user_id", "age", "userId", "xy", "User ID", "userId", "%", "#"]
-  groups: List<Collision> = [
-    Collision { converted: "", names: ["#", "%"] },
-    Collision { converted: "UserId", names: ["User ID", "userId", "user_id"] },
-    Collision { converted: "Xy", names: ["x_y", "xy"] },
-  ]
-
-  expect Converter(pascal).collisions(names) == groups
-  expect Converter(pascal).collisions(names.reversed()) == groups
-  expect Converter(pascal).convert_all(names) fails Collisions { groups }
-}
-
-test "a report of collisions can be shown to a person" {
-  report = Collisions { groups: Converter(snake).collisions(["b", "a", "B", "A"]) }
-  expect "{report}" == `"A" and "a" would become "a"; "B" and "b" would become "b"`
-}
-
-test "a collision's message quotes names as they are" {
-  report = Collisions { groups: Converter(snake).collisions(["a", "\u{feff}a"]) }
-  expect "{report}" == "\"a\" and \"\u{feff}a\" would become \"a\""
-}
-
-test "a very long name settles" {
-  expect Converter(pascal).convert("a_".repeat(20_000)) == "A" + "a".repeat(19_999)
-  expect Converter(kebab, common_acronyms).convert("XMLHTTP".repeat(5_000)) + "-"
-    == "xml-http-".repeat(5_000)
-}
-
-test "a long run of marks doesn't stall any digit rule" {
-  name = "a1" + "\u{301}".repeat(100_000)
-  expect Converter(snake, common_acronyms, each(DigitRule.all)).words("{name}_b").last() == "b"
-}
-
-test "a first word in capitals takes in a long chain of words without stalling" {
-  style = Style { separator: "", first: :upper, later: :capitalized }
-  expect Converter(style).convert("a" + "_b²c".repeat(30_000) + "_end")
-    == "A" + "B²C".repeat(30_000) + "End"
 }

@@ -1,6 +1,44 @@
-// Tries accents that are written as separate marks. This knows its answers without a model.
+// Accents that are written as separate marks, which move no word break (rule 8 in NOTES.md). The
+// drawn test knows its answers without a model.
 
-import name_case { Converter, DigitRule, Style }
+import name_case { Converter, DigitRule, Style, camel, kebab, snake, title, upper_snake }
+import ./support/names { common_acronyms }
+
+test "vowel signs, length marks and accents stay in their words" {
+  expect Converter(snake).convert("किताब घर") == "किताब_घर"
+  expect Converter(kebab).convert("ユーザー ID") == "ユーザー-id"
+  expect Converter(upper_snake).convert("cafe\u{301} m²") == "CAFE\u{301}_M²"
+}
+
+test "an accent that's a separate mark breaks as the accented letter does" {
+  expect Converter(snake).convert("cafe\u{301}ID") == "cafe\u{301}_id"
+  expect Converter(snake).convert("XMLE\u{301}cole") == "xml_e\u{301}cole"
+  expect Converter(snake).convert("VIE\u{323}\u{302}T_Vie\u{323}\u{302}VN")
+    == "vie\u{323}\u{302}t_vie\u{323}\u{302}_vn"
+  expect Converter(snake).convert("CAFE\u{301}'s") == "cafe\u{301}s"
+  expect Converter(snake, ["K8s"]).convert("E\u{301}K8s") == "e\u{301}_k8s"
+}
+
+test "a mark stays with the digit that it's on" {
+  expect Converter(snake).convert("x1\u{305}2\u{305}y") == "x1\u{305}2\u{305}_y"
+  expect Converter(snake, common_acronyms).convert("OAuth2\u{305}Key") == "oauth2\u{305}_key"
+  expect Converter(title, common_acronyms).convert("OAuth2\u{305}Key") == "Oauth2\u{305} Key"
+  expect Converter(snake, ["2FA"]).convert("x1\u{305}2FA") == "x1\u{305}2_fa"
+}
+
+test "a mark that encloses is punctuation" {
+  expect Converter(snake).convert("a\u{20e3}b") == "a_b"
+}
+
+test "a mark after punctuation is on no letter" {
+  expect Converter(snake).convert("a_\u{301}B") == "a_\u{301}b"
+  expect Converter(camel).convert("a1_\u{301}b") == "a1\u{301}B"
+}
+
+test "with no separator, such a mark lands on the letter before, and the name still settles" {
+  expect Converter(camel).convert("名_\u{301}b") == "名\u{301}B"
+  expect Converter(camel).convert("名_\u{301}b_c") == "名\u{301}Bc"
+}
 
 // No acronym is made of these letters, so a mark is never on one.
 table Piece  | spelling: Str | takes_marks: Bool {

@@ -1,7 +1,30 @@
-// Tries every letter in Unicode beside letters with case. This knows its answers without a model.
+// Where a change of script breaks a word. After the examples, this tries every letter in Unicode
+// beside letters with case, and knows its answers without a model.
 
-import name_case { Converter }
+import name_case { Converter, camel, snake, title }
 import unicode
+import ./support/names { common_acronyms }
+
+test "a word breaks where a script with no case meets a letter with case" {
+  expect Converter(snake, common_acronyms).convert("顧客ID") == "顧客_id"
+  expect Converter(title, common_acronyms).convert("顧客ID") == "顧客 ID"
+  expect Converter(camel, common_acronyms).convert("顧客ID") == "顧客ID"
+  expect Converter(snake, common_acronyms).convert("ユーザーID") == "ユーザー_id"
+  expect Converter(snake, common_acronyms).convert("商品URL一覧") == "商品_url_一覧"
+  expect Converter(snake, common_acronyms).convert("顧客id") == "顧客_id"
+  expect Converter(snake).convert("Tシャツ") == "t_シャツ"
+  expect Converter(snake).convert("고객ID_ที่ID_الـAPI_ﾕｰｻﾞID_人々ID")
+    == "고객_id_ที่_id_الـ_api_ﾕｰｻﾞ_id_人々_id"
+}
+
+test "a sign, or a letter with no partner, makes no break" {
+  expect Converter(snake).convert("Hawaiʻi") == "hawaiʻi"
+  expect Converter(snake).convert("CO₂") == "co₂"
+  expect Converter(snake).convert("Nº Factura") == "nº_factura"
+  expect Converter(snake).convert("ﬁle") == "ﬁle"
+  expect Converter(snake).convert("商品一覧") == "商品一覧"
+  expect Converter(snake).convert("ᾳδω_aǃb_ℵa_Ⅷa_名ﬁ_名²a") == "ᾳδω_aǃb_ℵa_Ⅷa_名ﬁ_名²a"
+}
 
 fn chars_with(property: Str) -> List<Char> {
   ranges = unicode.property_ranges(property) else panic("Unicode has no {property}")
