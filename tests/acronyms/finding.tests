@@ -1,0 +1,49 @@
+// Where an acronym is found in a name, and where it isn't.
+
+import name_case { Converter, camel, pascal, snake, title }
+
+test "an acronym may be of any length" {
+  long = "Ab".repeat(each(2, 5, 20, 200))
+  lower = long.lower_ascii()
+  expect Converter(snake, [long]).convert("my{long}2Key") == "my_{lower}2_key"
+  expect Converter(camel, [long]).convert("my_{lower}2_key") == "my{long}2Key"
+}
+
+test "an acronym may begin with a digit" {
+  listed: List<Text> = ["2FA", "3D", "ID"]
+  expect Converter(snake, listed).convert("enable2FA") == "enable_2fa"
+  expect Converter(snake, listed).convert("render3DModel") == "render_3d_model"
+  expect Converter(camel, listed).convert("enable_2fa") == "enable2FA"
+  expect Converter(camel, listed).convert("user_id_2fa") == "userID2FA"
+}
+
+test "an acronym isn't recognized with just its first letter lowered" {
+  expect Converter(snake, ["B2B", "OAuth"]).convert("oAuthToken") == "o_auth_token"
+}
+
+test "an acronym with a letter after a digit is found straight after other capitals" {
+  listed: List<Text> = ["K8s", "B2B"]
+  expect Converter(camel, listed).convert("is_a_k8s_pod") == "isAK8sPod"
+  expect Converter(pascal, listed).convert("a_b2b_sale") == "AB2BSale"
+  expect Converter(snake, listed).convert("isAK8sPod") == "is_a_k8s_pod"
+  expect Converter(snake, listed).convert("AB2BSale") == "a_b2b_sale"
+  expect Converter(snake, listed).convert("AWSK8sCluster") == "aws_k8s_cluster"
+  expect Converter(snake, listed).convert("AWSB2Bs") == "aws_b2bs"
+  expect Converter(snake, ["EC2", "K8s"]).convert("EC2SK8s") == "ec2s_k8s"
+}
+
+test "an acronym with a letter after a digit is found even if that cuts a word in capitals" {
+  expect Converter(snake, ["B2B", "OAuth"]).convert("WEB2B") == "we_b2b"
+}
+
+test "no other acronym is found after capitals, and nor is its plural" {
+  expect Converter(snake, ["EC2", "MP3", "S3"]).convert("CSS3") == "css3"
+  expect Converter(snake, ["EC2", "MP3", "S3"]).convert("CSS3s") == "css3_s"
+  expect Converter(snake, ["ID"]).convert("VALID") == "valid"
+}
+
+test "an acronym is found across an apostrophe, but a small letter and one can hide it" {
+  converter = Converter(title, ["ID", "GP", "GPS", "iPhone"])
+  expect converter.convert("I'd") == "ID"
+  expect converter.convert("l'iPhone") == "Li Phone"
+}
