@@ -1,8 +1,9 @@
 // No digit rule cuts an acronym (rule 7 in NOTES.md). The drawn tests know their answers without a
 // model.
 
-import name_case { Converter, camel, pascal, snake, upper_snake }
-import ../support/names { common_acronyms }
+import name_case { Converter, DigitRule, camel, pascal, snake, upper_snake }
+import ../support/names { common_acronyms, main_styles }
+import ../models/model { letters_of }
 
 test "an acronym doesn't follow the digit rule" {
   expect Converter(upper_snake, common_acronyms, :own_word).convert("xmlhttp_utf8")
@@ -78,4 +79,33 @@ test "an acronym isn't torn apart by trouble elsewhere in its name" {
   expect Converter(snake, listed).convert("i18nEC2s") == "i18n_ec2s"
   expect Converter(camel, listed).convert("k8s_get_a_url") == "k8sGetAUrl"
   expect Converter(camel, listed).convert("k8s_x_y_get_a_url") == "k8sXyGetAUrl"
+}
+
+// The last five can't all be written as they're read, in one style or another.
+table Phrase | spelling: Str    | is_fragile: Bool {
+  b2b        | "b2b"            | true
+  i18n       | "i18n"           | true
+  k8s        | "K8s"            | true
+  utf8       | "UTF8"           | true
+  user       | "user"           | false
+  run        | "xmlhttp"        | false
+  plural     | "EC2s_list"      | false
+  blurred    | "get_a_url"      | false
+  merged     | "point_x_y_axis" | false
+  numbered   | "url_2_go"       | false
+}
+
+test "an acronym with a digit stays one word, whatever happens to the words around it" (
+  phrases: List<Phrase>,
+  digits: DigitRule,
+) {
+  set_time_limit(120s)
+  known: List<Text> = ["B2B", "I18N", "K8s", "UTF8", "EC2", "HTTP", "URL", "XML"]
+  name = phrases.map(phrase => phrase.spelling).join("_")
+  fragile = phrases.filter(phrase => phrase.is_fragile).map(phrase => letters_of(phrase.spelling))
+  for style in main_styles {
+    converter = Converter(style, known, digits)
+    words = converter.words(converter.convert(name)).map(word => letters_of(word))
+    expect words.filter(word => fragile.has(word)) == fragile
+  }
 }

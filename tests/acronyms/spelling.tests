@@ -1,7 +1,8 @@
 // Where an acronym gets the spelling that was listed, and where it's written as an ordinary word.
 
-import name_case { Converter, Style, camel, pascal, snake, title, upper_snake }
+import name_case { Converter, DigitRule, Style, camel, pascal, snake, title, upper_snake }
 import ../support/names { common_acronyms }
+import ../models/model
 
 test "an acronym has its own spelling wherever a word is capitalized" {
   name = each("xml_http_request", "XMLHTTPRequest", "XmlHttpRequest", "XMLHttpRequest")
@@ -52,4 +53,76 @@ test "acronyms keep their spelling when words run together again and again" {
 test "with no separator, an acronym may run together with a number or a single letter" {
   expect Converter(pascal, ["S3"]).convert("s3_2") == "S32"
   expect Converter(pascal, ["S3"]).convert("a_s3") == "As3"
+}
+
+table Word | spelling: Str | title: Str {
+  user     | "user"        | "User"
+  idea     | "idea"        | "Idea"
+  x        | "x"           | "X"
+  id       | "id"          | "ID"
+  xml      | "xml"         | "XML"
+  http     | "http"        | "HTTP"
+  https    | "https"       | "HTTPS"
+  ios      | "ios"         | "iOS"
+  oauth    | "oauth"       | "OAuth"
+}
+
+test "every acronym is spelled as it was listed, unless a single letter is in the way" (
+  words: List<Word>,
+) {
+  known: List<Text> = ["ID", "XML", "HTTP", "HTTPS", "iOS", "OAuth"]
+  name = words.map(word => word.spelling).join("_")
+  expect Converter(title, known).convert(name) == words.map(word => word.title).join(" ")
+
+  longer = words.filter(word => word is not :x)
+  expect Converter(pascal, known).convert(longer.map(word => word.spelling).join("_"))
+    == longer.map(word => model.with_first_capital(word.title)).join("")
+}
+
+test "no word break is lost unless two single letters touch" (words: List<Word>) {
+  known: List<Text> = ["ID", "XML", "HTTP", "HTTPS", "iOS", "OAuth"]
+  var spaced = copy words
+  spaced.dedup()
+  name = spaced.map(word => word.spelling).join("_")
+  for style in [camel, pascal, upper_snake, title] {
+    converted = Converter(style, known).convert(name)
+    expect Converter(snake, known).convert(converted) == name
+  }
+}
+
+// These begin and end with each kind of character, and none can be made out of the others.
+table Term | spelling: Str {
+  user     | "User"
+  id       | "ID"
+  ios      | "iOS"
+  oauth    | "OAuth"
+  k8s      | "K8s"
+  utf8     | "UTF8"
+  two_step | "2FA"
+  solid    | "3D"
+  wireless | "5GHz"
+}
+
+// Two numbers that touch are one number.
+fn without_touching_digits(terms: [Term]) -> List<Text> {
+  var words = List<Text>()
+  for term in terms {
+    if words.last() == "UTF8" and term.spelling[0].is_digit() { words.push("User") }
+    words.push(term.spelling)
+  }
+
+  words
+}
+
+test "an acronym of any shape is spelled and read as one word, under every digit rule" (
+  terms: List<Term>,
+  digits: DigitRule,
+) {
+  known = Term.all.filter(term => term is not :user).map(term => "{term.spelling}")
+  words = without_touching_digits(terms)
+  name = model.recase(words.join("_"), :lower)
+  joined = words.map(word => model.with_first_capital(word)).join("")
+  expect Converter(title, known, digits).convert(name) == words.join(" ")
+  expect Converter(pascal, known, digits).convert(name) == joined
+  expect Converter(snake, known, digits).convert(joined) == name
 }
