@@ -1,65 +1,10 @@
 // Draws acronyms of any shape, and sees that nothing cuts them. This knows its answers without a
 // model.
 
-import name_case { Capitalization, Converter, DigitRule, Style }
+import name_case { Capitalization, Converter, DigitRule }
 import ./models/model { letters_of }
-
-table Glyph | spelling: Str {
-  a         | "a"
-  big_a     | "A"
-  big_b     | "B"
-  s         | "s"
-  big_s     | "S"
-  two       | "2"
-  caseless  | "名"
-}
-
-type Glyphs = List<Glyph> where it.size <= 3
-
-data Shape { first: Glyph, rest: Glyphs }
-
-fn Shape.spelling(self) -> Text {
-  @first.spelling + @rest.map(glyph => glyph.spelling).join("")
-}
-
-type Form = listed | first_capital | plural | recased(Capitalization)
-
-fn Form.of(self, acronym: Str) -> Text {
-  match self {
-    :listed => acronym
-    :first_capital => model.with_first_capital(acronym)
-    :plural => "{acronym}s"
-    :recased(capitalization) => model.recase(acronym, capitalization)
-  }
-}
-
-const forms: List<Form> = [
-  :listed,
-  :first_capital,
-  :plural,
-  :recased(:lower),
-  :recased(:upper),
-  :recased(:capitalized),
-]
-
-type Part = one(Form) | other(Form) | glyph(Glyph) | digit | unlisted | gap
-type Parts = List<Part> where it.size <= 8
-
-fn name_of(parts: [Part], one: Str, other: Str) -> Text {
-  parts
-    .map(part => match part {
-      :one(form) => form.of(one)
-      :other(form) => form.of(other)
-      :glyph(glyph) => "{glyph.spelling}"
-      :digit => "7"
-      :unlisted => "XY"
-      :gap => "_"
-    })
-    .join("")
-}
-
-fn style_of(capitalization: Capitalization) -> Style {
-  Style { separator: "_", first: capitalization, later: capitalization }
+import ./support/drawn_acronyms {
+  AcronymWord, AnyAcronym, Mention, Parts, name_of, separated_style,
 }
 
 // Whether one of the words has all of the letters `start..end`, counted across them.
@@ -92,9 +37,19 @@ fn is_written_whole(converter: Converter, name: Str, known: [Text], start: Int, 
   true
 }
 
+// Any acronym is recognized in these, whether or not it has a digit.
+const usual_mentions: List<Mention> = [
+  Mention { casing: :listed },
+  Mention { casing: :first_capital },
+  Mention { casing: :listed, is_plural: true },
+  Mention { casing: :recased(:lower) },
+  Mention { casing: :recased(:upper) },
+  Mention { casing: :recased(:capitalized) },
+]
+
 // Returns where each acronym starts and ends that's one of the words, apart from any version.
 fn acronyms_among(words: [Text], known: [Text]) -> List<(Int, Int)> {
-  spellings = known.flat_map(acronym => forms.map(form => form.of(acronym)))
+  spellings = known.flat_map(acronym => usual_mentions.map(mention => mention.of(acronym)))
   var spans = List<(Int, Int)>(), start = 0
   for word in words {
     if [word[..], model.without_version(word)].first_where(it => spellings.has(it)) is some(found) {
@@ -118,15 +73,15 @@ fn may_not_settle(name: Str, digits: DigitRule) -> Bool {
 }
 
 test "an acronym that the default digit rule finds is cut by no other" (
-  one: Shape,
-  other: Shape,
+  one: AnyAcronym,
+  other: AnyAcronym,
   parts: Parts,
 ) {
   set_time_limit(120s)
   var known: List<Text> = [one.spelling(), other.spelling()]
   known.dedup_by(acronym => letters_of(acronym))
   name = name_of(parts, one.spelling(), other.spelling())
-  style = style_of(each(Capitalization.all))
+  style = separated_style(each(Capitalization.all))
   usual = Converter(style, known)
   for digits in DigitRule.all {
     converter = Converter(style, known, digits)
@@ -138,21 +93,14 @@ test "an acronym that the default digit rule finds is cut by no other" (
   }
 }
 
-// An acronym that stands as a word, as it was listed or with a first capital.
-data Mention { shape: Shape, has_first_capital: Bool }
-
-fn Mention.word(self) -> Text {
-  if @has_first_capital { model.with_first_capital(@shape.spelling()) } else { @shape.spelling() }
-}
-
 fn lower(text: Str) -> Text { model.recase(text, :lower) }
 
 test "an ending joins its acronym, or is a word of its own if the joined word would be cut" (
-  mention: Mention,
+  drawn: AcronymWord,
   digits: DigitRule,
 ) {
-  converter = Converter(name_case.snake, [mention.shape.spelling()], digits)
-  (word, ending) = (mention.word(), each("d", "nin"))
+  converter = Converter(name_case.snake, [drawn.acronym.spelling()], digits)
+  (word, ending) = (drawn.text(), each("d", "nin"))
   joined = lower(word + ending)
   stays_joined = Converter(name_case.snake, digits: digits).convert(joined) == joined
     and not (digits is :with_next and model.is_number(word))
@@ -161,20 +109,21 @@ test "an ending joins its acronym, or is a word of its own if the joined word wo
 }
 
 test "nothing after an apostrophe cuts the acronym before it" (
-  mention: Mention,
-  ending: Shape,
+  drawn: AcronymWord,
+  ending: AnyAcronym,
   digits: DigitRule,
 ) {
-  known: List<Text> = [mention.shape.spelling()]
-  converter = Converter(style_of(each(Capitalization.all)), known, digits)
-  name = "{mention.word()}'{ending.spelling()}"
-  expect is_whole(converter.words(name), 0, mention.word().char_count())
-  expect is_written_whole(converter, name, known, 0, mention.word().char_count())
+  known: List<Text> = [drawn.acronym.spelling()]
+  converter = Converter(separated_style(each(Capitalization.all)), known, digits)
+  name = "{drawn.text()}'{ending.spelling()}"
+  expect is_whole(converter.words(name), 0, drawn.text().char_count())
+  expect is_written_whole(converter, name, known, 0, drawn.text().char_count())
 }
 
-test "a plural's s never cuts its acronym" (mention: Mention, digits: DigitRule) {
-  converter = Converter(style_of(each(Capitalization.all)), [mention.shape.spelling()], digits)
-  word = mention.word()
+test "a plural's s never cuts its acronym" (drawn: AcronymWord, digits: DigitRule) {
+  converter =
+    Converter(separated_style(each(Capitalization.all)), [drawn.acronym.spelling()], digits)
+  word = drawn.text()
   before = if model.starts_with_capital(word) { each("my", "my ") } else { "my " }
   name = "{before}{word}s{each("Sold", " sold")}"
   expect converter.words(name)[..2] == ["my", "{word}s"].map(it => "{it}")
