@@ -1,9 +1,12 @@
 // No digit rule cuts an acronym (rule 7 in NOTES.md). The drawn tests know their answers without a
 // model.
 
-import name_case { Converter, DigitRule, camel, pascal, snake, upper_snake }
-import ../support/names { common_acronyms, main_styles }
+import name_case { Capitalization, Converter, DigitRule, camel, pascal, snake, upper_snake }
 import ../models/model { letters_of }
+import ../support/drawn_acronyms {
+  AnyAcronym, DigitAcronym, Mention, Parts, is_whole, is_written_whole, name_of, separated_style,
+}
+import ../support/names { common_acronyms, main_styles }
 
 test "an acronym doesn't follow the digit rule" {
   expect Converter(upper_snake, common_acronyms, :own_word).convert("xmlhttp_utf8")
@@ -107,5 +110,111 @@ test "an acronym with a digit stays one word, whatever happens to the words arou
     converter = Converter(style, known, digits)
     words = converter.words(converter.convert(name)).map(word => letters_of(word))
     expect words.filter(word => fragile.has(word)) == fragile
+  }
+}
+
+test "an acronym or its plural is one word, in any case and under every digit rule" (
+  acronym: DigitAcronym,
+  mention: Mention,
+) {
+  converter =
+    Converter(separated_style(each(Capitalization.all)), [acronym.spelling()], each(DigitRule.all))
+  word = mention.of(acronym.spelling())
+  once = converter.convert("my_{word}_3")
+  expect once.split('_').map(letters_of) == ["my", word[..], "3"].map(letters_of)
+
+  next = Converter(separated_style(each(Capitalization.all)), [acronym.spelling()], :own_word)
+  expect next.convert(once).split('_').map(letters_of) == once.split('_').map(letters_of)
+}
+
+// Returns where each word starts and ends, counted in letters.
+fn spans_of(words: [Text]) -> List<(Int, Int)> {
+  var spans = List<(Int, Int)>(), start = 0
+  for word in words {
+    spans.push((start, start + word.char_count()))
+    start += word.char_count()
+  }
+
+  spans
+}
+
+test "an acronym or a plural that was a word of the name is never cut" (
+  one: DigitAcronym,
+  other: DigitAcronym,
+  parts: Parts,
+) {
+  var known: List<Text> = [one.spelling(), other.spelling(), "AB"]
+  known.dedup_by(acronym => letters_of(acronym))
+  whole = known[..known.size - 1].flat_map(it => [letters_of(it), letters_of("{it}s")])
+  name = name_of(parts, one.spelling(), other.spelling())
+  digits = each(DigitRule.all)
+  converter = Converter(separated_style(each(Capitalization.all)), known, digits)
+  words = converter.words(name)
+  written = spans_of(converter.convert(name).split('_').map(word => "{word}"))
+  for at, span in spans_of(words) {
+    if not whole.has(letters_of(words[at])) { continue }
+
+    // Under this rule, a name that's in the style may be left as it is, with no new separator.
+    if digits is :inside_word {
+      expect written.any(((start, end)) => start <= span.0 and span.1 <= end)
+    } else {
+      expect written.has(span)
+    }
+  }
+}
+
+// Any acronym is recognized in these, whether or not it has a digit.
+const usual_mentions: List<Mention> = [
+  Mention { casing: :listed },
+  Mention { casing: :first_capital },
+  Mention { casing: :listed, is_plural: true },
+  Mention { casing: :recased(:lower) },
+  Mention { casing: :recased(:upper) },
+  Mention { casing: :recased(:capitalized) },
+]
+
+// Returns where each acronym starts and ends that's one of the words, apart from any version.
+fn acronyms_among(words: [Text], known: [Text]) -> List<(Int, Int)> {
+  spellings = known.flat_map(acronym => usual_mentions.map(mention => mention.of(acronym)))
+  var spans = List<(Int, Int)>(), start = 0
+  for word in words {
+    if [word[..], model.without_version(word)].first_where(it => spellings.has(it)) is some(found) {
+      // In capitals, the change of script parts this s, whatever the digit rule is.
+      is_parted =
+        found.ends_with("名s") and not known.any(it => letters_of(it) == letters_of(found))
+      spans.push((start, start + found.char_count() - if is_parted { 1 } else { 0 }))
+    }
+
+    start += word.char_count()
+  }
+
+  spans
+}
+
+// Each rewriting parts just the last of several plurals that run on into digits. The name may then
+// be settled without its acronyms, where a change of script can cut one. That's the second
+// exception to rule 7 in NOTES.md, and exceptions.tests has an example.
+fn may_not_settle(name: Str, digits: DigitRule) -> Bool {
+  digits is :inside_word and model.recase(name, :upper).count("S2") >= 2
+}
+
+test "an acronym that the default digit rule finds is cut by no other" (
+  one: AnyAcronym,
+  other: AnyAcronym,
+  parts: Parts,
+) {
+  set_time_limit(120s)
+  var known: List<Text> = [one.spelling(), other.spelling()]
+  known.dedup_by(acronym => letters_of(acronym))
+  name = name_of(parts, one.spelling(), other.spelling())
+  style = separated_style(each(Capitalization.all))
+  usual = Converter(style, known)
+  for digits in DigitRule.all {
+    converter = Converter(style, known, digits)
+    for (start, end) in acronyms_among(usual.words(name), known) {
+      expect is_whole(converter.words(name), start, end)
+      if may_not_settle(name, digits) and letters_of(name)[start..end].has('名') { continue }
+      expect is_written_whole(converter, name, known, start, end)
+    }
   }
 }

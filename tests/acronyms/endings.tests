@@ -1,7 +1,11 @@
 // Nothing after an apostrophe cuts the acronym before it (rule 7 in NOTES.md). The drawn tests know
 // their answers without a model.
 
-import name_case { Converter, DigitRule, snake, title }
+import name_case { Capitalization, Converter, DigitRule, snake, title }
+import ../models/model
+import ../support/drawn_acronyms {
+  AcronymWord, AnyAcronym, is_whole, is_written_whole, separated_style,
+}
 
 const acronyms_of_each_shape: [Text] = ["OAuth", "eBay", "iOS", "B2B", "EC2", "XML", "2FA"]
 
@@ -45,4 +49,31 @@ test "another acronym after an apostrophe is no ending, and nor is a mark" {
   expect converter.convert("iOS'XML") == "ios_xml"
   expect converter.convert("IOS'\u{301}") == "ios\u{301}"
   expect Converter(snake, ["B2B"]).words("B2B'\u{301}") == ["B2", "B\u{301}"]
+}
+
+fn lower(text: Str) -> Text { model.recase(text, :lower) }
+
+test "an ending joins its acronym, or is a word of its own if the joined word would be cut" (
+  drawn: AcronymWord,
+  digits: DigitRule,
+) {
+  converter = Converter(snake, [drawn.acronym.spelling()], digits)
+  (word, ending) = (drawn.text(), each("d", "nin"))
+  joined = lower(word + ending)
+  stays_joined = Converter(snake, digits: digits).convert(joined) == joined
+    and not (digits is :with_next and model.is_number(word))
+  expect converter.convert("my {word}{each("'", "’")}{ending} fee")
+    == if stays_joined { "my_{joined}_fee" } else { "my_{lower(word)}_{ending}_fee" }
+}
+
+test "nothing after an apostrophe cuts the acronym before it" (
+  drawn: AcronymWord,
+  ending: AnyAcronym,
+  digits: DigitRule,
+) {
+  known: List<Text> = [drawn.acronym.spelling()]
+  converter = Converter(separated_style(each(Capitalization.all)), known, digits)
+  name = "{drawn.text()}'{ending.spelling()}"
+  expect is_whole(converter.words(name), 0, drawn.text().char_count())
+  expect is_written_whole(converter, name, known, 0, drawn.text().char_count())
 }

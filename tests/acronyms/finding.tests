@@ -1,6 +1,8 @@
 // Where an acronym is found in a name, and where it isn't.
 
-import name_case { Converter, camel, pascal, snake, title }
+import name_case { Converter, DigitRule, camel, pascal, snake, title }
+import ../models/model
+import ../support/drawn_acronyms { Numeronym }
 
 test "an acronym may be of any length" {
   long = "Ab".repeat(each(2, 5, 20, 200))
@@ -46,4 +48,18 @@ test "an acronym is found across an apostrophe, but a small letter and one can h
   converter = Converter(title, ["ID", "GP", "GPS", "iPhone"])
   expect converter.convert("I'd") == "ID"
   expect converter.convert("l'iPhone") == "Li Phone"
+}
+
+test "an acronym with a letter after a digit is a word of its own after any capitals" (
+  numeronym: Numeronym,
+  digits: DigitRule,
+) {
+  acronym = numeronym.spelling()
+  spelled = model.with_first_capital(acronym)
+  converter = Converter(camel, [acronym], digits)
+  expect converter.convert("is_x_{acronym}_pod") == "isX{spelled}Pod"
+
+  capitals = each("X", "XYZ", "ÉЖ")
+  word = each(spelled, "{spelled}s", model.recase(acronym, :upper))
+  expect converter.words("{capitals}{word}Pod") == [capitals, word[..], "Pod"].map(it => "{it}")
 }

@@ -1,7 +1,9 @@
 // A plural's s doesn't cut its acronym, and isn't parted from it (rule 7 in NOTES.md). The drawn
-// tests know their answers without a model.
+// test knows its answers without a model. Those in digit_rules.tests draw plurals too.
 
-import name_case { Converter, DigitRule, camel, snake, title, upper_snake }
+import name_case { Capitalization, Converter, DigitRule, camel, snake, title, upper_snake }
+import ../models/model
+import ../support/drawn_acronyms { AcronymWord, is_whole, separated_style }
 
 test "a plural with no apostrophe needs its acronym listed" {
   expect Converter(snake).convert("SKUs") == "sk_us"
@@ -70,4 +72,15 @@ test "a plural gets a spelling only if it's listed too" {
 
 test "a plural can be spelled as another acronym" {
   expect Converter(title, ["ID", "GP", "GPS", "iPhone"]).convert("GPs") == "GPS"
+}
+
+test "a plural's s never cuts its acronym" (drawn: AcronymWord, digits: DigitRule) {
+  converter =
+    Converter(separated_style(each(Capitalization.all)), [drawn.acronym.spelling()], digits)
+  word = drawn.text()
+  before = if model.starts_with_capital(word) { each("my", "my ") } else { "my " }
+  name = "{before}{word}s{each("Sold", " sold")}"
+  expect converter.words(name)[..2] == ["my", "{word}s"].map(it => "{it}")
+  written = converter.convert(name).split('_').map(it => "{it}")
+  expect is_whole(written, 2, 2 + word.char_count())
 }

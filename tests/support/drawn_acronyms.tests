@@ -1,7 +1,7 @@
-// Draws acronyms, and names that mention them.
+// Draws acronyms and names that mention them, and says whether one has stayed whole.
 
-import name_case { Capitalization, Style }
-import ../models/model
+import name_case { Capitalization, Converter, Style }
+import ../models/model { letters_of }
 
 pub table Glyph | spelling: Str {
   a             | "a"
@@ -84,4 +84,40 @@ pub fn name_of(parts: [Part], one: Str, other: Str) -> Text {
 // A separator shows where a conversion has cut an acronym.
 pub fn separated_style(capitalization: Capitalization) -> Style {
   Style { separator: "_", first: capitalization, later: capitalization }
+}
+
+// Whether one of the words has all of the letters `start..end`, counted across them.
+pub fn is_whole(words: [Text], start: Int, end: Int) -> Bool {
+  var next = 0
+  for word in words {
+    next += word.char_count()
+    if start < next < end { return false }
+  }
+
+  true
+}
+
+// Drawn acronyms can overlap once their case has changed, and one that's then read is parted from
+// its neighbours. No other break is allowed.
+pub fn is_written_whole(
+  converter: Converter,
+  name: Str,
+  known: [Text],
+  start: Int,
+  end: Int,
+) -> Bool {
+  acronyms = known.flat_map(acronym => [letters_of(acronym), letters_of("{acronym}s")])
+  words = converter.convert(name).split('_').list()
+  var next = 0
+  for at, word in words {
+    next += word.char_count()
+    if start < next < end
+        and not words[at..=at + 1].any(
+          it => acronyms.has(letters_of(it)) or acronyms.has(letters_of(model.without_version(it)))
+        ) {
+      return false
+    }
+  }
+
+  true
 }
