@@ -11,6 +11,11 @@ test "a plural with no apostrophe needs its acronym listed" {
   expect Converter(snake, ["SKU"]).convert("SKUs") == "skus"
 }
 
+test "an acronym keeps its plural's s, and no other letter" {
+  expect Converter(snake, ["ID", "URL"]).words("userIDsByURLs") == ["user", "IDs", "By", "URLs"]
+  expect Converter(snake, ["ID"]).words("userIDe") == ["user", "I", "De"]
+}
+
 test "an acronym's plural holds together with a first capital too" {
   listed: List<Text> = ["eSIM", "iPhone"]
   expect Converter(snake, listed).convert("listESIMs") == "list_esims"

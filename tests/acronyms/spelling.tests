@@ -1,8 +1,8 @@
 // Where an acronym gets the spelling that was listed, and where it's written as an ordinary word.
 
 import name_case { Converter, DigitRule, Style, camel, pascal, snake, title, upper_snake }
-import ../support/names { common_acronyms }
 import ../models/model
+import ../support/names { common_acronyms }
 
 test "an acronym has its own spelling wherever a word is capitalized" {
   name = each("xml_http_request", "XMLHTTPRequest", "XmlHttpRequest", "XMLHttpRequest")
