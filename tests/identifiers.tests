@@ -1,4 +1,5 @@
-// Tries the rules for identifiers on crowded batches, through the package's public interface.
+// Tries the rules for identifiers (9 to 12 in NOTES.md) on drawn batches that are crowded, first
+// with no limit and then with one. Their examples are in namer.tests and limits.tests.
 
 import name_case { Capitalization, Converter, DigitRule, Namer, NamerError, Pin, Style }
 import random
@@ -61,8 +62,11 @@ fn names_of(batch: [Name]) -> List<Text> {
   names + names[..names.size / 2]
 }
 
-fn pins_of(pairs: [(Name, Name)], converter: Converter) -> List<Pin> {
-  pairs.map(pair => Pin { name: text_of(pair.0), identifier: converter.convert(text_of(pair.1)) })
+fn pins_of(pairs: [(Name, Name)], converter: Converter, opening: Str = "") -> List<Pin> {
+  pairs.map(((name, spelling)) => Pin {
+    name: opening + text_of(name),
+    identifier: converter.convert(opening + text_of(spelling)),
+  })
 }
 
 fn Drawn.settings(self, separator: Str = "_") -> Settings {
@@ -82,22 +86,29 @@ fn Drawn.settings(self, separator: Str = "_") -> Settings {
   }
 }
 
-// Leaves out the pins that would be refused.
-fn Drawn.with_pins(self, pairs: [(Name, Name)]) -> Settings {
-  var settings = @settings()
-  for pin in pins_of(pairs, settings.converter) {
-    settings.pins.push(pin)
-    if not settings.are_accepted() { _ = settings.pins.pop() }
-  }
-
-  settings
-}
-
 fn namer_of(settings: Settings) -> Namer {
   Namer(
     settings.converter, settings.reserved, settings.filler, settings.ignore_case, settings.pins,
     settings.limit,
   )
+}
+
+// Leaves out the pins that the model refuses, and expects the real namer to refuse them too.
+fn with_accepted_pins(take settings: Settings, pins: [Pin]) -> Settings {
+  for pin in pins {
+    settings.pins.push(pin)
+    if not settings.are_accepted() {
+      expect namer_of(settings) fails NamerError(_)
+      _ = settings.pins.pop()
+    }
+  }
+
+  settings
+}
+
+fn Drawn.with_pins(self, pairs: [(Name, Name)]) -> Settings {
+  settings = @settings()
+  with_accepted_pins(settings, pins_of(pairs, settings.converter))
 }
 
 test "a batch gets the identifiers that the model says" (
@@ -211,20 +222,10 @@ fn Limited.names(self, batch: [Name]) -> List<Text> {
   (names + List<Text>.filled(batch.size, "a")).map(name => @lengthened(name)) + names.first_items(2)
 }
 
-// Leaves out the pins that would be refused.
-fn Limited.settings(self, pairs: [(Name, Name)]) -> Settings {
+fn Limited.with_pins(self, pairs: [(Name, Name)]) -> Settings {
   var settings = Settings { ..@drawn.settings(@separator.spelling), limit: @limit }
   settings.reserved += settings.reserved.map(word => settings.converter.convert(@lengthened(word)))
-  for (name, spelling) in pairs {
-    identifier = settings.converter.convert(@lengthened(text_of(spelling)))
-    settings.pins.push(Pin { name: @lengthened(text_of(name)), identifier })
-    if not settings.are_accepted() {
-      expect namer_of(settings) fails NamerError(_)
-      _ = settings.pins.pop()
-    }
-  }
-
-  settings
+  with_accepted_pins(settings, pins_of(pairs, settings.converter, @opening.spelling))
 }
 
 test "with a limit, a batch gets the identifiers that the model says" (
@@ -233,7 +234,7 @@ test "with a limit, a batch gets the identifiers that the model says" (
   batch: Batch,
 ) {
   set_time_limit(120s)
-  settings = limited.settings(pins)
+  settings = limited.with_pins(pins)
   names = limited.names(batch)
   expect namer_of(settings).identifiers(names) == settings.identifiers(names)
 }
@@ -245,7 +246,7 @@ test "with a limit, identifiers fit, are usable and differ, and only long ones c
   wild: Text,
 ) {
   set_time_limit(120s)
-  settings = limited.settings(pins)
+  settings = limited.with_pins(pins)
   names = limited.names(batch) + [wild, wild]
   identifiers = namer_of(settings).identifiers(names)
   unlimited = namer_of(Settings { ..settings, limit: none }).identifiers(names)
@@ -262,7 +263,7 @@ test "with a limit, order doesn't matter, and identifiers come back unchanged" (
   batch: Batch,
 ) {
   set_time_limit(120s)
-  namer = namer_of(limited.settings([]))
+  namer = namer_of(limited.with_pins([]))
   names = limited.names(batch)
   expect by_name(namer, names.reversed()) == by_name(namer, names)
   identifiers = namer.identifiers(names)

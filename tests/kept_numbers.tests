@@ -1,4 +1,5 @@
-// Shortens headings that have numbers anywhere in them. This knows its answers without a model.
+// Shortening keeps a name's numbers (rule 13 in NOTES.md). This draws headings that have numbers
+// anywhere in them, and knows its answers without a model.
 
 import name_case { Converter, DigitRule, Namer, Style }
 import ./models/model { is_digit }
