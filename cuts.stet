@@ -10,21 +10,6 @@ import ./usable {
   is_usable_unless_reserved,
 }
 
-// Returns the longest cut that still fits once it's converted. A cut may not convert to itself, as
-// when it loses a word that kept acronyms from their spelling, and converting can make it longer.
-pub fn longest_that_fits(identifier: Str, converter: Converter, limit: Int) -> Text {
-  proved require is_usable_unless_reserved(identifier, converter)
-  claim result.size <= limit and is_usable_unless_reserved(result, converter)
-
-  for cut in Cuts(identifier, converter, limit) {
-    proof converting_keeps_first_letter(converter, cut)
-    spelling = converter.convert(cut)
-    if spelling.size <= limit { return spelling }
-  }
-
-  panic("a single letter fits any limit")
-}
-
 // Gives the cuts that fit a limit, longest first. The whole spelling counts as one. Each is written
 // out only when it's reached, since all of them together grow with the square of the limit.
 pub type Cuts { pub readonly spelling: Str, core: Text, shortest_first: List<Cut> }
@@ -97,4 +82,19 @@ pub Cuts is Iterator {
 
 fn part_of(text: Str, from: Int, to: Int) -> Str {
   text.slice(from, to) else panic("a cut's parts begin and end between characters")
+}
+
+// Returns the longest cut that still fits once it's converted. A cut may not convert to itself, as
+// when it loses a word that kept acronyms from their spelling, and converting can make it longer.
+pub fn longest_that_fits(identifier: Str, converter: Converter, limit: Int) -> Text {
+  proved require is_usable_unless_reserved(identifier, converter)
+  claim result.size <= limit and is_usable_unless_reserved(result, converter)
+
+  for cut in Cuts(identifier, converter, limit) {
+    proof converting_keeps_first_letter(converter, cut)
+    spelling = converter.convert(cut)
+    if spelling.size <= limit { return spelling }
+  }
+
+  panic("a single letter fits any limit")
 }

@@ -12,6 +12,7 @@ type Search { number: Int, is_over: Bool = false }
 
 type Searches = Map<SearchKey, Search>
 
+// Each long identifier gets its longest cut that fits. If that's taken, it gets a number too.
 fn Namer.shorten(self, edit register: Register, requests: [Request], limit: Int) {
   proved require @is_kept_by(register)
   proved require every request in requests {
@@ -36,6 +37,7 @@ fn Namer.shorten(self, edit register: Register, requests: [Request], limit: Int)
     invariant every other in waiting[..at] { register.has_short(other.entry, limit) }
 
     if not @give_fitting_number(edit register, edit searches, request, limit) {
+      // The separator leaves no room for a number, but one in letters needs none, and always fits.
       _ = register.give_number(request.entry, :in_letters(limit), edit next_lettered, @chooser)
     }
   }
