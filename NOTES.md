@@ -7,7 +7,7 @@
 4. A style that has no stable spelling is refused up front, and any other converts every name.
 5. If two different names in my batch convert to the same spelling, I'm told, and I get no false alarms.
 6. The report of collisions doesn't depend on the order of my names.
-7. A listed acronym stays whole. If it's a word of my name, or the default digit rule finds it there, no digit rule cuts it. If it stands as a word, as listed or with a first capital, neither an ending after an apostrophe nor a plural's `s` cuts it. In a style with a separator, no digit rule parts it from that `s`. Rule 1 outranks this rule, which makes two exceptions for `convert`, though `words` has the acronym whole in both:
+7. A listed acronym stays whole. If the default digit rule finds it in my name, no other digit rule cuts it. In a style with a separator, no digit rule cuts one that was a word of my name, or parts it from its plural `s`. If it stands as a word, as listed or with a first capital, neither an ending after an apostrophe nor a plural's `s` cuts it. Rule 1 outranks this rule, which makes two exceptions for `convert`, though `words` has the acronym whole in both:
    - A change of case can make the same letters read as another listed acronym, which then takes the first one's place. With `iOS`, `IO` and `SS` listed, `iOS's` in upper snake case is `IO_SS`.
    - A name that's still changing after it's been rewritten twice is settled as if no acronyms were listed, and they get their spelling afterward if that reads back. A change of script then cuts one. With `2FA` and `顧客ID` listed under `:inside_word`, it takes five `2fas` in a row to turn `顧客ID` into `顧客_id`.
 8. Putting a separate accent mark on a letter never changes where a name's words break, unless that letter is part of an acronym. A plural's `s` is part of its acronym, so `EC2ś` is no plural.
